@@ -1,0 +1,47 @@
+// Who is calling, and what they may reach. Everyone on the estate reads everything. A statement can
+// only write to a table through a function here, which takes a caller of the role that it needs.
+
+import json { Json }
+import keys
+import sql { Row }
+import server/auth
+import server/http { Staff }
+import server/tables
+
+// ## Callers
+
+// In order of rank. Each role may do all that the ones before it may.
+pub type Role = recorder | scientist | supervisor | admin
+pub Role is Json
+pub Role is Row
+
+pub type Admin = Staff<Text>
+
+// The account that ADMIN_TOKEN signs in to, which the first migration adds.
+pub const first_admin_id = 1
+
+data TokenOwner is Row { id: Int, role: Role }
+
+pub fn sign_in(request: http.SignInRequest, admin_token: keys.Key) -> auth.SignIn<Text> {
+  proof = auth.verify_key("ADMIN_TOKEN", request.bearer(), admin_token) catch e {
+    return auth.key_unavailable(e)
+  }
+
+  if proof is not none {
+    return auth.by_proof_lookup(proof, _ => :found("{first_admin_id}", Int(Role.admin)))
+  }
+
+  auth.by_hash(request.bearer(), hash => {
+    owner = Accounts.whole().find_by_token<TokenOwner>("token_hash", hash) else return :unknown
+    :found("{owner.id}", Int(owner.role))
+  })
+}
+
+// ## Tables
+
+pub type Writable<T: sql.Named> = sql.Writable<T, sql.Everyone>
+
+pub type Accounts {}
+Accounts is tables.Shared { name = "account" }
+
+pub fn accounts_to_manage(_: Admin) -> Writable<Accounts> { Accounts.rows() }
