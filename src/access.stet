@@ -5,7 +5,7 @@ import json { Json }
 import keys
 import sql { Row }
 import server/auth
-import server/http { Staff }
+import server/http { SignedIn, Staff }
 import server/tables
 
 // ## Callers
@@ -15,6 +15,7 @@ pub type Role = recorder | scientist | supervisor | admin
 pub Role is Json
 pub Role is Row
 
+pub type Person = SignedIn<Text>
 pub type Admin = Staff<Text>
 
 // The account that ADMIN_TOKEN signs in to, which the first migration adds.
@@ -44,4 +45,5 @@ pub type Writable<T: sql.Named> = sql.Writable<T, sql.Everyone>
 pub type Accounts {}
 Accounts is tables.Shared { name = "account" }
 
+pub fn accounts() -> sql.Rows<Accounts> { Accounts.rows().read_only() }
 pub fn accounts_to_manage(_: Admin) -> Writable<Accounts> { Accounts.rows() }

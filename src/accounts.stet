@@ -1,14 +1,29 @@
-// An admin adds the estate's people.
+// An admin adds the estate's people, and hands out their tokens.
+import error
 import json { Json }
 import sql { Row }
-import server/db { Tx }
+import server/auth
+import server/db { Page, Tx }
 import server/http { Created }
+import server/owned { Wanted }
 import server/row
 import server/verbs { Verbs }
-import ./access { Admin, Role }
+import ./access { Admin, Person, Role }
 import ./words { Name }
 
-pub fn add_routes(edit router: http.Router<Text>) { router.change("POST /accounts", add_account) }
+pub fn add_routes(edit router: http.Router<Text>) {
+  router.read("GET /accounts", list_accounts)
+  router.change("POST /accounts", add_account)
+
+  // A token is never stored, so a retry gets a new one.
+  router.change("POST /accounts/:id/token", replace_token, key: :ignored)
+}
+
+data Account is Json, Row { id: Int, name: Text, role: Role }
+
+fn list_accounts(_: Person, paging: Wanted<100>) -> Page<Account> {
+  db.page<Account>(access.accounts(), "id", paging.page())
+}
 
 data NewAccount is Json { name: Name, role: Role }
 data Added is Json, Row { id: Int }
@@ -18,4 +33,20 @@ fn add_account(admin: Admin, edit tx: Tx, new: NewAccount) -> Created<Added> {
     insert into {access.accounts_to_manage(admin)} (name, role) values ({new.name}, {new.role})
     returning id
     """)))
+}
+
+// The account's last token stops working, so this is also how to shut someone out.
+fn replace_token(admin: Admin, edit tx: Tx, id: Int) -> http.Response {
+  // A stored token for this account would still work after ADMIN_TOKEN was changed.
+  if id == access.first_admin_id {
+    fail error.conflict(
+      "This account's token is the setting ADMIN_TOKEN.",
+      code: "token_is_a_setting",
+    )
+  }
+
+  token = auth.new_token()
+  accounts = access.accounts_to_manage(admin)
+  tx.must_change("update {accounts} set token_hash = {token.hash} where id = {id}")
+  http.json_with_token(201, "token", token)
 }

@@ -1,6 +1,6 @@
 import keys
 import server/scenarios { anonymous }
-import ./estate { admin, test_keys, with_server }
+import ./estate { admin, hire, test_keys, with_server }
 
 with scenarios
 with Keys, keys.KeyChecks = test_keys()
@@ -12,5 +12,18 @@ test "the admin adds an account, and a stranger can't" {
     expect admin().post("/accounts", body).int_at("id") == 2
     expect admin().post("/accounts", `{"name":" ","role":"recorder"}`).status() == 400
     expect admin().post("/accounts", `{"name":"Ravi","role":"owner"}`).status() == 400
+  })
+}
+
+test "only an admin hands out tokens, and a new token ends the last one" {
+  with_server(() => {
+    uma = hire("Uma", :supervisor)
+    expect uma.get("/accounts").json_at("items.1") == `{"id":2,"name":"Uma","role":"supervisor"}`
+    expect uma.post("/accounts", `{"name":"Uma","role":"admin"}`).status() == 403
+    expect uma.post("/accounts/2/token", "").status() == 403
+    expect admin().post("/accounts/1/token", "").text_at("code") == "token_is_a_setting"
+    expect admin().post("/accounts/3/token", "").status() == 404
+    expect admin().post("/accounts/2/token", "").status() == 201
+    expect uma.get("/accounts").status() == 401
   })
 }
