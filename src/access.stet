@@ -6,7 +6,9 @@ import keys
 import sql { Row }
 import server/auth
 import server/http { SignedIn, Staff }
+import server/row_ids
 import server/tables
+import server/verbs { NoDatabase }
 
 // ## Callers
 
@@ -17,6 +19,18 @@ pub Role is Row
 
 pub type Person = SignedIn<Text>
 pub type Admin = Staff<Text>
+
+pub fn id_of(person: Person) -> Int { person.id.to_int() else panic("sign_in gives a row's id") }
+
+pub check Scientist { pub readonly id: Int }
+
+pub Scientist is verbs.Caller<Text> {
+  checks = ["scientist"]
+  role = Int(Role.scientist)
+  fn admit(take by: Person, _given: (), edit _tx: NoDatabase) -> Scientist {
+    Scientist { id: id_of(by) }
+  }
+}
 
 // The account that ADMIN_TOKEN signs in to, which the first migration adds.
 pub const first_admin_id = 1
@@ -47,3 +61,20 @@ Accounts is tables.Shared { name = "account" }
 
 pub fn accounts() -> sql.Rows<Accounts> { Accounts.rows().read_only() }
 pub fn accounts_to_manage(_: Admin) -> Writable<Accounts> { Accounts.rows() }
+
+pub type Trials {}
+Trials is tables.Shared { name = "trial" }
+
+pub Trials is row_ids.Table {
+  Key = Int
+  fn column() -> row_ids.Column { Trials.whole().ids_in("id") }
+}
+
+pub fn trials() -> sql.Rows<Trials> { Trials.rows().read_only() }
+pub fn trials_to_add(_: Scientist) -> Writable<Trials> { Trials.rows() }
+
+pub type Plots {}
+Plots is tables.Shared { name = "plot" }
+
+pub fn plots() -> sql.Rows<Plots> { Plots.rows().read_only() }
+pub fn plots_to_add(_: Scientist) -> Writable<Plots> { Plots.rows() }

@@ -21,5 +21,19 @@ pub Migrations is db.Schema {
         insert into account (name, role) values ('admin', 'admin')
         """,
     ),
+    db.step(
+      "create_trial",
+      """
+        create table trial (id bigserial primary key, name text not null unique);
+        create table plot (
+          trial_id bigint not null references trial,
+          label text not null,
+          row_index bigint not null,
+          column_index bigint not null,
+          variety text,
+          primary key (trial_id, label),
+          unique (trial_id, row_index, column_index))
+        """,
+    ),
   ]
 }

@@ -28,3 +28,9 @@ pub fn hire(name: Str, role: Role) -> TestClient {
   id = admin().post("/accounts", body).int_at("id")
   with_token(name, admin().post("/accounts/{id}/token", "").text_at("token"))
 }
+
+// Two rows, each with a border plot at either end:
+//
+//     A0   A1 Assam    A2 Cambod   A3 China   A4
+//     B0   B1 Cambod   B2 China    B3 Assam   B4
+pub const north_slope: Str = embed "../examples/north-slope.json"

@@ -1,0 +1,19 @@
+// Turns the faults that src/field finds into errors for the caller.
+import error { Error }
+import ./field/layout
+
+// Names the plot or the variety at fault, in the reply's "field" and at the start of its message.
+fn about(name: Str, take failure: Error) -> Error { error.with_field(failure, name) }
+
+pub fn of_layout(fault: layout.Fault) -> Error {
+  match fault {
+    :empty_row => error.bad_request("A row has no plots.", code: "empty_row")
+    :too_many_plots =>
+      error.bad_request("A trial has at most {layout.max_plots} plots.", code: "too_many_plots")
+    :nothing_to_weigh => error.bad_request("No plot has a variety.", code: "nothing_to_weigh")
+    :repeated_plot(label) =>
+      about(label, error.bad_request("labels two plots", code: "repeated_plot"))
+    :variety_spelled_twice(name) =>
+      about(name, error.bad_request("is also spelled another way", code: "variety_spelled_twice"))
+  }
+}

@@ -1,0 +1,32 @@
+import keys
+import server/scenarios
+import ./estate { hire, north_slope, test_keys, with_server }
+
+with scenarios
+with Keys, keys.KeyChecks = test_keys()
+
+test "a scientist lays out a trial, and a recorder reads it" {
+  with_server(() => {
+    (sita, ravi) = (hire("Sita", :scientist), hire("Ravi", :recorder))
+    expect ravi.post("/trials", north_slope).status() == 403
+
+    added = sita.post("/trials", north_slope)
+    expect added.status() == 201 and added.int_at("rows.size") == 2
+    expect added.json_at("rows.0.0") == `{"label":"A0","variety":null}`
+    expect added.json_at("rows.1.1") == `{"label":"B1","variety":"Cambod"}`
+    expect ravi.get("/trials/1").body == added.body
+    expect ravi.get("/trials").json_at("items") == `[{"id":1,"name":"North slope"}]`
+    expect ravi.get("/trials/2").status() == 404
+    expect sita.post("/trials", north_slope).text_at("code") == "name_taken"
+  })
+}
+
+test "a faulty layout is refused, and the reply names the plot" {
+  with_server(() => {
+    sita = hire("Sita", :scientist)
+    refused = sita.post("/trials", `{"name":"x","rows":[[{"label":"A"},{"label":"A"}]]}`)
+    expect refused.status() == 400 and refused.text_at("code") == "repeated_plot"
+    expect refused.text_at("error") == "A: labels two plots"
+    expect sita.get("/trials").int_at("items.size") == 0
+  })
+}
