@@ -78,3 +78,21 @@ Plots is tables.Shared { name = "plot" }
 
 pub fn plots() -> sql.Rows<Plots> { Plots.rows().read_only() }
 pub fn plots_to_add(_: Scientist) -> Writable<Plots> { Plots.rows() }
+
+pub type Harvests {}
+Harvests is tables.Shared { name = "harvest" }
+
+pub Harvests is row_ids.Table {
+  Key = Int
+  fn column() -> row_ids.Column { Harvests.whole().ids_in("id") }
+}
+
+pub fn harvests() -> sql.Rows<Harvests> { Harvests.rows().read_only() }
+pub fn harvests_to_add(_: Person) -> Writable<Harvests> { Harvests.rows() }
+
+// The plots of each harvest's route.
+pub type Visits {}
+Visits is tables.Shared { name = "visit" }
+
+pub fn visits() -> sql.Rows<Visits> { Visits.rows().read_only() }
+pub fn visits_to_add(_: Person) -> Writable<Visits> { Visits.rows() }

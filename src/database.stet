@@ -35,5 +35,25 @@ pub Migrations is db.Schema {
           unique (trial_id, row_index, column_index))
         """,
     ),
+    db.step(
+      "create_harvest",
+      """
+        create table harvest (
+          id bigserial primary key,
+          trial_id bigint not null references trial,
+          day date not null,
+          unique (trial_id, day),
+          unique (trial_id, id));
+        create table visit (
+          harvest_id bigint not null,
+          trial_id bigint not null,
+          position bigint not null,
+          plot text not null,
+          primary key (harvest_id, plot),
+          unique (harvest_id, position),
+          foreign key (trial_id, harvest_id) references harvest (trial_id, id),
+          foreign key (trial_id, plot) references plot)
+        """,
+    ),
   ]
 }

@@ -1,6 +1,7 @@
 // Turns the faults that src/field finds into errors for the caller.
 import error { Error }
 import ./field/layout
+import ./field/walk
 
 // Names the plot or the variety at fault, in the reply's "field" and at the start of its message.
 fn about(name: Str, take failure: Error) -> Error { error.with_field(failure, name) }
@@ -15,5 +16,16 @@ pub fn of_layout(fault: layout.Fault) -> Error {
       about(label, error.bad_request("labels two plots", code: "repeated_plot"))
     :variety_spelled_twice(name) =>
       about(name, error.bad_request("is also spelled another way", code: "variety_spelled_twice"))
+  }
+}
+
+pub fn of_walk(fault: walk.Fault) -> Error {
+  match fault {
+    :unknown_plot(label) =>
+      about(label, error.bad_request("isn't in this trial", code: "unknown_plot"))
+    :visited_twice(label) =>
+      about(label, error.bad_request("is listed twice", code: "visited_twice"))
+    :nothing_to_weigh =>
+      error.bad_request("The route has no plot to weigh.", code: "nothing_to_weigh")
   }
 }

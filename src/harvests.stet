@@ -1,0 +1,96 @@
+// A harvest is one day's plucking of one trial, with the route that the recorder walked.
+import error
+import json { Json }
+import sql { Row }
+import time { Date }
+import server/db { Page, Tx }
+import server/http { Created }
+import server/owned { Wanted }
+import server/row_ids { Id }
+import server/verbs { Verbs }
+import ./access { Harvests, Person, Trials }
+import ./field/layout { Plot }
+import ./field/walk { Walk }
+import ./refusals
+import ./trials
+
+pub fn add_routes(edit router: http.Router<Text>) {
+  router.read("GET /harvests", list_harvests)
+  router.query("GET /harvests/:id", show_harvest)
+  router.change("POST /trials/:trial_id/harvests", open_harvest)
+}
+
+pub data Harvest { id: Id<Harvests>, trial_id: Id<Trials>, day: Date }
+Harvest is Json
+Harvest is Row
+
+// Fails with 404 if there's no such harvest.
+pub fn find(edit tx: Tx, id: Id<Harvests>) -> Harvest {
+  error.found(tx.find<Harvest>(access.harvests(), id))
+}
+
+fn route_of(edit tx: Tx, id: Id<Harvests>) -> List<Plot> {
+  tx.all<Plot>("""
+    select plot.label, plot.variety
+    from {access.visits()} join {access.plots()}
+      on plot.trial_id = visit.trial_id and plot.label = visit.plot
+    where visit.harvest_id = {id} order by visit.position
+    """)
+}
+
+data Filter is http.Query { trial_id: Id<Trials>? = none }
+
+fn list_harvests(_: Person, filter: Filter, paging: Wanted<100>) -> Page<Harvest> {
+  var rows = access.harvests()
+  if filter.trial_id is some(trial_id) { rows = rows.where("trial_id = {trial_id}") }
+  db.page<Harvest>(rows, "id", paging.page())
+}
+
+data Details is Json { id: Id<Harvests>, trial_id: Id<Trials>, day: Date, route: List<Plot> }
+Details is row_ids.Searchable { skip route }
+
+fn show_harvest(_: Person, edit tx: Tx, id: Id<Harvests>) -> Details {
+  details(edit tx, find(edit tx, id))
+}
+
+fn details(edit tx: Tx, harvest: Harvest) -> Details {
+  Harvest { id, trial_id, day } = harvest
+  Details { id, trial_id, day, route: route_of(edit tx, id) }
+}
+
+data NewHarvest is Json { day: Date, route: Walk }
+
+fn open_harvest(
+  person: Person,
+  edit tx: Tx,
+  trial_id: Id<Trials>,
+  new: NewHarvest,
+) -> Created<Details> {
+  route = plan_route(edit tx, trial_id, new.route)
+  harvest = tx.execute_one<Harvest>("""
+    insert into {access.harvests_to_add(person)} (trial_id, day) values ({trial_id}, {new.day})
+    on conflict (trial_id, day) do nothing returning *
+    """)
+    else fail error.conflict("This trial already has a harvest on that day.", code: "day_taken")
+
+  _ = tx.insert_all(access.visits_to_add(person), visits(harvest, route))
+  Created(details(edit tx, harvest))
+}
+
+fn plan_route(edit tx: Tx, trial_id: Id<Trials>, planned: Walk) -> List<Plot> {
+  rows = trials.layout_of(edit tx, trial_id)
+  planned.route(rows) catch fault { fail refusals.of_walk(fault) }
+}
+
+data Visit is Row { harvest_id: Id<Harvests>, trial_id: Id<Trials>, position: Int, plot: Text }
+
+fn visits(harvest: Harvest, route: [Plot]) -> List<Visit> {
+  List.filled_by(route.size, position => {
+    Visit {
+      harvest_id: harvest.id,
+      trial_id: harvest.trial_id,
+      position,
+      plot: route[position].label,
+    }
+  })
+}
