@@ -96,3 +96,21 @@ Visits is tables.Shared { name = "visit" }
 
 pub fn visits() -> sql.Rows<Visits> { Visits.rows().read_only() }
 pub fn visits_to_add(_: Person) -> Writable<Visits> { Visits.rows() }
+
+pub type Weighings {}
+Weighings is tables.Shared { name = "weighing" }
+
+pub Weighings is row_ids.Table {
+  Key = Int
+  fn column() -> row_ids.Column { Weighings.whole().ids_in("id") }
+}
+
+pub fn weighings() -> sql.Rows<Weighings> { Weighings.rows().read_only() }
+pub fn weighings_to_add(_: Person) -> Writable<Weighings> { Weighings.rows() }
+
+// Which plot each weighing counts for.
+pub type Attachments {}
+Attachments is tables.Shared { name = "attachment" }
+
+pub fn attachments() -> sql.Rows<Attachments> { Attachments.rows().read_only() }
+pub fn attachments_to_add(_: Person) -> Writable<Attachments> { Attachments.rows() }

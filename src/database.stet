@@ -1,5 +1,6 @@
 // The tables, and the rules that the database keeps whichever route writes to it.
 import server/db
+import server/db_rules
 import server/idempotency_sql
 
 pub type Migrations {}
@@ -53,6 +54,37 @@ pub Migrations is db.Schema {
           unique (harvest_id, position),
           foreign key (trial_id, harvest_id) references harvest (trial_id, id),
           foreign key (trial_id, plot) references plot)
+        """,
+    ),
+    db.step(
+      "create_weighing",
+      """
+        create table weighing (
+          id bigserial primary key,
+          harvest_id bigint not null references harvest,
+          grams bigint not null check (grams between 0 and 10000000),
+          recorded_plot text not null,
+          recorded_by bigint not null references account,
+          recorded_at timestamptz not null default now(),
+          unique (harvest_id, id));
+        create table attachment (
+          weighing_id bigint primary key,
+          harvest_id bigint not null,
+          plot text not null,
+          constraint one_weight_per_plot unique (harvest_id, plot),
+          foreign key (harvest_id, weighing_id) references weighing (harvest_id, id),
+          foreign key (harvest_id, plot) references visit deferrable initially deferred)
+        """,
+    ),
+    db_rules.on_update("weighing_is_final", "weighing", "false"),
+    db_rules.on_delete("weighing_is_kept", "weighing", "false"),
+    db_rules.on_insert(
+      "border_has_no_weight",
+      "attachment",
+      """
+        exists (
+          select 1 from harvest join plot on plot.trial_id = harvest.trial_id
+          where harvest.id = new.harvest_id and plot.label = new.plot and plot.variety is not null)
         """,
     ),
   ]

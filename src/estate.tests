@@ -2,7 +2,7 @@
 import json
 import keys { FakeKeys }
 import server/db { Schema }
-import server/scenarios { TestClient, as_user }
+import server/scenarios { Reply, TestClient, as_user }
 import server/test_db
 import ./access { Role }
 import ./database
@@ -55,4 +55,8 @@ pub fn Team.with_harvest() -> Team {
 pub fn Team.route(self, harvest_id: Int) -> Text {
   reply = @ravi.get("/harvests/{harvest_id}")
   List.filled_by(reply.int_at("route.size"), i => reply.text_at("route.{i}.label")).join(" ")
+}
+
+pub fn Team.weigh(self, plot: Str, grams: Int) -> Reply {
+  @ravi.post("/harvests/1/weighings", json.object().put("plot", plot).put("grams", grams).finish())
 }

@@ -29,13 +29,20 @@ pub fn find(edit tx: Tx, id: Id<Harvests>) -> Harvest {
   error.found(tx.find<Harvest>(access.harvests(), id))
 }
 
-fn route_of(edit tx: Tx, id: Id<Harvests>) -> List<Plot> {
-  tx.all<Plot>("""
-    select plot.label, plot.variety
+pub data VisitedPlot { position: Int, plot: Plot }
+pub VisitedPlot is Row
+
+pub fn plots_visited(id: Id<Harvests>) -> sql.Rows<VisitedPlot> {
+  """
+    select visit.position, plot.label, plot.variety
     from {access.visits()} join {access.plots()}
       on plot.trial_id = visit.trial_id and plot.label = visit.plot
-    where visit.harvest_id = {id} order by visit.position
-    """)
+    where visit.harvest_id = {id}
+    """
+}
+
+fn route_of(edit tx: Tx, id: Id<Harvests>) -> List<Plot> {
+  tx.all<Plot>("select * from {plots_visited(id)} order by position")
 }
 
 data Filter is http.Query { trial_id: Id<Trials>? = none }

@@ -11,6 +11,7 @@ import server/http
 import ./access { Role }
 import ./accounts
 import ./database
+import ./weighings
 import ./harvests
 import ./trials
 
@@ -18,6 +19,7 @@ fn add_routes(edit router: http.Router<Text>) {
   accounts.add_routes(edit router)
   trials.add_routes(edit router)
   harvests.add_routes(edit router)
+  weighings.add_routes(edit router)
   router.health("/healthz", () => true)
 }
 

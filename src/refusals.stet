@@ -29,3 +29,15 @@ pub fn of_walk(fault: walk.Fault) -> Error {
       error.bad_request("The route has no plot to weigh.", code: "nothing_to_weigh")
   }
 }
+
+pub fn not_on_route(label: Str) -> Error {
+  about(label, error.bad_request("isn't on this harvest's route", code: "not_on_route"))
+}
+
+pub fn border_plot(label: Str) -> Error {
+  about(label, error.bad_request("is a border plot, which isn't weighed", code: "border_plot"))
+}
+
+pub fn plot_taken(label: Str) -> Error {
+  about(label, error.conflict("already has a weight in this harvest", code: "plot_taken"))
+}

@@ -1,0 +1,34 @@
+// No route sends these statements. They show that the database would refuse one that did.
+import keys
+import sql
+import server/scenarios
+import server/test_db
+import ./estate { Team, test_keys, with_server }
+
+with scenarios
+with Keys, keys.KeyChecks = test_keys()
+
+// Returns why the database refused the statement.
+fn refusal(statement: Sql) -> Text {
+  with db.Pool = db.new_pool(), db.Db = test_db.of_scene() {
+    _ = db.execute(db.unchecked(statement)) catch e {
+      if e.cause is :duplicate(name) | :foreign_key(name) | :constraint(name) { return name }
+      return "{e}"
+    }
+  }
+
+  "allowed"
+}
+
+test "the database keeps every weighing, and one weight to a plot" {
+  with_server(() => {
+    team = Team.with_harvest()
+    for plot in ["A1", "A2"] { expect team.weigh(plot, 100).status() == 201 }
+
+    expect refusal("update weighing set grams = 1").contains("weighing_is_final")
+    expect refusal("update attachment set plot = 'A1'").contains("one_weight_per_plot")
+    expect refusal("delete from attachment") == "allowed"
+    expect refusal("insert into attachment values (1, 1, 'A0')").contains("border_has_no_weight")
+    expect refusal("delete from weighing").contains("weighing_is_kept")
+  })
+}

@@ -1,0 +1,89 @@
+// A weighing is what the scale read, and its row is never changed or deleted. Which plot it counts
+// for is a row of another table, its attachment, and that's all that a correction replaces.
+import error
+import json { Json }
+import sql { Row }
+import server/db { Page, Tx }
+import server/http { Created }
+import server/owned { Wanted }
+import server/row
+import server/row_ids { Id }
+import server/verbs { Verbs }
+import ./access { Harvests, Person, Weighings }
+import ./field/layout { Plot }
+import ./field/sheet { Grams }
+import ./harvests
+import ./refusals
+import ./words { Name }
+
+pub fn add_routes(edit router: http.Router<Text>) {
+  router.query("GET /weighings", list_weighings)
+  router.query("GET /weighings/:id", show_weighing)
+  router.change("POST /harvests/:harvest_id/weighings", weigh)
+}
+
+data Weighing {
+  id: Id<Weighings>,
+  harvest_id: Id<Harvests>,
+  grams: Grams,
+  plot: Text?,
+  variety: Text?,
+  recorded_plot: Text,
+  recorded_by: Int,
+  recorded_at: Moment,
+}
+
+Weighing is Json { writes_null = true }
+Weighing is Row
+
+fn with_plots() -> sql.Rows<Weighing> {
+  """
+    select weighing.id, weighing.harvest_id, weighing.grams, attachment.plot, plot.variety,
+      weighing.recorded_plot, weighing.recorded_by, weighing.recorded_at
+    from {access.weighings()}
+      join {access.harvests()} on harvest.id = weighing.harvest_id
+      left join {access.attachments()} on attachment.weighing_id = weighing.id
+      left join {access.plots()} on plot.trial_id = harvest.trial_id and plot.label = attachment.plot
+    """
+}
+
+fn find(edit tx: Tx, id: Id<Weighings>) -> Weighing {
+  error.found(tx.find<Weighing>(with_plots(), id))
+}
+
+fn show_weighing(_: Person, edit tx: Tx, id: Id<Weighings>) -> Weighing { find(edit tx, id) }
+
+data Filter is http.Query { harvest_id: Id<Harvests>? = none, plot: Name? = none }
+
+fn list_weighings(_: Person, edit tx: Tx, filter: Filter, paging: Wanted<100>) -> Page<Weighing> {
+  var rows = with_plots()
+  if filter.harvest_id is some(harvest_id) { rows = rows.where("harvest_id = {harvest_id}") }
+  if filter.plot is some(plot) { rows = rows.where("plot = {plot}") }
+  tx.page<Weighing>(rows, "id", paging.page())
+}
+
+data NewWeighing is Json { plot: Name, grams: Grams }
+
+fn weigh(
+  person: Person,
+  edit tx: Tx,
+  harvest_id: Id<Harvests>,
+  new: NewWeighing,
+) -> Created<Weighing> {
+  harvest = harvests.find(edit tx, harvest_id)
+  plot = tx.one<Plot>("select * from {harvests.plots_visited(harvest.id)} where label = {new.plot}")
+    else fail refusals.not_on_route(new.plot)
+  if plot.variety is none { fail refusals.border_plot(new.plot) }
+
+  id = row.required(tx.execute_one<Id<Weighings>>("""
+    insert into {access.weighings_to_add(person)} (harvest_id, grams, recorded_plot, recorded_by)
+    values ({harvest_id}, {new.grams}, {new.plot}, {access.id_of(person)}) returning id
+    """))
+  attached = tx.execute_and_count("""
+    insert into {access.attachments_to_add(person)} (weighing_id, harvest_id, plot)
+    values ({id}, {harvest_id}, {new.plot}) on conflict (harvest_id, plot) do nothing
+    """)
+  if attached == 0 { fail refusals.plot_taken(new.plot) }
+
+  Created(find(edit tx, id))
+}
