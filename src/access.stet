@@ -114,3 +114,15 @@ Attachments is tables.Shared { name = "attachment" }
 
 pub fn attachments() -> sql.Rows<Attachments> { Attachments.rows().read_only() }
 pub fn attachments_to_add(_: Person) -> Writable<Attachments> { Attachments.rows() }
+
+pub type Samples {}
+Samples is tables.Shared { name = "sample" }
+
+pub fn samples() -> sql.Rows<Samples> { Samples.rows().read_only() }
+pub fn samples_to_add(_: Person) -> Writable<Samples> { Samples.rows() }
+
+pub type Notes {}
+Notes is tables.Shared { name = "note" }
+
+pub fn notes() -> sql.Rows<Notes> { Notes.rows().read_only() }
+pub fn notes_to_add(_: Person) -> Writable<Notes> { Notes.rows() }

@@ -87,5 +87,21 @@ pub Migrations is db.Schema {
           where harvest.id = new.harvest_id and plot.label = new.plot and plot.variety is not null)
         """,
     ),
+    db.step(
+      "create_sample_and_note",
+      """
+        create table sample (code text primary key, weighing_id bigint not null references weighing);
+        create index sample_by_weighing on sample (weighing_id);
+        create table note (
+          id bigserial primary key,
+          weighing_id bigint not null references weighing,
+          text text not null);
+        create index note_by_weighing on note (weighing_id)
+        """,
+    ),
+    db_rules.on_update("sample_is_final", "sample", "false"),
+    db_rules.on_delete("sample_is_kept", "sample", "false"),
+    db_rules.on_update("note_is_final", "note", "false"),
+    db_rules.on_delete("note_is_kept", "note", "false"),
   ]
 }

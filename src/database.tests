@@ -32,3 +32,17 @@ test "the database keeps every weighing, and one weight to a plot" {
     expect refusal("delete from weighing").contains("weighing_is_kept")
   })
 }
+
+test "the database keeps each sample and note with its weighing" {
+  with_server(() => {
+    team = Team.with_harvest()
+    for plot in ["A1", "A2"] { expect team.weigh(plot, 100).status() == 201 }
+    expect team.ravi.post("/weighings/1/samples", `{"code":"L-7"}`).status() == 201
+    expect team.ravi.post("/weighings/1/notes", `{"text":"wet"}`).status() == 201
+
+    expect refusal("update sample set weighing_id = 2").contains("sample_is_final")
+    expect refusal("delete from sample").contains("sample_is_kept")
+    expect refusal("update note set weighing_id = 2").contains("note_is_final")
+    expect refusal("delete from note").contains("note_is_kept")
+  })
+}

@@ -11,6 +11,7 @@ import server/http
 import ./access { Role }
 import ./accounts
 import ./database
+import ./annotations
 import ./weighings
 import ./harvests
 import ./trials
@@ -20,6 +21,7 @@ fn add_routes(edit router: http.Router<Text>) {
   trials.add_routes(edit router)
   harvests.add_routes(edit router)
   weighings.add_routes(edit router)
+  annotations.add_routes(edit router)
   router.health("/healthz", () => true)
 }
 

@@ -22,24 +22,32 @@ pub fn add_routes(edit router: http.Router<Text>) {
   router.change("POST /harvests/:harvest_id/weighings", weigh)
 }
 
-data Weighing {
+pub data Weighing {
   id: Id<Weighings>,
   harvest_id: Id<Harvests>,
   grams: Grams,
   plot: Text?,
   variety: Text?,
+  samples: List<Text>,
+  notes: List<Text>,
   recorded_plot: Text,
   recorded_by: Int,
   recorded_at: Moment,
 }
 
-Weighing is Json { writes_null = true }
-Weighing is Row
+pub Weighing is Json { writes_null = true }
+pub Weighing is Row
 
-fn with_plots() -> sql.Rows<Weighing> {
+fn in_full() -> sql.Rows<Weighing> {
   """
     select weighing.id, weighing.harvest_id, weighing.grams, attachment.plot, plot.variety,
-      weighing.recorded_plot, weighing.recorded_by, weighing.recorded_at
+      weighing.recorded_plot, weighing.recorded_by, weighing.recorded_at,
+      array(
+        select sample.code from {access.samples()}
+        where sample.weighing_id = weighing.id order by sample.code) as samples,
+      array(
+        select note.text from {access.notes()}
+        where note.weighing_id = weighing.id order by note.id) as notes
     from {access.weighings()}
       join {access.harvests()} on harvest.id = weighing.harvest_id
       left join {access.attachments()} on attachment.weighing_id = weighing.id
@@ -47,18 +55,29 @@ fn with_plots() -> sql.Rows<Weighing> {
     """
 }
 
-fn find(edit tx: Tx, id: Id<Weighings>) -> Weighing {
-  error.found(tx.find<Weighing>(with_plots(), id))
+// Fails with 404 if there's no such weighing.
+pub fn find(edit tx: Tx, id: Id<Weighings>) -> Weighing {
+  error.found(tx.find<Weighing>(in_full(), id))
 }
 
 fn show_weighing(_: Person, edit tx: Tx, id: Id<Weighings>) -> Weighing { find(edit tx, id) }
 
-data Filter is http.Query { harvest_id: Id<Harvests>? = none, plot: Name? = none }
+data Filter is http.Query {
+  harvest_id: Id<Harvests>? = none,
+  plot: Name? = none,
+  sample: Name? = none,
+}
 
 fn list_weighings(_: Person, edit tx: Tx, filter: Filter, paging: Wanted<100>) -> Page<Weighing> {
-  var rows = with_plots()
+  var rows = in_full()
   if filter.harvest_id is some(harvest_id) { rows = rows.where("harvest_id = {harvest_id}") }
   if filter.plot is some(plot) { rows = rows.where("plot = {plot}") }
+  if filter.sample is some(code) {
+    rows = rows.where(
+      "id in (select sample.weighing_id from {access.samples()} where sample.code = {code})"
+    )
+  }
+
   tx.page<Weighing>(rows, "id", paging.page())
 }
 

@@ -5,3 +5,8 @@ import unicode
 pub type Name = Text
   where 1 <= it.char_count() <= 80 and unicode.trim(it) == it,
     "must have 1 to 80 characters, with no space at either end"
+
+// A note, or the reason for a decision.
+pub type Remark = Text
+  where it.char_count() <= 1000 and not unicode.trim(it).is_empty(),
+    "must have up to 1,000 characters, and can't be blank"
