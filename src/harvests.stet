@@ -10,6 +10,7 @@ import server/row_ids { Id }
 import server/verbs { Verbs }
 import ./access { Harvests, Person, Trials }
 import ./field/layout { Plot }
+import ./field/sheet { Grams, Sheet, Totals, Weight }
 import ./field/walk { Walk }
 import ./refusals
 import ./trials
@@ -41,8 +42,33 @@ pub fn plots_visited(id: Id<Harvests>) -> sql.Rows<VisitedPlot> {
     """
 }
 
-fn route_of(edit tx: Tx, id: Id<Harvests>) -> List<Plot> {
+pub fn route_of(edit tx: Tx, id: Id<Harvests>) -> List<Plot> {
   tx.all<Plot>("select * from {plots_visited(id)} order by position")
+}
+
+data SavedWeight is Row { id: Int, grams: Grams, plot: Text? }
+
+// Lays the harvest's weights along its route.
+pub fn sheet_of(edit tx: Tx, id: Id<Harvests>, route: [Plot]) -> Sheet {
+  stops = sheet.stops_along(route)
+  var positions = Map<Text, Size>()
+  for position, stop in stops { positions[stop.label] = position }
+
+  saved = tx.all<SavedWeight>("""
+    select weighing.id, weighing.grams, attachment.plot
+    from {access.weighings()} left join {access.attachments()}
+      on attachment.harvest_id = weighing.harvest_id and attachment.weighing_id = weighing.id
+    where weighing.harvest_id = {id} order by weighing.id
+    """)
+  weights = saved.map(weight => Weight {
+    id: weight.id,
+    grams: weight.grams,
+    stop: weight.plot.map(
+      label => positions.get(label) else panic("weights are only attached to stops")
+    ),
+  })
+
+  Sheet { stops, weights }
 }
 
 data Filter is http.Query { trial_id: Id<Trials>? = none }
@@ -53,8 +79,18 @@ fn list_harvests(_: Person, filter: Filter, paging: Wanted<100>) -> Page<Harvest
   db.page<Harvest>(rows, "id", paging.page())
 }
 
-data Details is Json { id: Id<Harvests>, trial_id: Id<Trials>, day: Date, route: List<Plot> }
-Details is row_ids.Searchable { skip route }
+data Details is Json {
+  id: Id<Harvests>,
+  trial_id: Id<Trials>,
+  day: Date,
+  route: List<Plot>,
+  totals: Totals,
+}
+
+Details is row_ids.Searchable {
+  skip route
+  skip totals
+}
 
 fn show_harvest(_: Person, edit tx: Tx, id: Id<Harvests>) -> Details {
   details(edit tx, find(edit tx, id))
@@ -62,7 +98,9 @@ fn show_harvest(_: Person, edit tx: Tx, id: Id<Harvests>) -> Details {
 
 fn details(edit tx: Tx, harvest: Harvest) -> Details {
   Harvest { id, trial_id, day } = harvest
-  Details { id, trial_id, day, route: route_of(edit tx, id) }
+  route = route_of(edit tx, id)
+  totals = sheet_of(edit tx, id, route).totals()
+  Details { id, trial_id, day, route, totals }
 }
 
 data NewHarvest is Json { day: Date, route: Walk }

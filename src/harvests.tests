@@ -33,3 +33,21 @@ test "a harvest needs a trial, a free day and a route through the trial's plots"
       == "visited_twice"
   })
 }
+
+test "a harvest's totals count its own weights, by variety" {
+  with_server(() => {
+    team = Team.with_harvest()
+    for (plot, grams) in [("A1", 100), ("A2", 20), ("B3", 3)] {
+      expect team.weigh(plot, grams).status() == 201
+    }
+
+    next_week = `{"day":"2027-03-08","route":{"kind":"listed","plots":["A1"]}}`
+    expect team.ravi.post("/trials/1/harvests", next_week).status() == 201
+    expect team.ravi.post("/harvests/2/weighings", `{"plot":"A1","grams":4000}`).status() == 201
+
+    harvest = team.uma.get("/harvests/1")
+    expect harvest.json_at("totals.varieties.Assam") == `{"weights":2,"grams":103}`
+    expect harvest.json_at("totals.varieties.Cambod") == `{"weights":1,"grams":20}`
+    expect harvest.json_at("totals.varieties.China") == `{"weights":0,"grams":0}`
+  })
+}

@@ -1,4 +1,65 @@
 // One harvest's weights, and the plots that they're attached to.
+import json { Json }
+import ./layout { Plot }
 
 // Up to ten tonnes, which is far more than a plot yields.
 pub type Grams = Int where 0 <= it <= 10_000_000
+
+// A plot where the recorder stops to weigh.
+pub data Stop { label: Text, variety: Text }
+
+// `stop` is a position among the sheet's stops, or none for a weight that's on no plot.
+pub data Weight { id: Int, grams: Grams, stop: Size? }
+
+// Border plots aren't stops, so whatever moves along `stops` passes over them.
+pub data Sheet { stops: List<Stop>, weights: List<Weight> }
+  where every weight in weights {
+    if weight.stop is some(stop) { stop < stops.size }
+  }
+
+pub fn stops_along(route: [Plot]) -> List<Stop> {
+  route.filter_map(plot => Stop { label: plot.label, variety: try plot.variety })
+}
+
+// The count is there because a correction can leave a variety with one plot fewer.
+pub data Total { weights: Int = 0, grams: Int = 0 }
+
+pub data Totals { varieties: Map<Text, Total>, off_plots: Total }
+pub Totals is Json
+
+spec fn Sheet.is_of(self, weight: Weight, variety: Text) -> Bool {
+  weight.stop is some(at) and @stops.get(at) is some(stop) and stop.variety == variety
+}
+
+pub fn Sheet.totals(self) -> Totals {
+  claim every stop in @stops { result.varieties.has(stop.variety) }
+  claim every variety, total in result.varieties {
+    total.grams == @weights.sum(weight => if @is_of(weight, variety) { weight.grams } else { 0 })
+      and total.weights == @weights.count(weight => @is_of(weight, variety))
+  }
+
+  // No gram is left out or counted twice.
+  claim result.varieties.values().sum(total => total.grams) + result.off_plots.grams
+    == @weights.sum(weight => weight.grams)
+
+  var varieties = Map<Text, Total>(), off_plots = Total {}
+  for stop in @stops { varieties[stop.variety] = Total {} }
+  prove every _, total in varieties { total.grams == 0 }
+  for at, weight in @weights {
+    invariant varieties.values().sum(total => total.grams) + off_plots.grams
+      == @weights[..at].sum(earlier => earlier.grams)
+
+    if weight.stop is some(stop) {
+      varieties.get_or_insert(@stops[stop].variety, Total {}).add(weight.grams)
+    } else {
+      off_plots.add(weight.grams)
+    }
+  }
+
+  Totals { varieties, off_plots }
+}
+
+fn Total.add(edit self, grams: Grams) {
+  @weights += 1
+  @grams += grams
+}
