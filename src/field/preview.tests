@@ -1,0 +1,35 @@
+import ./sheet { Stop }
+import ./slip { Reversal, Shift }
+
+fn weighed() -> Sheet {
+  plots = [("a", "Assam"), ("b", "China"), ("c", "Assam")]
+  Sheet {
+    stops: plots.map(((label, variety)) => Stop { label, variety }),
+    weights: [
+      Weight { id: 7, grams: 100, stop: 0 },
+      Weight { id: 8, grams: 20, stop: 1 },
+      Weight { id: 9, grams: 3, stop: 2 },
+    ],
+  }
+}
+
+test "a preview has each move, and each variety's total before and after" {
+  preview = Preview.of(:shift(Shift { from: "b", to: none, by: 1 }), weighed())
+  expect preview.moves == [
+    Move { weighing_id: 8, from_plot: "b", to_plot: "c" },
+    Move { weighing_id: 9, from_plot: "c", to_plot: none },
+  ]
+  expect preview.totals.varieties.get("Assam") == Change {
+    before: Total { weights: 2, grams: 103 },
+    after: Total { weights: 2, grams: 120 },
+    change_grams: 17,
+  }
+
+  expect preview.totals.varieties.get("China")?.after == Total {}
+  expect preview.totals.off_plots.change_grams == 3
+}
+
+test "a weight that stays put isn't listed" {
+  preview = Preview.of(:reverse(Reversal { from: "a", to: "c" }), weighed())
+  expect preview.moves.map(move => move.weighing_id) == [7, 9]
+}
