@@ -126,3 +126,21 @@ Notes is tables.Shared { name = "note" }
 
 pub fn notes() -> sql.Rows<Notes> { Notes.rows().read_only() }
 pub fn notes_to_add(_: Person) -> Writable<Notes> { Notes.rows() }
+
+pub type Corrections {}
+Corrections is tables.Shared { name = "correction" }
+
+pub Corrections is row_ids.Table {
+  Key = Int
+  fn column() -> row_ids.Column { Corrections.whole().ids_in("id") }
+}
+
+pub fn corrections() -> sql.Rows<Corrections> { Corrections.rows().read_only() }
+pub fn corrections_to_add(_: Scientist) -> Writable<Corrections> { Corrections.rows() }
+
+// What each correction's preview said it would move.
+pub type Moves {}
+Moves is tables.Shared { name = "move" }
+
+pub fn moves() -> sql.Rows<Moves> { Moves.rows().read_only() }
+pub fn moves_to_add(_: Scientist) -> Writable<Moves> { Moves.rows() }

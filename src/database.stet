@@ -103,5 +103,27 @@ pub Migrations is db.Schema {
     db_rules.on_delete("sample_is_kept", "sample", "false"),
     db_rules.on_update("note_is_final", "note", "false"),
     db_rules.on_delete("note_is_kept", "note", "false"),
+    db.step(
+      "create_correction",
+      """
+        create table correction (
+          id bigserial primary key,
+          harvest_id bigint not null references harvest,
+          slip text not null,
+          reason text not null,
+          totals text not null,
+          status text not null default 'pending',
+          proposed_by bigint not null references account,
+          proposed_at timestamptz not null default now());
+        create index correction_by_harvest on correction (harvest_id, id);
+        create table move (
+          correction_id bigint not null references correction,
+          weighing_id bigint not null references weighing,
+          from_plot text,
+          to_plot text,
+          primary key (correction_id, weighing_id));
+        create index move_by_weighing on move (weighing_id)
+        """,
+    ),
   ]
 }

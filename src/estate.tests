@@ -60,3 +60,29 @@ pub fn Team.route(self, harvest_id: Int) -> Text {
 pub fn Team.weigh(self, plot: Str, grams: Int) -> Reply {
   @ravi.post("/harvests/1/weighings", json.object().put("plot", plot).put("grams", grams).finish())
 }
+
+pub const walking_order: List<Text> = ["A1", "A2", "A3", "B3", "B2", "B1"]
+
+// Also records these weights from the start of the route, as weighings 1, 2 and so on.
+pub fn Team.with_weights(weights: [Int]) -> Team {
+  team = Team.with_harvest()
+  for stop, grams in weights {
+    expect team.weigh(walking_order[stop], grams).status() == 201
+  }
+
+  team
+}
+
+// Returns the plot that each weighing is on now, oldest first, with "-" for none.
+pub fn Team.plots(self) -> Text {
+  page = json.parse(@ravi.get("/weighings?harvest_id=1").body)
+  page.at("items").items().map(item => item.at("plot").opt_text() else "-").join(" ")
+}
+
+pub const skipped_a2: Str = `{"kind":"shift","from":"A2","by":1}`
+
+pub fn proposal(slip: Str) -> Text { `{"reason":"The bag tags disagree.","slip":` + slip + "}" }
+
+pub fn Team.propose(self, slip: Str) -> Reply {
+  @sita.post("/harvests/1/corrections", proposal(slip))
+}

@@ -42,15 +42,15 @@ pub fn plots_visited(id: Id<Harvests>) -> sql.Rows<VisitedPlot> {
     """
 }
 
-pub fn route_of(edit tx: Tx, id: Id<Harvests>) -> List<Plot> {
+fn route_of(edit tx: Tx, id: Id<Harvests>) -> List<Plot> {
   tx.all<Plot>("select * from {plots_visited(id)} order by position")
 }
 
 data SavedWeight is Row { id: Int, grams: Grams, plot: Text? }
 
 // Lays the harvest's weights along its route.
-pub fn sheet_of(edit tx: Tx, id: Id<Harvests>, route: [Plot]) -> Sheet {
-  stops = sheet.stops_along(route)
+pub fn sheet_of(edit tx: Tx, id: Id<Harvests>) -> Sheet {
+  stops = sheet.stops_along(route_of(edit tx, id))
   var positions = Map<Text, Size>()
   for position, stop in stops { positions[stop.label] = position }
 
@@ -99,7 +99,7 @@ fn show_harvest(_: Person, edit tx: Tx, id: Id<Harvests>) -> Details {
 fn details(edit tx: Tx, harvest: Harvest) -> Details {
   Harvest { id, trial_id, day } = harvest
   route = route_of(edit tx, id)
-  totals = sheet_of(edit tx, id, route).totals()
+  totals = sheet_of(edit tx, id).totals()
   Details { id, trial_id, day, route, totals }
 }
 

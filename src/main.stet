@@ -11,6 +11,7 @@ import server/http
 import ./access { Role }
 import ./accounts
 import ./database
+import ./corrections
 import ./annotations
 import ./weighings
 import ./harvests
@@ -22,6 +23,7 @@ fn add_routes(edit router: http.Router<Text>) {
   harvests.add_routes(edit router)
   weighings.add_routes(edit router)
   annotations.add_routes(edit router)
+  corrections.add_routes(edit router)
   router.health("/healthz", () => true)
 }
 

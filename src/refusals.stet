@@ -1,6 +1,7 @@
 // Turns the faults that src/field finds into errors for the caller.
 import error { Error }
 import ./field/layout
+import ./field/slip
 import ./field/walk
 
 // Names the plot or the variety at fault, in the reply's "field" and at the start of its message.
@@ -40,4 +41,15 @@ pub fn border_plot(label: Str) -> Error {
 
 pub fn plot_taken(label: Str) -> Error {
   about(label, error.conflict("already has a weight in this harvest", code: "plot_taken"))
+}
+
+pub fn of_slip(fault: slip.Fault) -> Error {
+  match fault {
+    :not_a_stop(label) => about(
+      label,
+      error.bad_request("is a border plot, or isn't on this harvest's route", code: "not_a_stop"),
+    )
+    :backward_stretch =>
+      error.bad_request("The route reaches `to` before `from`.", code: "backward_stretch")
+  }
 }

@@ -1,0 +1,148 @@
+// A scientist proposes a correction, and anyone can read its preview. Nothing here moves a weight.
+import error
+import format
+import json { Json }
+import sql { Row }
+import server/db { Page, Tx }
+import server/http { Created }
+import server/owned { Wanted }
+import server/row
+import server/row_ids { Id }
+import server/verbs { Verbs }
+import ./access { Corrections, Harvests, Person, Scientist, Weighings }
+import ./field/preview { ChangedTotals, Move, Preview }
+import ./field/sheet { Grams }
+import ./field/slip { Slip }
+import ./harvests
+import ./refusals
+import ./words { Remark }
+
+pub fn add_routes(edit router: http.Router<Text>) {
+  router.read("GET /corrections", list_corrections)
+  router.query("GET /corrections/:id", show_correction)
+  router.change("POST /harvests/:harvest_id/corrections", propose)
+}
+
+pub type Status = pending | approved | rejected | withdrawn
+pub Status is Json
+pub Status is Row
+
+pub data Correction {
+  id: Id<Corrections>,
+  harvest_id: Id<Harvests>,
+  slip: json.AsText<Slip>,
+  reason: Text,
+  status: Status,
+  proposed_by: Int,
+  proposed_at: Moment,
+}
+
+pub Correction is Json { writes_null = true }
+pub Correction is Row
+pub Correction is row_ids.Searchable { skip slip }
+
+// Fails with 404 if there's no such correction.
+pub fn find(edit tx: Tx, id: Id<Corrections>) -> Correction {
+  error.found(tx.find<Correction>(access.corrections(), id))
+}
+
+// ## Proposing
+
+data Proposal is Json { slip: Slip, reason: Remark }
+data MoveRow is Row { correction_id: Id<Corrections>, move: Move }
+
+fn propose(
+  scientist: Scientist,
+  edit tx: Tx,
+  harvest_id: Id<Harvests>,
+  new: Proposal,
+) -> Created<Details> {
+  harvest = harvests.find(edit tx, harvest_id)
+  sheet = harvests.sheet_of(edit tx, harvest.id)
+  planned = Preview.of(new.slip, sheet) catch fault { fail refusals.of_slip(fault) }
+  if planned.moves.is_empty() {
+    fail error.conflict("That wouldn't move any weight.", code: "nothing_moves")
+  }
+
+  id = row.required(tx.execute_one<Id<Corrections>>("""
+    insert into {access.corrections_to_add(scientist)} (harvest_id, slip, reason, totals, proposed_by)
+    values ({harvest_id}, {json.AsText(new.slip)}, {new.reason}, {json.AsText(planned.totals)},
+      {scientist.id})
+    returning id
+    """))
+  moves = planned.moves.map(move => MoveRow { correction_id: id, move })
+  _ = tx.insert_all(access.moves_to_add(scientist), moves)
+  Created(details(edit tx, id))
+}
+
+// ## Reading
+
+// A move, with what travels in it.
+pub data ShownMove {
+  weighing_id: Id<Weighings>,
+  grams: Grams,
+  from_plot: Text?,
+  to_plot: Text?,
+  samples: List<Text>,
+  note_count: Int,
+}
+
+pub ShownMove is Json { writes_null = true }
+ShownMove is Row
+
+pub data Details {
+  correction: format.Flat<Correction>,
+  moves: List<ShownMove>,
+  totals: ChangedTotals,
+}
+
+pub Details is Json
+pub Details is row_ids.Searchable { skip totals }
+
+pub fn details(edit tx: Tx, id: Id<Corrections>) -> Details {
+  correction = find(edit tx, id)
+  Details {
+    correction: format.Flat(correction),
+    moves: shown_moves(edit tx, id),
+    totals: saved_totals(edit tx, id),
+  }
+}
+
+fn shown_moves(edit tx: Tx, id: Id<Corrections>) -> List<ShownMove> {
+  tx.all<ShownMove>("""
+    select move.weighing_id, weighing.grams, move.from_plot, move.to_plot,
+      array(
+        select sample.code from {access.samples()}
+        where sample.weighing_id = weighing.id order by sample.code) as samples,
+      (select count(*) from {access.notes()} where note.weighing_id = weighing.id) as note_count
+    from {access.moves()} join {access.weighings()} on weighing.id = move.weighing_id
+    where move.correction_id = {id} order by move.weighing_id
+    """)
+}
+
+fn saved_totals(edit tx: Tx, id: Id<Corrections>) -> ChangedTotals {
+  saved =
+    tx.one<json.AsText<ChangedTotals>>("select totals from {access.corrections()} where id = {id}")
+  row.required(saved).value
+}
+
+fn show_correction(_: Person, edit tx: Tx, id: Id<Corrections>) -> Details { details(edit tx, id) }
+
+data Filter is http.Query {
+  harvest_id: Id<Harvests>? = none,
+  weighing_id: Id<Weighings>? = none,
+  status: Status? = none,
+}
+
+fn list_corrections(_: Person, filter: Filter, paging: Wanted<100>) -> Page<Correction> {
+  var rows = access.corrections()
+  if filter.harvest_id is some(harvest_id) { rows = rows.where("harvest_id = {harvest_id}") }
+  if filter.status is some(status) { rows = rows.where("status = {status}") }
+  if filter.weighing_id is some(id) {
+    rows = rows.where(
+      "id in (select move.correction_id from {access.moves()} where move.weighing_id = {id})"
+    )
+  }
+
+  db.page<Correction>(rows, "id", paging.page())
+}
