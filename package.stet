@@ -7,4 +7,6 @@ limits src/main.stet
 
   // One file says which rows a statement can reach.
   only src/access may use server/tables
+  only src/decisions may use src/access.attachments_to_replace
+  only src/weighings may use src/access.attachments_to_add, src/access.weighings_to_add
   nobody may use db.unchecked

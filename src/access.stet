@@ -32,6 +32,16 @@ pub Scientist is verbs.Caller<Text> {
   }
 }
 
+pub check Supervisor { pub readonly id: Int }
+
+pub Supervisor is verbs.Caller<Text> {
+  checks = ["supervisor"]
+  role = Int(Role.supervisor)
+  fn admit(take by: Person, _given: (), edit _tx: NoDatabase) -> Supervisor {
+    Supervisor { id: id_of(by) }
+  }
+}
+
 // The account that ADMIN_TOKEN signs in to, which the first migration adds.
 pub const first_admin_id = 1
 
@@ -114,6 +124,7 @@ Attachments is tables.Shared { name = "attachment" }
 
 pub fn attachments() -> sql.Rows<Attachments> { Attachments.rows().read_only() }
 pub fn attachments_to_add(_: Person) -> Writable<Attachments> { Attachments.rows() }
+pub fn attachments_to_replace(_: Supervisor) -> Writable<Attachments> { Attachments.rows() }
 
 pub type Samples {}
 Samples is tables.Shared { name = "sample" }
@@ -137,6 +148,7 @@ pub Corrections is row_ids.Table {
 
 pub fn corrections() -> sql.Rows<Corrections> { Corrections.rows().read_only() }
 pub fn corrections_to_add(_: Scientist) -> Writable<Corrections> { Corrections.rows() }
+pub fn corrections_to_decide(_: Supervisor) -> Writable<Corrections> { Corrections.rows() }
 
 // What each correction's preview said it would move.
 pub type Moves {}

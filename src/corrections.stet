@@ -35,6 +35,8 @@ pub data Correction {
   status: Status,
   proposed_by: Int,
   proposed_at: Moment,
+  decided_by: Int?,
+  decided_at: Moment?,
 }
 
 pub Correction is Json { writes_null = true }
@@ -44,6 +46,17 @@ pub Correction is row_ids.Searchable { skip slip }
 // Fails with 404 if there's no such correction.
 pub fn find(edit tx: Tx, id: Id<Corrections>) -> Correction {
   error.found(tx.find<Correction>(access.corrections(), id))
+}
+
+// Works a pending correction out afresh. Returns none if it's stale, which means that it would no
+// longer make just the moves that were proposed.
+pub fn current_preview(edit tx: Tx, correction: Correction) -> Preview? {
+  proposed = tx.all<Move>(
+    "select * from {access.moves()} where correction_id = {correction.id} order by weighing_id"
+  )
+  sheet = harvests.sheet_of(edit tx, correction.harvest_id)
+  current = Preview.of(correction.slip.value, sheet) catch _ { return none }
+  if current.moves == proposed { current } else { none }
 }
 
 // ## Proposing
@@ -92,6 +105,7 @@ ShownMove is Row
 
 pub data Details {
   correction: format.Flat<Correction>,
+  is_stale: Bool,
   moves: List<ShownMove>,
   totals: ChangedTotals,
 }
@@ -101,10 +115,13 @@ pub Details is row_ids.Searchable { skip totals }
 
 pub fn details(edit tx: Tx, id: Id<Corrections>) -> Details {
   correction = find(edit tx, id)
+  is_pending = correction.status == :pending
+  current = if is_pending { current_preview(edit tx, correction) } else { none }
   Details {
     correction: format.Flat(correction),
+    is_stale: is_pending and current is none,
     moves: shown_moves(edit tx, id),
-    totals: saved_totals(edit tx, id),
+    totals: current?.totals else saved_totals(edit tx, id),
   }
 }
 

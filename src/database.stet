@@ -125,5 +125,15 @@ pub Migrations is db.Schema {
         create index move_by_weighing on move (weighing_id)
         """,
     ),
+    db.step(
+      "add_decision",
+      """
+        alter table correction
+          add decided_by bigint references account,
+          add decided_at timestamptz,
+          add constraint decision_is_signed check ((status = 'pending') = (decided_by is null)),
+          add constraint approved_by_another check (status <> 'approved' or decided_by <> proposed_by)
+        """,
+    ),
   ]
 }

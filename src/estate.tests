@@ -86,3 +86,5 @@ pub fn proposal(slip: Str) -> Text { `{"reason":"The bag tags disagree.","slip":
 pub fn Team.propose(self, slip: Str) -> Reply {
   @sita.post("/harvests/1/corrections", proposal(slip))
 }
+
+pub fn Team.approve(self, id: Int) -> Reply { @uma.post("/corrections/{id}/approve", "") }

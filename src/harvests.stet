@@ -48,7 +48,7 @@ fn route_of(edit tx: Tx, id: Id<Harvests>) -> List<Plot> {
 
 data SavedWeight is Row { id: Int, grams: Grams, plot: Text? }
 
-// Lays the harvest's weights along its route.
+// Lays the harvest's weights along its route. They're in the order of their ids.
 pub fn sheet_of(edit tx: Tx, id: Id<Harvests>) -> Sheet {
   stops = sheet.stops_along(route_of(edit tx, id))
   var positions = Map<Text, Size>()

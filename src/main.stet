@@ -11,6 +11,7 @@ import server/http
 import ./access { Role }
 import ./accounts
 import ./database
+import ./decisions
 import ./corrections
 import ./annotations
 import ./weighings
@@ -24,6 +25,7 @@ fn add_routes(edit router: http.Router<Text>) {
   weighings.add_routes(edit router)
   annotations.add_routes(edit router)
   corrections.add_routes(edit router)
+  decisions.add_routes(edit router)
   router.health("/healthz", () => true)
 }
 

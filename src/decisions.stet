@@ -1,0 +1,62 @@
+// A supervisor decides on a correction. This is the only module that moves weights.
+import error
+import json
+import sql { Row }
+import server/db { Tx }
+import server/http
+import server/row_ids { Id }
+import server/verbs { Verbs }
+import ./access { Corrections, Harvests, Supervisor }
+import ./corrections { Correction, Details, Status }
+import ./field/preview { Move }
+
+pub fn add_routes(edit router: http.Router<Text>) {
+  router.change("POST /corrections/:id/approve", approve)
+}
+
+fn approve(supervisor: Supervisor, edit tx: Tx, id: Id<Corrections>) -> Details {
+  correction = find_pending(edit tx, id)
+  if correction.proposed_by == supervisor.id {
+    fail error.forbidden("Someone else has to approve your correction.", code: "own_correction")
+  }
+
+  current = corrections.current_preview(edit tx, correction) else fail error.conflict(
+    "The stretch has changed since this preview. Propose it again.",
+    code: "stale",
+  )
+
+  reattach(supervisor, edit tx, correction.harvest_id, current.moves)
+  rows = access.corrections_to_decide(supervisor)
+  tx.must_change("""
+    update {rows} set status = {Status.approved}, decided_by = {supervisor.id}, decided_at = now(),
+      totals = {json.AsText(current.totals)}
+    where id = {id}
+    """)
+  corrections.details(edit tx, id)
+}
+
+fn find_pending(edit tx: Tx, id: Id<Corrections>) -> Correction {
+  correction = corrections.find(edit tx, id)
+  if correction.status != :pending {
+    fail error.conflict("This correction is already {correction.status}.", code: "already_decided")
+  }
+
+  correction
+}
+
+data Attachment is Row { weighing_id: Int, harvest_id: Id<Harvests>, plot: Text }
+
+// Every weight is lifted before any is put down, so no plot has two even for a moment.
+fn reattach(supervisor: Supervisor, edit tx: Tx, harvest_id: Id<Harvests>, moves: [Move]) {
+  attachments = access.attachments_to_replace(supervisor)
+  lifted = moves.map(move => move.weighing_id)
+  tx.execute("delete from {attachments} where weighing_id = any({lifted})")
+
+  placed = moves.filter_map(move => Attachment {
+    weighing_id: move.weighing_id,
+    harvest_id,
+    plot: try move.to_plot,
+  })
+
+  _ = tx.insert_all(attachments, placed)
+}

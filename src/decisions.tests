@@ -1,0 +1,113 @@
+import keys
+import tasks
+import server/scenarios
+import ./estate { Team, admin, proposal, skipped_a2, test_keys, with_server }
+
+with scenarios
+with Keys, keys.KeyChecks = test_keys()
+
+const swapped: Str = `{"kind":"swap","plots":["A1","A2"]}`
+
+test "an approval moves the weights as previewed, with their samples and notes" {
+  with_server(() => {
+    team = Team.with_weights([100, 200, 300, 400, 500, 600])
+    expect team.ravi.post("/weighings/3/samples", `{"code":"L-7"}`).status() == 201
+    expect team.ravi.post("/weighings/3/notes", `{"text":"wet"}`).status() == 201
+    proposed = team.propose(skipped_a2)
+
+    approved = team.approve(1)
+    expect approved.text_at("status") == "approved" and approved.int_at("decided_by") == 4
+    for part in ["moves", "totals"] { expect approved.json_at(part) == proposed.json_at(part) }
+    expect team.plots() == "A1 A3 B3 B2 B1 -"
+
+    harvest = team.uma.get("/harvests/1")
+    for total in ["varieties.Assam", "varieties.Cambod", "varieties.China", "off_plots"] {
+      expect harvest.json_at("totals.{total}") == proposed.json_at("totals.{total}.after")
+    }
+
+    found = team.sita.get("/weighings?sample=L-7")
+    expect found.text_at("items.0.plot") == "B3" and found.text_at("items.0.variety") == "Assam"
+    expect found.text_at("items.0.recorded_plot") == "A3" and found.int_at("items.0.grams") == 300
+    expect found.json_at("items.0.notes") == `["wet"]`
+
+    // The skipped plot is free to be weighed now.
+    expect team.weigh("A2", 150).status() == 201
+  })
+}
+
+test "only a supervisor approves, only once, and never their own correction" {
+  with_server(() => {
+    team = Team.with_weights([100, 200])
+    expect team.ravi.post("/harvests/1/corrections", proposal(swapped)).status() == 403
+    expect team.uma.post("/harvests/1/corrections", proposal(swapped)).status() == 201
+    expect team.sita.post("/corrections/1/approve", "").status() == 403
+    expect team.approve(1).text_at("code") == "own_correction"
+    expect team.approve(2).status() == 404
+    expect team.plots() == "A1 A2"
+
+    expect admin().post("/corrections/1/approve", "").status() == 200
+    expect admin().post("/corrections/1/approve", "").text_at("code") == "already_decided"
+    expect team.plots() == "A2 A1"
+  })
+}
+
+test "a new weight inside the stretch makes a preview stale" {
+  with_server(() => {
+    team = Team.with_weights([100, 200])
+    expect team.propose(skipped_a2).json_at("is_stale") == "false"
+    expect team.weigh("B1", 600).status() == 201
+    expect team.uma.get("/corrections/1").json_at("is_stale") == "true"
+    expect team.approve(1).text_at("code") == "stale"
+    expect team.plots() == "A1 A2 B1"
+  })
+}
+
+test "a new weight outside the stretch is counted in the totals, until they're approved" {
+  with_server(() => {
+    team = Team.with_weights([100, 200])
+    assam = "totals.varieties.Assam.after.grams"
+    expect team.propose(swapped).int_at(assam) == 200
+    expect team.weigh("B3", 5).status() == 201
+    expect team.uma.get("/corrections/1").int_at(assam) == 205
+
+    approved = team.approve(1)
+    expect approved.int_at(assam) == 205
+    expect team.weigh("B1", 5).status() == 201
+    expect team.uma.get("/corrections/1").body == approved.body
+  })
+}
+
+test "a slip that's reported twice, and approved by several at once, is repaired once" {
+  with_server(() => {
+    team = Team.with_weights([100, 200])
+    for _ in 0..2 { expect team.propose(swapped).status() == 201 }
+    statuses = tasks.map([1, 2, 1], id => team.approve(id).status())
+    expect statuses.sorted() == [200, 409, 409]
+    expect team.plots() == "A2 A1"
+  })
+}
+
+test "when an approval and a recorder race for a plot, one gets it" {
+  with_server(() => {
+    team = Team.with_weights([100, 200])
+    expect team.propose(skipped_a2).status() == 201
+    replies = tasks.map_index(2, i => if i == 0 { team.approve(1) } else { team.weigh("A3", 300) })
+    outcome = (replies[0].status(), replies[1].status(), team.plots())
+    expect outcome == (200, 409, "A1 A3") or outcome == (409, 201, "A1 A2 A3")
+  })
+}
+
+test "whatever fails, an approval moves all of its weights or none, and a retry finishes it" {
+  set_time_limit(5m)
+  with_server(() => {
+    team = Team.with_weights([100, 200, 300])
+    expect team.propose(`{"kind":"shift","from":"A1","to":"A3","by":1}`).status() == 201
+    uma = team.uma.with_header("idempotency-key", "k")
+    _ = simulate(() => uma.post("/corrections/1/approve", ""))
+
+    is_approved = team.uma.get("/corrections/1").text_at("status") == "approved"
+    expect team.plots() == if is_approved { "A2 A3 -" } else { "A1 A2 A3" }
+    expect uma.post("/corrections/1/approve", "").status() == 200
+    expect team.plots() == "A2 A3 -"
+  })
+}
