@@ -150,6 +150,10 @@ pub fn corrections() -> sql.Rows<Corrections> { Corrections.rows().read_only() }
 pub fn corrections_to_add(_: Scientist) -> Writable<Corrections> { Corrections.rows() }
 pub fn corrections_to_decide(_: Supervisor) -> Writable<Corrections> { Corrections.rows() }
 
+pub fn own_corrections(scientist: Scientist) -> Writable<Corrections> {
+  Corrections.rows().where("proposed_by = {scientist.id}")
+}
+
 // What each correction's preview said it would move.
 pub type Moves {}
 Moves is tables.Shared { name = "move" }

@@ -37,6 +37,7 @@ pub data Correction {
   proposed_at: Moment,
   decided_by: Int?,
   decided_at: Moment?,
+  rejection_reason: Text?,
 }
 
 pub Correction is Json { writes_null = true }

@@ -135,5 +135,11 @@ pub Migrations is db.Schema {
           add constraint approved_by_another check (status <> 'approved' or decided_by <> proposed_by)
         """,
     ),
+    db.step(
+      "add_rejection_reason",
+      """
+        alter table correction add rejection_reason text
+        """,
+    ),
   ]
 }

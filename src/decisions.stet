@@ -1,17 +1,21 @@
-// A supervisor decides on a correction. This is the only module that moves weights.
+// A correction is approved, rejected or withdrawn, once. This is the only module that moves
+// weights.
 import error
-import json
+import json { Json }
 import sql { Row }
 import server/db { Tx }
 import server/http
 import server/row_ids { Id }
 import server/verbs { Verbs }
-import ./access { Corrections, Harvests, Supervisor }
+import ./access { Corrections, Harvests, Scientist, Supervisor }
 import ./corrections { Correction, Details, Status }
 import ./field/preview { Move }
+import ./words { Remark }
 
 pub fn add_routes(edit router: http.Router<Text>) {
   router.change("POST /corrections/:id/approve", approve)
+  router.change("POST /corrections/:id/reject", reject)
+  router.change("POST /corrections/:id/withdraw", withdraw)
 }
 
 fn approve(supervisor: Supervisor, edit tx: Tx, id: Id<Corrections>) -> Details {
@@ -30,6 +34,37 @@ fn approve(supervisor: Supervisor, edit tx: Tx, id: Id<Corrections>) -> Details 
   tx.must_change("""
     update {rows} set status = {Status.approved}, decided_by = {supervisor.id}, decided_at = now(),
       totals = {json.AsText(current.totals)}
+    where id = {id}
+    """)
+  corrections.details(edit tx, id)
+}
+
+data Rejection is Json { reason: Remark }
+
+fn reject(
+  supervisor: Supervisor,
+  edit tx: Tx,
+  id: Id<Corrections>,
+  rejection: Rejection,
+) -> Details {
+  correction = find_pending(edit tx, id)
+  rows = access.corrections_to_decide(supervisor)
+  tx.must_change("""
+    update {rows} set status = {Status.rejected}, decided_by = {supervisor.id}, decided_at = now(),
+      rejection_reason = {rejection.reason}
+    where id = {correction.id}
+    """)
+  corrections.details(edit tx, id)
+}
+
+fn withdraw(scientist: Scientist, edit tx: Tx, id: Id<Corrections>) -> Details {
+  if find_pending(edit tx, id).proposed_by != scientist.id {
+    fail error.forbidden("Only its proposer can withdraw a correction.", code: "not_yours")
+  }
+
+  rows = access.own_corrections(scientist)
+  tx.must_change("""
+    update {rows} set status = {Status.withdrawn}, decided_by = {scientist.id}, decided_at = now()
     where id = {id}
     """)
   corrections.details(edit tx, id)

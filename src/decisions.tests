@@ -111,3 +111,33 @@ test "whatever fails, an approval moves all of its weights or none, and a retry 
     expect team.plots() == "A2 A3 -"
   })
 }
+
+test "a rejected correction moves nothing, and can't be approved later" {
+  with_server(() => {
+    team = Team.with_weights([100, 200])
+    expect team.propose(swapped).status() == 201
+    why = `{"reason":"The tags were misread."}`
+    expect team.sita.post("/corrections/1/reject", why).status() == 403
+
+    rejected = team.uma.post("/corrections/1/reject", why)
+    expect rejected.text_at("status") == "rejected"
+    expect rejected.text_at("rejection_reason") == "The tags were misread."
+    expect team.approve(1).text_at("code") == "already_decided"
+    expect team.plots() == "A1 A2"
+  })
+}
+
+test "a scientist withdraws their own correction, until it's decided" {
+  with_server(() => {
+    team = Team.with_weights([100, 200])
+    for _ in 0..2 { expect team.propose(swapped).status() == 201 }
+    expect team.uma.post("/corrections/1/withdraw", "").text_at("code") == "not_yours"
+    expect team.sita.post("/corrections/1/withdraw", "").text_at("status") == "withdrawn"
+    expect team.approve(1).text_at("code") == "already_decided"
+    expect team.plots() == "A1 A2"
+
+    expect team.approve(2).status() == 200
+    expect team.sita.post("/corrections/2/withdraw", "").text_at("code") == "already_decided"
+    expect team.uma.post("/corrections/2/reject", `{"reason":"No."}`).status() == 409
+  })
+}
