@@ -141,5 +141,17 @@ pub Migrations is db.Schema {
         alter table correction add rejection_reason text
         """,
     ),
+    db_rules.on_update("decision_is_final", "correction", "old.status = 'pending'"),
+    db_rules.on_update("attachment_is_never_edited", "attachment", "false"),
+    db_rules.on_delete(
+      "lifted_only_with_approval",
+      "attachment",
+      """
+        exists (
+          select 1 from move join correction on correction.id = move.correction_id
+          where move.weighing_id = old.weighing_id and move.from_plot = old.plot
+            and correction.status = 'approved')
+        """,
+    ),
   ]
 }

@@ -3,7 +3,7 @@ import keys
 import sql
 import server/scenarios
 import server/test_db
-import ./estate { Team, test_keys, with_server }
+import ./estate { Team, skipped_a2, test_keys, with_server }
 
 with scenarios
 with Keys, keys.KeyChecks = test_keys()
@@ -22,21 +22,25 @@ fn refusal(statement: Sql) -> Text {
 
 test "the database keeps every weighing, and one weight to a plot" {
   with_server(() => {
-    team = Team.with_harvest()
-    for plot in ["A1", "A2"] { expect team.weigh(plot, 100).status() == 201 }
+    team = Team.with_weights([100, 200])
 
     expect refusal("update weighing set grams = 1").contains("weighing_is_final")
     expect refusal("update attachment set plot = 'A1'").contains("one_weight_per_plot")
-    expect refusal("delete from attachment") == "allowed"
+
+    // This takes both weights off their plots.
+    expect team.propose(`{"kind":"shift","from":"A1","by":6}`).status() == 201
+    expect team.approve(1).status() == 200
     expect refusal("insert into attachment values (1, 1, 'A0')").contains("border_has_no_weight")
-    expect refusal("delete from weighing").contains("weighing_is_kept")
+
+    // Nothing refers to this one, so no foreign key protects it.
+    expect refusal("insert into weighing values (3, 1, 300, 'A3', 2)") == "allowed"
+    expect refusal("delete from weighing where id = 3").contains("weighing_is_kept")
   })
 }
 
 test "the database keeps each sample and note with its weighing" {
   with_server(() => {
-    team = Team.with_harvest()
-    for plot in ["A1", "A2"] { expect team.weigh(plot, 100).status() == 201 }
+    team = Team.with_weights([100, 200])
     expect team.ravi.post("/weighings/1/samples", `{"code":"L-7"}`).status() == 201
     expect team.ravi.post("/weighings/1/notes", `{"text":"wet"}`).status() == 201
 
@@ -44,5 +48,21 @@ test "the database keeps each sample and note with its weighing" {
     expect refusal("delete from sample").contains("sample_is_kept")
     expect refusal("update note set weighing_id = 2").contains("note_is_final")
     expect refusal("delete from note").contains("note_is_kept")
+  })
+}
+
+test "the database lets no weight leave its plot without an approval, which is final" {
+  with_server(() => {
+    team = Team.with_weights([100, 200])
+    expect team.propose(skipped_a2).status() == 201
+
+    expect refusal("delete from attachment where plot = 'A2'").contains("lifted_only_with_approval")
+    expect refusal("update attachment set plot = 'A3' where plot = 'A2'").contains("never_edited")
+    expect refusal("update correction set status = 'approved'") == "decision_is_signed"
+    expect refusal("update correction set status = 'approved', decided_by = proposed_by")
+      == "approved_by_another"
+
+    expect team.approve(1).status() == 200
+    expect refusal("update correction set status = 'rejected'").contains("decision_is_final")
   })
 }
