@@ -1,7 +1,7 @@
 import keys
 import tasks
 import server/scenarios
-import ./estate { Team, admin, proposal, skipped_a2, test_keys, with_server }
+import ./estate { Team, admin, placing, proposal, skipped_a2, test_keys, with_server }
 
 with scenarios
 with Keys, keys.KeyChecks = test_keys()
@@ -139,5 +139,34 @@ test "a scientist withdraws their own correction, until it's decided" {
     expect team.approve(2).status() == 200
     expect team.sita.post("/corrections/2/withdraw", "").text_at("code") == "already_decided"
     expect team.uma.post("/corrections/2/reject", `{"reason":"No."}`).status() == 409
+  })
+}
+
+test "a held weight is placed on an empty plot, once that's approved" {
+  with_server(() => {
+    team = Team.with_weights([100, 200, 300, 400, 500, 600])
+    team.correct(skipped_a2)
+    expect team.propose(placing(6, "A1")).text_at("code") == "plot_taken"
+    expect team.propose(placing(6, "A0")).text_at("code") == "not_a_stop"
+    for id in [5, 7] {
+      expect team.propose(placing(id, "A2")).text_at("code") == "not_held"
+    }
+
+    proposed = team.propose(placing(6, "A2"))
+    expect proposed.int_at("totals.varieties.Cambod.change_grams") == 600
+    expect team.plots() == "A1 A3 B3 B2 B1 -"
+    expect team.approve(proposed.int_at("id")).status() == 200
+    expect team.plots() == "A1 A3 B3 B2 B1 A2"
+  })
+}
+
+test "a held weight isn't placed on a plot that has been weighed since" {
+  with_server(() => {
+    team = Team.with_weights([100, 200, 300, 400, 500, 600])
+    team.correct(skipped_a2)
+    id = team.propose(placing(6, "A2")).int_at("id")
+    expect team.weigh("A2", 150).status() == 201
+    expect team.approve(id).text_at("code") == "stale"
+    expect team.plots() == "A1 A3 B3 B2 B1 - A2"
   })
 }

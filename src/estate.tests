@@ -88,3 +88,12 @@ pub fn Team.propose(self, slip: Str) -> Reply {
 }
 
 pub fn Team.approve(self, id: Int) -> Reply { @uma.post("/corrections/{id}/approve", "") }
+
+// Proposes a correction, and has it approved.
+pub fn Team.correct(self, slip: Str) {
+  expect @approve(@propose(slip).int_at("id")).status() == 200
+}
+
+pub fn placing(weighing_id: Int, plot: Str) -> Text {
+  json.object().put("kind", "place").put("weighing_id", weighing_id).put("plot", plot).finish()
+}

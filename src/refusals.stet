@@ -51,5 +51,7 @@ pub fn of_slip(fault: slip.Fault) -> Error {
     )
     :backward_stretch =>
       error.bad_request("The route reaches `to` before `from`.", code: "backward_stretch")
+    :not_held => error.conflict("That weighing isn't held in this harvest.", code: "not_held")
+    :plot_taken(label) => plot_taken(label)
   }
 }

@@ -8,12 +8,18 @@ pub data Stretch { first: Size, last: Size } where first <= last
 // How many stops further along the route, or back if it's negative.
 pub type Distance = Int where -max_plots <= it <= max_plots
 
-pub type Repair = shift(Stretch, Distance) | reverse(Stretch) | swap(Size, Size)
+// `place` puts a held weight, given by its position among the sheet's weights, on an empty stop.
+pub type Repair =
+  | shift(Stretch, Distance)
+  | reverse(Stretch)
+  | swap(Size, Size)
+  | place(held: Size, stop: Size)
 
 pub spec fn Repair.fits(self, sheet: Sheet) -> Bool {
   match self {
     :shift(stretch, _) | :reverse(stretch) => stretch.last < sheet.stops.size
     :swap(one, other) => one < sheet.stops.size and other < sheet.stops.size
+    :place(_, stop) => stop < sheet.stops.size and sheet.weights.all(weight => weight.stop != stop)
   }
 }
 
@@ -22,6 +28,7 @@ spec fn Repair.marks(self, stop: Int) -> Bool {
   match self {
     :shift(stretch, _) | :reverse(stretch) => stretch.first <= stop <= stretch.last
     :swap(one, other) => stop == one or stop == other
+    :place(_, _) => false
   }
 }
 
@@ -40,18 +47,22 @@ pub fn Repair.applied_to(self, sheet: Sheet) -> Sheet {
     result.weights[i].id == weight.id and result.weights[i].grams == weight.grams
   }
 
-  claim every i, weight in sheet.weights { result.weights[i].stop == @destination(weight) }
+  claim every i, weight in sheet.weights { result.weights[i].stop == @destination(i, weight) }
   claim if has_one_weight_per_stop(sheet.weights) { has_one_weight_per_stop(result.weights) }
 
-  weights = sheet.weights.map(weight => Weight { ..weight, stop: @destination(weight) })
+  weights = List.filled_by(sheet.weights.size, i => {
+    weight = sheet.weights[i]
+    Weight { ..weight, stop: @destination(i, weight) }
+  })
+
   Sheet { stops: sheet.stops, weights }
 }
 
-// Returns the stop that the weight belongs on, or none if it's held for review.
-fn Repair.destination(self, weight: Weight) -> Size? {
+// Returns the stop that the sheet's weight at `index` belongs on, or none if it's held for review.
+fn Repair.destination(self, index: Size, weight: Weight) -> Size? {
   // Nothing outside the marked stops is moved, or moved onto.
   claim if weight.stop is some(from) and not @marks(from) { result == weight.stop }
-  claim if result != weight.stop and result is some(to) { @marks(to) }
+  claim if weight.stop is some(from) and result is some(to) { to == from or @marks(to) }
 
   // A weight leaves the plots just when a shift pushes it off the end of the stretch.
   claim if weight.stop is some(from) {
@@ -59,7 +70,10 @@ fn Repair.destination(self, weight: Weight) -> Size? {
       == (self is :shift(_, distance) and @marks(from) and not @marks(from + distance))
   }
 
-  claim if weight.stop is none { result is none }
+  // It then stays held until it's placed.
+  claim if weight.stop is none {
+    if self is :place(held, stop) and held == index { result == stop } else { result is none }
+  }
 
   // The others go where the slip says.
   claim if weight.stop is some(from) and @marks(from) and result is some(to) {
@@ -67,10 +81,14 @@ fn Repair.destination(self, weight: Weight) -> Size? {
       :shift(_, distance) => to - from == distance
       :reverse(stretch) => to - stretch.first == stretch.last - from
       :swap(one, other) => from + to == one + other
+      :place(_, _) => to == from
     }
   }
 
-  stop = try weight.stop
+  stop = weight.stop else {
+    return if self is :place(held, empty) and held == index { empty } else { none }
+  }
+
   match self {
     :shift(stretch, distance) if stretch.has(stop) => {
       if stretch.has(stop + distance) { stop + distance } else { none }

@@ -4,7 +4,7 @@ import ../words { Name }
 import ./repair { Distance, Repair, Stretch }
 import ./sheet { Sheet }
 
-pub type Slip = shift(Shift) | reverse(Reversal) | swap(Swap)
+pub type Slip = shift(Shift) | reverse(Reversal) | swap(Swap) | place(Placing)
 pub Slip is Json { tag = :member("kind") }
 
 // The weights recorded for a stretch belong `by` stops further on. With no `to`, the stretch runs
@@ -17,7 +17,10 @@ pub data Reversal { from: Name, to: Name }
 // Each of two plots has the other's weight.
 pub data Swap { plots: [Name; 2] }
 
-pub type Fault = not_a_stop(Text) | backward_stretch
+// A weight that's off the plots belongs on this empty one.
+pub data Placing { weighing_id: Int, plot: Name }
+
+pub type Fault = not_a_stop(Text) | backward_stretch | not_held | plot_taken(Text)
 
 pub fn Slip.repair(self, sheet: Sheet) -> Repair {
   claim if succeeds { result.fits(sheet) }
@@ -36,6 +39,14 @@ pub fn Slip.repair(self, sheet: Sheet) -> Repair {
       :reverse(Stretch { first: min(from, to), last: max(from, to) })
     }
     :swap(pair) => :swap(position(sheet, pair.plots[0]), position(sheet, pair.plots[1]))
+    :place(placing) => {
+      stop = position(sheet, placing.plot)
+      held = sheet.weights.find_where(
+        weight => weight.id == placing.weighing_id and weight.stop is none
+      ) else fail Fault.not_held
+      if sheet.weights.any(weight => weight.stop == stop) { fail Fault.plot_taken(placing.plot) }
+      :place(held, stop)
+    }
   }
 }
 
