@@ -160,3 +160,9 @@ Moves is tables.Shared { name = "move" }
 
 pub fn moves() -> sql.Rows<Moves> { Moves.rows().read_only() }
 pub fn moves_to_add(_: Scientist) -> Writable<Moves> { Moves.rows() }
+
+pub type Dismissals {}
+Dismissals is tables.Shared { name = "dismissal" }
+
+pub fn dismissals() -> sql.Rows<Dismissals> { Dismissals.rows().read_only() }
+pub fn dismissals_to_decide(_: Supervisor) -> Writable<Dismissals> { Dismissals.rows() }

@@ -153,5 +153,18 @@ pub Migrations is db.Schema {
             and correction.status = 'approved')
         """,
     ),
+    db.step(
+      "create_dismissal",
+      """
+        create table dismissal (
+          id bigserial primary key,
+          weighing_id bigint not null references weighing,
+          reason text not null,
+          dismissed_by bigint not null references account,
+          dismissed_at timestamptz not null default now(),
+          is_undone boolean not null default false);
+        create unique index dismissed_once on dismissal (weighing_id) where not is_undone
+        """,
+    ),
   ]
 }

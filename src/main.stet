@@ -11,6 +11,7 @@ import server/http
 import ./access { Role }
 import ./accounts
 import ./database
+import ./dismissals
 import ./decisions
 import ./corrections
 import ./annotations
@@ -26,6 +27,7 @@ fn add_routes(edit router: http.Router<Text>) {
   annotations.add_routes(edit router)
   corrections.add_routes(edit router)
   decisions.add_routes(edit router)
+  dismissals.add_routes(edit router)
   router.health("/healthz", () => true)
 }
 

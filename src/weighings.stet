@@ -22,10 +22,16 @@ pub fn add_routes(edit router: http.Router<Text>) {
   router.change("POST /harvests/:harvest_id/weighings", weigh)
 }
 
+// A weight that's on no plot is held for review, until it's placed or dismissed.
+pub type Status = attached | held | dismissed
+pub Status is Json
+pub Status is Row
+
 pub data Weighing {
   id: Id<Weighings>,
   harvest_id: Id<Harvests>,
   grams: Grams,
+  status: Status,
   plot: Text?,
   variety: Text?,
   samples: List<Text>,
@@ -33,6 +39,8 @@ pub data Weighing {
   recorded_plot: Text,
   recorded_by: Int,
   recorded_at: Moment,
+  dismissed_by: Int?,
+  dismissal_reason: Text?,
 }
 
 pub Weighing is Json { writes_null = true }
@@ -42,6 +50,12 @@ fn in_full() -> sql.Rows<Weighing> {
   """
     select weighing.id, weighing.harvest_id, weighing.grams, attachment.plot, plot.variety,
       weighing.recorded_plot, weighing.recorded_by, weighing.recorded_at,
+      dismissal.dismissed_by, dismissal.reason as dismissal_reason,
+      case
+        when attachment.plot is not null then 'attached'
+        when dismissal.id is null then 'held'
+        else 'dismissed'
+      end as status,
       array(
         select sample.code from {access.samples()}
         where sample.weighing_id = weighing.id order by sample.code) as samples,
@@ -52,6 +66,8 @@ fn in_full() -> sql.Rows<Weighing> {
       join {access.harvests()} on harvest.id = weighing.harvest_id
       left join {access.attachments()} on attachment.weighing_id = weighing.id
       left join {access.plots()} on plot.trial_id = harvest.trial_id and plot.label = attachment.plot
+      left join {access.dismissals()}
+        on dismissal.weighing_id = weighing.id and not dismissal.is_undone
     """
 }
 
@@ -64,6 +80,7 @@ fn show_weighing(_: Person, edit tx: Tx, id: Id<Weighings>) -> Weighing { find(e
 
 data Filter is http.Query {
   harvest_id: Id<Harvests>? = none,
+  status: Status? = none,
   plot: Name? = none,
   sample: Name? = none,
 }
@@ -71,6 +88,7 @@ data Filter is http.Query {
 fn list_weighings(_: Person, edit tx: Tx, filter: Filter, paging: Wanted<100>) -> Page<Weighing> {
   var rows = in_full()
   if filter.harvest_id is some(harvest_id) { rows = rows.where("harvest_id = {harvest_id}") }
+  if filter.status is some(status) { rows = rows.where("status = {status}") }
   if filter.plot is some(plot) { rows = rows.where("plot = {plot}") }
   if filter.sample is some(code) {
     rows = rows.where(

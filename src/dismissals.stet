@@ -1,0 +1,43 @@
+// A supervisor ends the review of a held weight that belongs on no plot, such as a bag that was
+// weighed twice. The weighing is kept, and a correction can still place it.
+import error
+import json { Json }
+import server/db { Tx }
+import server/http
+import server/row_ids { Id }
+import server/verbs { Verbs }
+import ./access { Supervisor, Weighings }
+import ./weighings { Weighing }
+import ./words { Remark }
+
+pub fn add_routes(edit router: http.Router<Text>) {
+  router.change("POST /weighings/:id/dismiss", dismiss)
+}
+
+data Dismissal is Json { reason: Remark }
+
+fn dismiss(
+  supervisor: Supervisor,
+  edit tx: Tx,
+  id: Id<Weighings>,
+  dismissal: Dismissal,
+) -> Weighing {
+  status = weighings.find(edit tx, id).status
+  if status != :held {
+    fail error.conflict("That weighing is {status}.", code: "not_held")
+  }
+
+  tx.execute("""
+    insert into {access.dismissals_to_decide(supervisor)} (weighing_id, reason, dismissed_by)
+    values ({id}, {dismissal.reason}, {supervisor.id})
+    """)
+  weighings.find(edit tx, id)
+}
+
+// A weight that's moved is no longer dismissed, so it's held again if it's ever pushed off.
+pub fn undo(supervisor: Supervisor, edit tx: Tx, moved: [Int]) {
+  rows = access.dismissals_to_decide(supervisor)
+  tx.execute(
+    "update {rows} set is_undone = true where weighing_id = any({moved}) and not is_undone"
+  )
+}
