@@ -106,6 +106,7 @@ Visits is tables.Shared { name = "visit" }
 
 pub fn visits() -> sql.Rows<Visits> { Visits.rows().read_only() }
 pub fn visits_to_add(_: Person) -> Writable<Visits> { Visits.rows() }
+pub fn visits_to_replace(_: Scientist) -> Writable<Visits> { Visits.rows() }
 
 pub type Weighings {}
 Weighings is tables.Shared { name = "weighing" }

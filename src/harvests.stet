@@ -8,7 +8,7 @@ import server/http { Created }
 import server/owned { Wanted }
 import server/row_ids { Id }
 import server/verbs { Verbs }
-import ./access { Harvests, Person, Trials }
+import ./access { Harvests, Person, Scientist, Trials }
 import ./field/layout { Plot }
 import ./field/sheet { Grams, Sheet, Totals, Weight }
 import ./field/walk { Walk }
@@ -19,6 +19,7 @@ pub fn add_routes(edit router: http.Router<Text>) {
   router.read("GET /harvests", list_harvests)
   router.query("GET /harvests/:id", show_harvest)
   router.change("POST /trials/:trial_id/harvests", open_harvest)
+  router.change("PUT /harvests/:id/route", replace_route)
 }
 
 pub data Harvest { id: Id<Harvests>, trial_id: Id<Trials>, day: Date }
@@ -120,6 +121,23 @@ fn open_harvest(
 
   _ = tx.insert_all(access.visits_to_add(person), visits(harvest, route))
   Created(details(edit tx, harvest))
+}
+
+// For when the wrong route was entered. No weight moves, but corrections follow the new route.
+fn replace_route(scientist: Scientist, edit tx: Tx, id: Id<Harvests>, walked: Walk) -> Details {
+  harvest = find(edit tx, id)
+  route = plan_route(edit tx, harvest.trial_id, walked)
+  labels: Set<Text> = Set.of(route.map(plot => plot.label))
+  weighed =
+    tx.all<Text>("select plot from {access.attachments()} where harvest_id = {id} order by plot")
+  if weighed.first_where(label => not labels.has(label)) is some(label) {
+    fail refusals.weighed_plot_left_out(label)
+  }
+
+  rows = access.visits_to_replace(scientist)
+  tx.execute("delete from {rows} where harvest_id = {id}")
+  _ = tx.insert_all(rows, visits(harvest, route))
+  details(edit tx, harvest)
 }
 
 fn plan_route(edit tx: Tx, trial_id: Id<Trials>, planned: Walk) -> List<Plot> {

@@ -51,3 +51,22 @@ test "a harvest's totals count its own weights, by variety" {
     expect harvest.json_at("totals.varieties.China") == `{"weights":0,"grams":0}`
   })
 }
+
+test "a scientist mends a route, and corrections then follow the new one" {
+  with_server(() => {
+    team = Team.with_weights([100, 200])
+    slip = `{"kind":"shift","from":"A1","by":1}`
+    expect team.propose(slip).status() == 201
+
+    by_columns = `{"kind":"listed","plots":["A1","B1","B2","A2","A3"]}`
+    expect team.ravi.put("/harvests/1/route", by_columns).status() == 403
+    refused = team.sita.put("/harvests/1/route", by_columns.replace("A2", "B3"))
+    expect refused.text_at("code") == "plot_left_out" and refused.text_at("field") == "A2"
+    expect team.sita.put("/harvests/1/route", by_columns).status() == 200
+    expect team.route(1) == "A1 B1 B2 A2 A3" and team.plots() == "A1 A2"
+
+    expect team.approve(1).text_at("code") == "stale"
+    team.correct(slip)
+    expect team.plots() == "B1 A3"
+  })
+}

@@ -31,6 +31,10 @@ pub fn of_walk(fault: walk.Fault) -> Error {
   }
 }
 
+pub fn weighed_plot_left_out(label: Str) -> Error {
+  about(label, error.conflict("has a weight, so the route needs it", code: "plot_left_out"))
+}
+
 pub fn not_on_route(label: Str) -> Error {
   about(label, error.bad_request("isn't on this harvest's route", code: "not_on_route"))
 }
