@@ -20,6 +20,17 @@ pub fn add_routes(edit router: http.Router<Text>) {
 }
 
 fn approve(supervisor: Supervisor, edit tx: Tx, id: Id<Corrections>) -> Details {
+  // Weights only move for someone else's pending correction, by a preview that isn't stale.
+  claim before reattach(moves: made) {
+    last corrections.current_preview returned some(fresh) and made == fresh.moves
+  }
+
+  claim before reattach(supervisor: approver) {
+    last corrections.find returned found
+      and found.status == :pending
+      and found.proposed_by != approver.id
+  }
+
   correction = find_pending(edit tx, id)
   if correction.proposed_by == supervisor.id {
     fail error.forbidden("Someone else has to approve your correction.", code: "own_correction")

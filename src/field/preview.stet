@@ -21,8 +21,32 @@ pub fn Preview.of(slip: Slip, before: Sheet) -> Preview {
   Preview { moves: moves_between(before, after), totals: compare(before.totals(), after.totals()) }
 }
 
+spec fn is_on(sheet: Sheet, weight: Weight, plot: Text?) -> Bool {
+  at = weight.stop else return plot is none
+  sheet.stops.get(at) is some(stop) and plot == stop.label
+}
+
+spec fn Move.describes(self, before: Sheet, after: Sheet, index: Int) -> Bool {
+  before.weights.get(index) is some(weight)
+    and after.weights.get(index) is some(moved)
+    and @weighing_id == weight.id
+    and is_on(before, weight, @from_plot)
+    and is_on(after, moved, @to_plot)
+}
+
 fn moves_between(before: Sheet, after: Sheet) -> List<Move> {
   require before.weights.size == after.weights.size
+
+  // The moves are what's saved, so they have to be the whole difference and nothing else.
+  claim every i, weight in before.weights {
+    weight.stop == after.weights[i].stop or any move in result { move.describes(before, after, i) }
+  }
+
+  claim every move in result {
+    any i, weight in before.weights {
+      weight.stop != after.weights[i].stop and move.describes(before, after, i)
+    }
+  }
 
   var moves = List<Move>()
   for i, weight in before.weights {
@@ -40,7 +64,18 @@ fn moves_between(before: Sheet, after: Sheet) -> List<Move> {
 
 fn plot_of(sheet: Sheet, weight: Weight) -> Text? { sheet.stops[try weight.stop].label }
 
+spec fn Change.shows(self, before: Total, after: Total) -> Bool {
+  @before == before and @after == after and before.grams + @change_grams == after.grams
+}
+
 fn compare(before: Totals, after: Totals) -> ChangedTotals {
+  claim result.off_plots.shows(before.off_plots, after.off_plots)
+  claim every variety, total in before.varieties {
+    result.varieties.get(variety) is some(change)
+      and after.varieties.get(variety) is some(repaired)
+      and change.shows(total, repaired)
+  }
+
   var varieties = Map<Text, Change>()
   for variety, total in before.varieties {
     repaired = after.varieties.get(variety) else panic("a repair keeps the same stops")

@@ -18,6 +18,11 @@ pub data Sheet { stops: List<Stop>, weights: List<Weight> }
   }
 
 pub fn stops_along(route: [Plot]) -> List<Stop> {
+  claim result.size == route.count(plot => plot.variety is not none)
+  claim every stop in result {
+    any plot in route { plot.label == stop.label and plot.variety == stop.variety }
+  }
+
   route.filter_map(plot => Stop { label: plot.label, variety: try plot.variety })
 }
 
