@@ -18,8 +18,10 @@ import ./trials
 pub fn add_routes(edit router: http.Router<Text>) {
   router.read("GET /harvests", list_harvests)
   router.query("GET /harvests/:id", show_harvest)
-  router.change("POST /trials/:trial_id/harvests", open_harvest)
-  router.change("PUT /harvests/:id/route", replace_route)
+  router.with(trials.room_for_every_plot, group => {
+    group.change("POST /trials/:trial_id/harvests", open_harvest)
+    group.change("PUT /harvests/:id/route", replace_route)
+  })
 }
 
 pub data Harvest { id: Id<Harvests>, trial_id: Id<Trials>, day: Date }

@@ -15,8 +15,11 @@ import ./words { Name }
 pub fn add_routes(edit router: http.Router<Text>) {
   router.read("GET /trials", list_trials)
   router.query("GET /trials/:id", show_trial)
-  router.change("POST /trials", add_trial)
+  router.with(room_for_every_plot, group => group.change("POST /trials", add_trial))
 }
+
+// For a route whose body may name each plot of the largest trial.
+pub const room_for_every_plot = http.Options { max_body: 4 << 20 }
 
 data Summary is Json, Row { id: Id<Trials>, name: Text }
 data Trial is Json { id: Id<Trials>, name: Text, rows: Layout }

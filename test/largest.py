@@ -1,0 +1,131 @@
+#!/usr/bin/env python3
+"""Takes the largest trial through each route, on two copies of the server that share a database."""
+import json
+import os
+import subprocess
+import time
+import urllib.error
+import urllib.request
+from concurrent.futures import ThreadPoolExecutor
+
+ADMIN = "the admin's token for this script"
+PORTS = [int(os.environ["PORT"]) + i for i in range(2)]
+ROWS, COLUMNS = 50, 100
+opener = urllib.request.build_opener(urllib.request.ProxyHandler({}))
+
+
+def send(token, method, path, body=None, copy=0):
+    request = urllib.request.Request(
+        f"http://127.0.0.1:{PORTS[copy]}{path}",
+        None if body is None else json.dumps(body, ensure_ascii=False).encode(),
+        {"authorization": f"Bearer {token}", "content-type": "application/json"},
+        method=method,
+    )
+    try:
+        with opener.open(request, timeout=60) as reply:
+            return reply.status, reply.read()
+    except urllib.error.HTTPError as refusal:
+        return refusal.code, refusal.read()
+
+
+def call(token, method, path, body=None, copy=0):
+    status, reply = send(token, method, path, body, copy)
+    assert status in (200, 201), (method, path, status, reply)
+    return json.loads(reply)
+
+
+def timed(token, method, path, body=None):
+    began = time.monotonic()
+    reply = call(token, method, path, body)
+    print(f"{time.monotonic() - began:6.2f} s  {method} {path}")
+    return reply
+
+
+def wait_until_up(copy):
+    for _ in range(300):
+        try:
+            if send(ADMIN, "GET", "/healthz", copy=copy)[0] == 200:
+                return
+        except OSError:
+            pass
+        time.sleep(0.1)
+    raise TimeoutError("the server didn't start")
+
+
+def hire(role):
+    account = call(ADMIN, "POST", "/accounts", {"name": role, "role": role})
+    return call(ADMIN, "POST", f"/accounts/{account['id']}/token")["token"]
+
+
+def longest(name):
+    return name.ljust(80, "🍃")
+
+
+def check():
+    recorder, scientist, supervisor = map(hire, ["recorder", "scientist", "supervisor"])
+
+    # Each plot has a variety of its own, which makes the most totals.
+    rows = [
+        [{"label": longest(f"P{r}.{c}"), "variety": longest(f"V{r}.{c}")} for c in range(COLUMNS)]
+        for r in range(ROWS)
+    ]
+    route = [plot for r, row in enumerate(rows) for plot in (row[::-1] if r % 2 else row)]
+    labels = [plot["label"] for plot in route]
+    timed(scientist, "POST", "/trials", {"name": "Largest", "rows": rows})
+    assert timed(recorder, "GET", "/trials/1")["rows"] == rows
+    harvest = {"day": "2027-03-01", "route": {"kind": "back_and_forth", "start": "top_left"}}
+    assert timed(recorder, "POST", "/trials/1/harvests", harvest)["route"] == route
+
+    def weigh(stop):
+        weighing = {"plot": labels[stop], "grams": 10_000_000 - stop}
+        return call(recorder, "POST", "/harvests/1/weighings", weighing, copy=stop % 2)
+
+    began = time.monotonic()
+    with ThreadPoolExecutor(4) as pool:
+        weighings = list(pool.map(weigh, range(len(route))))
+    print(f"{time.monotonic() - began:6.2f} s  {len(route)} weighings")
+
+    # One page of weighings has all the samples and notes that it can.
+    for weighing in call(recorder, "GET", "/weighings")["items"]:
+        path = f"/weighings/{weighing['id']}"
+        for n in range(20):
+            call(recorder, "POST", f"{path}/samples", {"code": longest(f"L{weighing['id']}.{n}")})
+            call(recorder, "POST", f"{path}/notes", {"text": "🍃" * 1000})
+    assert len(timed(recorder, "GET", "/weighings?harvest_id=1")["items"]) == 100
+    timed(scientist, "PUT", "/harvests/1/route", {"kind": "listed", "plots": labels})
+
+    proposal = {"reason": "Began late.", "slip": {"kind": "shift", "from": labels[0], "by": 1}}
+    ids = [timed(scientist, "POST", "/harvests/1/corrections", proposal)["id"] for _ in PORTS]
+    assert len(timed(supervisor, "GET", f"/corrections/{ids[0]}")["moves"]) == len(route)
+
+    # The copies race to repair the same slip.
+    def approve(copy):
+        return send(supervisor, "POST", f"/corrections/{ids[copy]}/approve", copy=copy)[0]
+
+    began = time.monotonic()
+    with ThreadPoolExecutor(2) as pool:
+        statuses = sorted(pool.map(approve, range(2)))
+    print(f"{time.monotonic() - began:6.2f} s  two approvals")
+    assert statuses == [200, 409], statuses
+
+    grams = [weighing["grams"] for weighing in weighings]
+    totals = timed(recorder, "GET", "/harvests/1")["totals"]
+    assert [totals["varieties"][plot["variety"]]["grams"] for plot in route] == [0] + grams[:-1]
+    held = timed(recorder, "GET", "/weighings?status=held")["items"]
+    assert [weighing["grams"] for weighing in held] == grams[-1:]
+
+
+servers = []
+try:
+    with open("servers.log", "w") as log:
+        for copy, port in enumerate(PORTS):
+            settings = {**os.environ, "PORT": str(port), "ADMIN_TOKEN": ADMIN}
+            servers.append(subprocess.Popen([os.environ["PROGRAM"]], env=settings, stderr=log))
+            wait_until_up(copy)
+    check()
+finally:
+    for server in servers:
+        server.terminate()
+        server.wait()
+    with open("servers.log") as log:
+        print(*[line for line in log if "audit:" not in line][-20:], sep="", end="")
