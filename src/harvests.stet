@@ -36,12 +36,14 @@ pub fn find(edit tx: Tx, id: Id<Harvests>) -> Harvest {
 pub data VisitedPlot { position: Int, plot: Plot }
 pub VisitedPlot is Row
 
+// This and `sheet_of` look rows up by key instead of joining. Postgres has no statistics yet for
+// today's harvest, and may plan a join that compares every pair of its rows.
 pub fn plots_visited(id: Id<Harvests>) -> sql.Rows<VisitedPlot> {
   """
-    select visit.position, plot.label, plot.variety
-    from {access.visits()} join {access.plots()}
-      on plot.trial_id = visit.trial_id and plot.label = visit.plot
-    where visit.harvest_id = {id}
+    select visit.position, visit.plot as label,
+      (select plot.variety from {access.plots()}
+        where plot.trial_id = visit.trial_id and plot.label = visit.plot) as variety
+    from {access.visits()} where visit.harvest_id = {id}
     """
 }
 
@@ -58,10 +60,10 @@ pub fn sheet_of(edit tx: Tx, id: Id<Harvests>) -> Sheet {
   for position, stop in stops { positions[stop.label] = position }
 
   saved = tx.all<SavedWeight>("""
-    select weighing.id, weighing.grams, attachment.plot
-    from {access.weighings()} left join {access.attachments()}
-      on attachment.harvest_id = weighing.harvest_id and attachment.weighing_id = weighing.id
-    where weighing.harvest_id = {id} order by weighing.id
+    select weighing.id, weighing.grams,
+      (select attachment.plot from {access.attachments()}
+        where attachment.weighing_id = weighing.id) as plot
+    from {access.weighings()} where weighing.harvest_id = {id} order by weighing.id
     """)
   weights = saved.map(weight => Weight {
     id: weight.id,
