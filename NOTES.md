@@ -14,3 +14,16 @@
 5. Laboratory samples and notes stay with the weighing that they came from.
 6. Nothing moves until a supervisor approves, and then just what was previewed moves, once.
 7. A variety's total is the sum of the weights on its plots, and every gram is in one total or is shown as off the plots.
+
+## Other rules
+- Nobody approves their own correction, whatever their role.
+- A pending correction is stale, and can't be approved, while its slip would make other moves than it did when it was proposed. A new weight outside its stretch doesn't make it stale.
+- A pending preview's totals are as of now, and an approved one's are as of its approval. A stale, rejected or withdrawn one shows them as they were proposed.
+- A slip can't name a border plot, and has to move at least one weight. A shift's `from` can't come after its `to` on the route, but a reversal's ends can come in either order.
+- There's no undo. A wrong correction is repaired by more corrections, and the history keeps them all.
+- A mistyped weight can't be edited. Shift it off its plot, with the same `from` and `to`, and record the right one.
+- A dismissed weight is kept, counts as off the plots, and can still be placed.
+- A trial's layout never changes. Its plot labels have to differ by more than case, and each variety is spelled one way.
+- A route visits a plot at most once. A replacement has to include every plot that has a weight.
+- A trial's name and a sample's code are unique across the estate.
+- Weights are whole grams, from 0 to ten tonnes. A trial has up to 5,000 plots, and a weighing up to 20 samples and 20 notes. A name has up to 80 characters, and a note or a reason up to 1,000.
