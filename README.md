@@ -102,4 +102,4 @@ It's also proved that the approval route only moves weights for a pending correc
 
 **Checked by the database on every write:** a weighing, a sample or a note is never changed or deleted. A plot has at most one weight per harvest, and a border has none. A weight only leaves a plot that an approved correction lists it as leaving. Nobody approves their own correction, and a decision is final.
 
-**Only tested:** turning a layout into a route, and a slip's labels into places along it; loading and saving rows; noticing that a preview is stale; roles; and races, retries and crashes. One test compares long runs of corrections with a paper-and-scissors model, and test/largest.py takes 5,000 plots through two copies of the built server.
+**Only tested:** turning a layout into a route, and a slip's labels into places along it; putting the proved pieces together into a preview; loading and saving rows; noticing that a preview is stale; roles; and races, retries and crashes. One test compares long runs of corrections with a paper-and-scissors model, and test/largest.py takes 5,000 plots through two copies of the built server.

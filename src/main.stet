@@ -10,14 +10,14 @@ import server/db { Db, Tx }
 import server/http
 import ./access { Role }
 import ./accounts
-import ./database
-import ./dismissals
-import ./decisions
-import ./corrections
 import ./annotations
-import ./weighings
+import ./corrections
+import ./database
+import ./decisions
+import ./dismissals
 import ./harvests
 import ./trials
+import ./weighings
 
 fn add_routes(edit router: http.Router<Text>) {
   accounts.add_routes(edit router)
