@@ -23,6 +23,15 @@ pub fn stops_along(route: [Plot]) -> List<Stop> {
     any plot in route { plot.label == stop.label and plot.variety == stop.variety }
   }
 
+  // The stops are in walking order: each comes after just the weighed plots that were before it.
+  claim every at, plot in route {
+    if plot.variety is some(variety) {
+      result.get(route[..at].count(earlier => earlier.variety is not none)) is some(stop)
+        and stop.label == plot.label
+        and stop.variety == variety
+    }
+  }
+
   route.filter_map(plot => Stop { label: plot.label, variety: try plot.variety })
 }
 

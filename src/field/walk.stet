@@ -21,8 +21,46 @@ pub table Corner | is_bottom: Bool | is_right: Bool {
 
 pub type Fault = unknown_plot(Text) | visited_twice(Text) | nothing_to_weigh
 
+spec fn plot_count(rows: [List<Plot>]) -> Int { rows.sum(plots => plots.size) }
+
+// How many plots someone who walks back and forth from `start` has passed on reaching this one.
+spec fn plots_before(rows: Layout, start: Corner, row: Int, column: Int) -> Int {
+  if not (0 <= row < rows.size) { return 0 }
+  walked = if start is :top_left | :top_right { rows[..row] } else { rows[row + 1..] }
+  is_rightward = (start is :top_left | :bottom_left) == (walked.size % 2 == 0)
+  plot_count(walked) + if is_rightward { column } else { rows[row].size - 1 - column }
+}
+
+spec fn is_back_and_forth(route: [Plot], rows: Layout, start: Corner) -> Bool {
+  route.size == plot_count(rows) and every row, plots in rows {
+    every column, plot in plots { route.get(plots_before(rows, start, row, column)) == plot }
+  }
+}
+
+spec fn is_as_listed(route: [Plot], rows: Layout, labels: [Name]) -> Bool {
+  route.size == labels.size and every at, plot in route {
+    plot.label == labels[at] and any plots in rows { plots.has(plot) }
+  }
+}
+
+spec fn are_different_plots(rows: Layout, labels: [Name]) -> Bool {
+  every at, label in labels {
+    not labels[..at].has(label) and any plots in rows {
+      any plot in plots { plot.label == label }
+    }
+  }
+}
+
 // Returns the plots in walking order, border plots included.
 pub fn Walk.route(self, rows: Layout) -> List<Plot> {
+  claim if self is :back_and_forth(walk) {
+    succeeds and is_back_and_forth(result, rows, walk.start)
+  }
+
+  claim if self is :listed(walk) and succeeds {
+    are_different_plots(rows, walk.plots) and is_as_listed(result, rows, walk.plots)
+  }
+
   match self {
     :back_and_forth(walk) => back_and_forth(rows, walk.start)
     :listed(walk) => listed(rows, walk.plots)
@@ -30,10 +68,26 @@ pub fn Walk.route(self, rows: Layout) -> List<Plot> {
 }
 
 fn back_and_forth(rows: Layout, start: Corner) -> List<Plot> {
+  claim is_back_and_forth(result, rows, start)
+
   var route = List<Plot>(), is_leftward = start.is_right
   for walked in 0..rows.size {
-    row = rows[if start.is_bottom { rows.size - 1 - walked } else { walked }]
-    if is_leftward { route.append(row.reversed()) } else { route.extend(row) }
+    invariant is_leftward == (start.is_right == (walked % 2 == 0))
+    invariant route.size
+      == if start.is_bottom {
+        plot_count(rows[rows.size - walked..])
+      } else {
+        plot_count(rows[..walked])
+      }
+
+    invariant every row, plots in rows {
+      if (if start.is_bottom { rows.size - 1 - row } else { row }) < walked {
+        every column, plot in plots { route.get(plots_before(rows, start, row, column)) == plot }
+      }
+    }
+
+    next = rows[if start.is_bottom { rows.size - 1 - walked } else { walked }]
+    if is_leftward { route.append(next.reversed()) } else { route.extend(next) }
     is_leftward = not is_leftward
   }
 
@@ -41,9 +95,23 @@ fn back_and_forth(rows: Layout, start: Corner) -> List<Plot> {
 }
 
 fn listed(rows: Layout, labels: [Name]) -> List<Plot> {
+  claim if succeeds {
+    are_different_plots(rows, labels) and is_as_listed(result, rows, labels)
+  }
+
+  claim if are_different_plots(rows, labels) { succeeds or fails Fault.nothing_to_weigh }
+
   plots = Map.of(layout.plots(rows), plot => (plot.label, plot))
   var route = List<Plot>(), visited = Set<Text>()
-  for label in labels {
+  prove every row in rows {
+    every plot in row { plots.has(plot.label) }
+  }
+
+  for at, label in labels {
+    invariant every seen in visited {
+      any earlier in labels[..at] { earlier == seen }
+    }
+
     plot = plots.get(label) else fail Fault.unknown_plot(label)
     if not visited.add(label) { fail Fault.visited_twice(label) }
     route.push(plot)
