@@ -17,7 +17,7 @@ pub ChangedTotals is Json
 pub data Preview { moves: List<Move>, totals: ChangedTotals }
 
 pub fn Preview.of(slip: Slip, before: Sheet) -> Preview {
-  after = slip.repair(before).applied_to(before)
+  after = slip.applied_to(before)
   Preview { moves: moves_between(before, after), totals: compare(before.totals(), after.totals()) }
 }
 

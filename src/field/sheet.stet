@@ -17,6 +17,13 @@ pub data Sheet { stops: List<Stop>, weights: List<Weight> }
     if weight.stop is some(stop) { stop < stops.size }
   }
 
+// This is true of a harvest's sheet, since a weighing's id is its table's key.
+pub spec fn Sheet.has_each_weighing_once(self) -> Bool {
+  every i, one in @weights {
+    every j, other in @weights { i == j or one.id != other.id }
+  }
+}
+
 pub fn stops_along(route: [Plot]) -> List<Stop> {
   claim result.size == route.count(plot => plot.variety is not none)
   claim every stop in result {

@@ -2,7 +2,7 @@
 import json { Json }
 import ../words { Name }
 import ./repair { Distance, Repair, Stretch }
-import ./sheet { Sheet }
+import ./sheet { Sheet, Weight }
 
 pub type Slip = shift(Shift) | reverse(Reversal) | swap(Swap) | place(Placing)
 pub Slip is Json { tag = :member("kind") }
@@ -22,7 +22,79 @@ pub data Placing { weighing_id: Int, plot: Name }
 
 pub type Fault = not_a_stop(Text) | backward_stretch | not_held | plot_taken(Text)
 
-pub fn Slip.repair(self, sheet: Sheet) -> Repair {
+// ## What a slip means
+// These are for claims. They start from the labels, and share no code with the repair.
+
+// How many stops the recorder has passed on reaching this plot, or -1 if it isn't a stop.
+pub spec fn reached(sheet: Sheet, label: Text) -> Int {
+  sheet.stops.find_where(stop => stop.label == label) else -1
+}
+
+spec fn Shift.end(self, sheet: Sheet) -> Int {
+  if @to is some(to) { reached(sheet, to) } else { sheet.stops.size - 1 }
+}
+
+pub spec fn Slip.makes_sense_on(self, sheet: Sheet) -> Bool {
+  match self {
+    :shift(shift) => 0 <= reached(sheet, shift.from) <= shift.end(sheet)
+    :reverse(reversal) => reached(sheet, reversal.from) >= 0 and reached(sheet, reversal.to) >= 0
+    :swap(pair) => reached(sheet, pair.plots[0]) >= 0 and reached(sheet, pair.plots[1]) >= 0
+    :place(placing) => reached(sheet, placing.plot) >= 0
+      and (any weight in sheet.weights { weight.id == placing.weighing_id and weight.stop is none })
+      and every weight in sheet.weights { weight.stop != reached(sheet, placing.plot) }
+  }
+}
+
+// Whether the scientist named this stop, or a stretch that it's in.
+pub spec fn Slip.covers(self, sheet: Sheet, stop: Int) -> Bool {
+  match self {
+    :shift(shift) => reached(sheet, shift.from) <= stop <= shift.end(sheet)
+    :reverse(reversal) => {
+      (from, to) = (reached(sheet, reversal.from), reached(sheet, reversal.to))
+      from <= stop <= to or to <= stop <= from
+    }
+    :swap(pair) => stop == reached(sheet, pair.plots[0]) or stop == reached(sheet, pair.plots[1])
+    :place(placing) => stop == reached(sheet, placing.plot)
+  }
+}
+
+// The stop that the slip says this weight belongs on, or none if it's to be held for review.
+pub spec fn Slip.rightful_stop(self, sheet: Sheet, weight: Weight) -> Int? {
+  at = weight.stop else {
+    :place(placing) = self else return none
+    return if weight.id == placing.weighing_id { reached(sheet, placing.plot) } else { none }
+  }
+
+  if not @covers(sheet, at) { return at }
+  match self {
+    :shift(shift) => if @covers(sheet, at + shift.by) { at + shift.by } else { none }
+    :reverse(reversal) => reached(sheet, reversal.to) - (at - reached(sheet, reversal.from))
+    :swap(pair) =>
+      reached(sheet, pair.plots[if at == reached(sheet, pair.plots[0]) { 1 } else { 0 }])
+    :place(_) => at
+  }
+}
+
+// ## Repairing it
+
+pub fn Slip.applied_to(self, sheet: Sheet) -> Sheet {
+  claim succeeds == @makes_sense_on(sheet)
+  claim if succeeds {
+    result.stops == sheet.stops and result.weights.size == sheet.weights.size
+  }
+
+  claim if succeeds and sheet.has_each_weighing_once() {
+    every i, weight in sheet.weights {
+      result.weights[i].id == weight.id
+        and result.weights[i].grams == weight.grams
+        and result.weights[i].stop == @rightful_stop(sheet, weight)
+    }
+  }
+
+  @repair(sheet).applied_to(sheet)
+}
+
+fn Slip.repair(self, sheet: Sheet) -> Repair {
   claim if succeeds { result.fits(sheet) }
 
   match self {
