@@ -17,8 +17,120 @@ pub ChangedTotals is Json
 pub data Preview { moves: List<Move>, totals: ChangedTotals }
 
 pub fn Preview.of(slip: Slip, before: Sheet) -> Preview {
+  claim succeeds == slip.makes_sense_on(before)
+
+  // Each weight that the slip says is on the wrong plot has a move, and there are no others.
+  claim if succeeds and before.has_each_weighing_once() {
+    every weight in before.weights {
+      weight.stop == slip.rightful_stop(before, weight)
+        or any move in result.moves { move.puts_right(weight, slip, before) }
+    }
+  }
+
+  claim if succeeds and before.has_each_weighing_once() {
+    every move in result.moves {
+      any weight in before.weights {
+        weight.stop != slip.rightful_stop(before, weight) and move.puts_right(weight, slip, before)
+      }
+    }
+  }
+
+  // Whatever the slip means, no plot that the scientist didn't mark loses or gains a weight.
+  claim if succeeds and before.has_each_weighing_once() {
+    every move in result.moves {
+      is_marked(move.from_plot, slip, before) and is_marked(move.to_plot, slip, before)
+    }
+  }
+
+  // Each variety is shown, with its weights as they are and as the slip says they should be.
+  claim if succeeds {
+    every stop in before.stops { result.totals.varieties.has(stop.variety) }
+  }
+
+  claim if succeeds and before.has_each_weighing_once() {
+    every variety, change in result.totals.varieties { change.is_for(variety, slip, before) }
+  }
+
+  claim if succeeds and before.has_each_weighing_once() {
+    result.totals.off_plots.is_for(none, slip, before)
+  }
+
   after = slip.applied_to(before)
-  Preview { moves: moves_between(before, after), totals: compare(before.totals(), after.totals()) }
+  repaired = after.totals()
+  prove every variety, total in repaired.varieties {
+    if before.has_each_weighing_once() { is_rightful_total(total, variety, slip, before) }
+  } by {
+    repaired_total_is_rightful(total, variety, slip, before, after)
+  }
+
+  prove if before.has_each_weighing_once() {
+    is_rightful_total(repaired.off_plots, none, slip, before)
+  } by {
+    repaired_total_is_rightful(repaired.off_plots, none, slip, before, after)
+  }
+
+  Preview { moves: moves_between(before, after), totals: compare(before.totals(), repaired) }
+}
+
+spec fn label_at(sheet: Sheet, stop: Int?) -> Text? { sheet.stops.get(try stop)?.label }
+
+spec fn Move.puts_right(self, weight: Weight, slip: Slip, sheet: Sheet) -> Bool {
+  @weighing_id == weight.id
+    and @from_plot == label_at(sheet, weight.stop)
+    and @to_plot == label_at(sheet, slip.rightful_stop(sheet, weight))
+}
+
+spec fn is_marked(plot: Text?, slip: Slip, sheet: Sheet) -> Bool {
+  plot is none or any at, stop in sheet.stops { plot == stop.label and slip.covers(sheet, at) }
+}
+
+spec fn Change.is_for(self, variety: Text?, slip: Slip, sheet: Sheet) -> Bool {
+  sheet.has_total(variety, @before)
+    and is_rightful_total(@after, variety, slip, sheet)
+    and @change_grams == @after.grams - @before.grams
+}
+
+spec fn is_rightful_total(total: Total, variety: Text?, slip: Slip, sheet: Sheet) -> Bool {
+  total.weights == sheet.weights.count(weight => belongs_to(variety, weight, slip, sheet))
+    and total.grams == sheet.weights.sum(weight => if belongs_to(variety, weight, slip, sheet) {
+      weight.grams
+    } else {
+      0
+    })
+}
+
+spec fn belongs_to(variety: Text?, weight: Weight, slip: Slip, sheet: Sheet) -> Bool {
+  sheet.variety_at(slip.rightful_stop(sheet, weight)) == variety
+}
+
+proof fn repaired_total_is_rightful(
+  total: Total,
+  variety: Text?,
+  slip: Slip,
+  before: Sheet,
+  after: Sheet,
+) {
+  require slip.is_carried_out(before, after)
+  require after.has_total(variety, total)
+  claim is_rightful_total(total, variety, slip, before)
+
+  prove every n in 0..=before.weights.size {
+    after.weights[..n].count(weight => after.variety_at(weight.stop) == variety)
+      == before.weights[..n].count(weight => belongs_to(variety, weight, slip, before))
+  }
+
+  prove every n in 0..=before.weights.size {
+    after.weights[..n].sum(weight => if after.variety_at(weight.stop) == variety {
+      weight.grams
+    } else {
+      0
+    })
+      == before.weights[..n].sum(weight => if belongs_to(variety, weight, slip, before) {
+        weight.grams
+      } else {
+        0
+      })
+  }
 }
 
 spec fn is_on(sheet: Sheet, weight: Weight, plot: Text?) -> Bool {
@@ -70,6 +182,7 @@ spec fn Change.shows(self, before: Total, after: Total) -> Bool {
 
 fn compare(before: Totals, after: Totals) -> ChangedTotals {
   claim result.off_plots.shows(before.off_plots, after.off_plots)
+  claim every variety, _ in result.varieties { before.varieties.has(variety) }
   claim every variety, total in before.varieties {
     result.varieties.get(variety) is some(change)
       and after.varieties.get(variety) is some(repaired)

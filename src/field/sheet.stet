@@ -48,16 +48,19 @@ pub data Total { weights: Int = 0, grams: Int = 0 }
 pub data Totals { varieties: Map<Text, Total>, off_plots: Total }
 pub Totals is Json
 
-spec fn Sheet.is_of(self, weight: Weight, variety: Text) -> Bool {
-  weight.stop is some(at) and @stops.get(at) is some(stop) and stop.variety == variety
+pub spec fn Sheet.variety_at(self, stop: Int?) -> Text? { @stops.get(try stop)?.variety }
+
+// A variety that's none stands for the weights that are off the plots.
+pub spec fn Sheet.has_total(self, variety: Text?, total: Total) -> Bool {
+  total.weights == @weights.count(weight => @variety_at(weight.stop) == variety)
+    and total.grams
+      == @weights.sum(weight => if @variety_at(weight.stop) == variety { weight.grams } else { 0 })
 }
 
 pub fn Sheet.totals(self) -> Totals {
   claim every stop in @stops { result.varieties.has(stop.variety) }
-  claim every variety, total in result.varieties {
-    total.grams == @weights.sum(weight => if @is_of(weight, variety) { weight.grams } else { 0 })
-      and total.weights == @weights.count(weight => @is_of(weight, variety))
-  }
+  claim every variety, total in result.varieties { @has_total(variety, total) }
+  claim @has_total(none, result.off_plots)
 
   // No gram is left out or counted twice.
   claim result.varieties.values().sum(total => total.grams) + result.off_plots.grams
@@ -69,6 +72,18 @@ pub fn Sheet.totals(self) -> Totals {
   for at, weight in @weights {
     invariant varieties.values().sum(total => total.grams) + off_plots.grams
       == @weights[..at].sum(earlier => earlier.grams)
+    invariant every stop in @stops { varieties.has(stop.variety) }
+    invariant every variety, total in varieties {
+      total.weights == @weights[..at].count(earlier => @variety_at(earlier.stop) == variety)
+    }
+
+    invariant every variety, total in varieties {
+      total.grams == @weights[..at].sum(earlier => if @variety_at(earlier.stop) == variety {
+        earlier.grams
+      } else {
+        0
+      })
+    }
 
     if weight.stop is some(stop) {
       varieties.get_or_insert(@stops[stop].variety, Total {}).add(weight.grams)

@@ -75,6 +75,16 @@ pub spec fn Slip.rightful_stop(self, sheet: Sheet, weight: Weight) -> Int? {
   }
 }
 
+pub spec fn Slip.is_carried_out(self, before: Sheet, after: Sheet) -> Bool {
+  after.stops == before.stops
+    and after.weights.size == before.weights.size
+    and every i, weight in before.weights {
+      after.weights[i].id == weight.id
+        and after.weights[i].grams == weight.grams
+        and after.weights[i].stop == @rightful_stop(before, weight)
+    }
+}
+
 // ## Repairing it
 
 pub fn Slip.applied_to(self, sheet: Sheet) -> Sheet {
@@ -83,13 +93,7 @@ pub fn Slip.applied_to(self, sheet: Sheet) -> Sheet {
     result.stops == sheet.stops and result.weights.size == sheet.weights.size
   }
 
-  claim if succeeds and sheet.has_each_weighing_once() {
-    every i, weight in sheet.weights {
-      result.weights[i].id == weight.id
-        and result.weights[i].grams == weight.grams
-        and result.weights[i].stop == @rightful_stop(sheet, weight)
-    }
-  }
+  claim if succeeds and sheet.has_each_weighing_once() { @is_carried_out(sheet, result) }
 
   @repair(sheet).applied_to(sheet)
 }
