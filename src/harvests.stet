@@ -10,7 +10,7 @@ import server/row_ids { Id }
 import server/verbs { Verbs }
 import ./access { Harvests, Person, Scientist, Trials }
 import ./field/layout { Plot }
-import ./field/sheet { Grams, Sheet, Totals, Weight }
+import ./field/sheet { SavedWeight, Sheet, Totals }
 import ./field/walk { Walk }
 import ./refusals
 import ./trials
@@ -51,29 +51,15 @@ fn route_of(edit tx: Tx, id: Id<Harvests>) -> List<Plot> {
   tx.all<Plot>("select * from {plots_visited(id)} order by position")
 }
 
-data SavedWeight is Row { id: Int, grams: Grams, plot: Text? }
-
 // Lays the harvest's weights along its route. They're in the order of their ids.
 pub fn sheet_of(edit tx: Tx, id: Id<Harvests>) -> Sheet {
-  stops = sheet.stops_along(route_of(edit tx, id))
-  var positions = Map<Text, Size>()
-  for position, stop in stops { positions[stop.label] = position }
-
   saved = tx.all<SavedWeight>("""
     select weighing.id, weighing.grams,
       (select attachment.plot from {access.attachments()}
         where attachment.weighing_id = weighing.id) as plot
     from {access.weighings()} where weighing.harvest_id = {id} order by weighing.id
     """)
-  weights = saved.map(weight => Weight {
-    id: weight.id,
-    grams: weight.grams,
-    stop: weight.plot.map(
-      label => positions.get(label) else panic("weights are only attached to stops")
-    ),
-  })
-
-  Sheet { stops, weights }
+  Sheet.of(route_of(edit tx, id), saved)
 }
 
 data Filter is http.Query { trial_id: Id<Trials>? = none }

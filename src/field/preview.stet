@@ -72,12 +72,10 @@ pub fn Preview.of(slip: Slip, before: Sheet) -> Preview {
   Preview { moves: moves_between(before, after), totals: compare(before.totals(), repaired) }
 }
 
-spec fn label_at(sheet: Sheet, stop: Int?) -> Text? { sheet.stops.get(try stop)?.label }
-
 spec fn Move.puts_right(self, weight: Weight, slip: Slip, sheet: Sheet) -> Bool {
   @weighing_id == weight.id
-    and @from_plot == label_at(sheet, weight.stop)
-    and @to_plot == label_at(sheet, slip.rightful_stop(sheet, weight))
+    and @from_plot == sheet.label_at(weight.stop)
+    and @to_plot == sheet.label_at(slip.rightful_stop(sheet, weight))
 }
 
 spec fn is_marked(plot: Text?, slip: Slip, sheet: Sheet) -> Bool {

@@ -1,5 +1,6 @@
 // One harvest's weights, and the plots that they're attached to.
 import json { Json }
+import sql { Row }
 import ./layout { Plot }
 
 // Up to ten tonnes, which is far more than a plot yields.
@@ -17,6 +18,9 @@ pub data Sheet { stops: List<Stop>, weights: List<Weight> }
     if weight.stop is some(stop) { stop < stops.size }
   }
 
+pub spec fn Sheet.label_at(self, stop: Int?) -> Text? { @stops.get(try stop)?.label }
+pub spec fn Sheet.variety_at(self, stop: Int?) -> Text? { @stops.get(try stop)?.variety }
+
 // This is true of a harvest's sheet, since a weighing's id is its table's key.
 pub spec fn Sheet.has_each_weighing_once(self) -> Bool {
   every i, one in @weights {
@@ -24,7 +28,7 @@ pub spec fn Sheet.has_each_weighing_once(self) -> Bool {
   }
 }
 
-pub fn stops_along(route: [Plot]) -> List<Stop> {
+fn stops_along(route: [Plot]) -> List<Stop> {
   claim result.size == route.count(plot => plot.variety is not none)
   claim every stop in result {
     any plot in route { plot.label == stop.label and plot.variety == stop.variety }
@@ -42,13 +46,42 @@ pub fn stops_along(route: [Plot]) -> List<Stop> {
   route.filter_map(plot => Stop { label: plot.label, variety: try plot.variety })
 }
 
+pub data SavedWeight { id: Int, grams: Grams, plot: Text? }
+pub SavedWeight is Row
+
+// Lays each weight on the stop of its plot, which has to be on the route.
+pub fn Sheet.of(route: [Plot], saved: [SavedWeight]) -> Sheet {
+  claim result.stops == stops_along(route) and result.weights.size == saved.size
+  claim every i, weight in result.weights {
+    weight.id == saved[i].id
+      and weight.grams == saved[i].grams
+      and result.label_at(weight.stop) == saved[i].plot
+  }
+
+  stops = stops_along(route)
+  var positions = Map<Text, Size>()
+  for position, stop in stops {
+    invariant every label, at in positions { at < stops.size and stops[at].label == label }
+
+    positions[stop.label] = position
+  }
+
+  weights = saved.map(weight => Weight {
+    id: weight.id,
+    grams: weight.grams,
+    stop: weight.plot.map(
+      label => positions.get(label) else panic("weights are only attached to stops")
+    ),
+  })
+
+  Sheet { stops, weights }
+}
+
 // The count is there because a correction can leave a variety with one plot fewer.
 pub data Total { weights: Int = 0, grams: Int = 0 }
 
 pub data Totals { varieties: Map<Text, Total>, off_plots: Total }
 pub Totals is Json
-
-pub spec fn Sheet.variety_at(self, stop: Int?) -> Text? { @stops.get(try stop)?.variety }
 
 // A variety that's none stands for the weights that are off the plots.
 pub spec fn Sheet.has_total(self, variety: Text?, total: Total) -> Bool {

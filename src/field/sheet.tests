@@ -5,14 +5,13 @@ test "each weight counts for the variety of its plot, or as off the plots" {
     Plot { label: "b", variety: "China" },
     Plot { label: "c", variety: "Assam" },
   ]
-  sheet = Sheet {
-    stops: stops_along(route),
-    weights: [
-      Weight { id: 1, grams: 100, stop: 2 },
-      Weight { id: 2, grams: 20, stop: none },
-      Weight { id: 3, grams: 3, stop: 0 },
-    ],
-  }
+  saved = [
+    SavedWeight { id: 1, grams: 100, plot: "c" },
+    SavedWeight { id: 2, grams: 20, plot: none },
+    SavedWeight { id: 3, grams: 3, plot: "a" },
+  ]
+  sheet = Sheet.of(route, saved)
+  expect sheet.weights.map(weight => weight.stop) == [2, none, 0]
 
   totals = sheet.totals()
   expect totals.varieties.keys() == ["Assam", "China"]
