@@ -52,12 +52,26 @@ pub fn find(edit tx: Tx, id: Id<Corrections>) -> Correction {
 // Works a pending correction out afresh. Returns none if it's stale, which means that it would no
 // longer make just the moves that were proposed.
 pub fn current_preview(edit tx: Tx, correction: Correction) -> Preview? {
-  proposed = tx.all<Move>(
-    "select * from {access.moves()} where correction_id = {correction.id} order by weighing_id"
-  )
+  claim if succeeds and result is some(fresh) {
+    last proposed_moves(id: asked) returned proposed
+      and asked == correction.id
+      and fresh.moves == proposed
+  }
+
+  claim if succeeds and result is some(fresh) {
+    last harvests.sheet_of(id: loaded) returned sheet
+      and loaded == correction.harvest_id
+      and identical(fresh, Preview.of(correction.slip.value, sheet))
+  }
+
+  proposed = proposed_moves(edit tx, correction.id)
   sheet = harvests.sheet_of(edit tx, correction.harvest_id)
   current = Preview.of(correction.slip.value, sheet) catch _ { return none }
   if current.moves == proposed { current } else { none }
+}
+
+fn proposed_moves(edit tx: Tx, id: Id<Corrections>) -> List<Move> {
+  tx.all<Move>("select * from {access.moves()} where correction_id = {id} order by weighing_id")
 }
 
 // ## Proposing

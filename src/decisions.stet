@@ -10,7 +10,7 @@ import server/verbs { Verbs }
 import ./access { Corrections, Harvests, Scientist, Supervisor }
 import ./corrections { Correction, Details, Status }
 import ./dismissals
-import ./field/preview { Move }
+import ./field/preview { ChangedTotals, Move }
 import ./words { Remark }
 
 pub fn add_routes(edit router: http.Router<Text>) {
@@ -25,10 +25,23 @@ fn approve(supervisor: Supervisor, edit tx: Tx, id: Id<Corrections>) -> Details 
     last corrections.current_preview returned some(fresh) and made == fresh.moves
   }
 
-  claim before reattach(supervisor: approver) {
-    last corrections.find returned found
+  claim before reattach(supervisor: approver, harvest_id: harvest) {
+    last corrections.find(id: asked) returned found
+      and asked == id
       and found.status == :pending
       and found.proposed_by != approver.id
+      and found.harvest_id == harvest
+      and last corrections.current_preview(correction: checked) returned _
+      and identical(checked, found)
+  }
+
+  // It's marked as approved just when they've been moved, once, and with that preview's totals.
+  claim reattach.calls.size <= 1
+  claim if succeeds { mark_approved(id: id) returned _ }
+  claim before mark_approved(totals: saved) {
+    reattach returned _
+      and last corrections.current_preview returned some(fresh)
+      and identical(saved, fresh.totals)
   }
 
   correction = find_pending(edit tx, id)
@@ -42,13 +55,17 @@ fn approve(supervisor: Supervisor, edit tx: Tx, id: Id<Corrections>) -> Details 
   )
 
   reattach(supervisor, edit tx, correction.harvest_id, current.moves)
+  mark_approved(supervisor, edit tx, id, current.totals)
+  corrections.details(edit tx, id)
+}
+
+fn mark_approved(supervisor: Supervisor, edit tx: Tx, id: Id<Corrections>, totals: ChangedTotals) {
   rows = access.corrections_to_decide(supervisor)
   tx.must_change("""
     update {rows} set status = {Status.approved}, decided_by = {supervisor.id}, decided_at = now(),
-      totals = {json.AsText(current.totals)}
+      totals = {json.AsText(totals)}
     where id = {id}
     """)
-  corrections.details(edit tx, id)
 }
 
 data Rejection is Json { reason: Remark }

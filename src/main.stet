@@ -19,6 +19,10 @@ import ./harvests
 import ./trials
 import ./weighings
 
+// No other route moves a weight, so the claims on `approve` cover every move.
+claim never uses access.attachments_to_replace except [decisions.reattach]
+claim never uses decisions.reattach except [decisions.approve]
+
 fn add_routes(edit router: http.Router<Text>) {
   accounts.add_routes(edit router)
   trials.add_routes(edit router)
