@@ -166,5 +166,23 @@ pub Migrations is db.Schema {
         create unique index dismissed_once on dismissal (weighing_id) where not is_undone
         """,
     ),
+
+    // Every total rests on the layout. `now()` is when the transaction began, so a plot can only be
+    // added together with its trial.
+    db.step(
+      "add_laid_out_at",
+      """
+        alter table trial add laid_out_at timestamptz not null default now()
+        """,
+    ),
+    db_rules.on_update("trial_is_final", "trial", "false"),
+    db_rules.on_insert(
+      "plot_comes_with_trial",
+      "plot",
+      "exists (select 1 from trial where trial.id = new.trial_id and trial.laid_out_at = now())",
+    ),
+    db_rules.on_update("plot_is_final", "plot", "false"),
+    db_rules.on_delete("plot_is_kept", "plot", "false"),
+    db_rules.on_update("harvest_is_final", "harvest", "false"),
   ]
 }

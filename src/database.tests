@@ -1,7 +1,7 @@
 // No route sends these statements. They show that the database would refuse one that did.
 import keys
 import sql
-import server/scenarios
+import server/scenarios { wait }
 import server/test_db
 import ./estate { Team, skipped_a2, test_keys, with_server }
 
@@ -64,5 +64,23 @@ test "the database lets no weight leave its plot without an approval, which is f
 
     expect team.approve(1).status() == 200
     expect refusal("update correction set status = 'rejected'").contains("decision_is_final")
+  })
+}
+
+test "the database never lets a trial's layout change, or a harvest's trial or day" {
+  with_server(() => {
+    team = Team.with_harvest()
+    expect team.sita.put("/harvests/1/route", `{"kind":"listed","plots":["A1"]}`).status() == 200
+    wait(1s)
+
+    expect refusal("update plot set variety = 'China' where label = 'A1'").contains("plot_is_final")
+    expect refusal("update plot set column_index = 9 where label = 'B1'").contains("plot_is_final")
+
+    // B1 is on no route now, so no foreign key protects it.
+    expect refusal("delete from plot where label = 'B1'").contains("plot_is_kept")
+
+    expect refusal("insert into plot values (1, 'C1', 2, 0, 'Assam')").contains("comes_with_trial")
+    expect refusal("update trial set laid_out_at = now()").contains("trial_is_final")
+    expect refusal("update harvest set day = '2027-03-02'").contains("harvest_is_final")
   })
 }
