@@ -184,5 +184,41 @@ pub Migrations is db.Schema {
     db_rules.on_update("plot_is_final", "plot", "false"),
     db_rules.on_delete("plot_is_kept", "plot", "false"),
     db_rules.on_update("harvest_is_final", "harvest", "false"),
+
+    // What a supervisor approves is what was proposed. Only the decision is ever written later.
+    db_rules.on_insert("correction_starts_pending", "correction", "new.status = 'pending'"),
+    db_rules.on_update(
+      "proposal_is_final",
+      "correction",
+      """
+        (new.id, new.harvest_id, new.slip, new.reason, new.proposed_by, new.proposed_at)
+          = (old.id, old.harvest_id, old.slip, old.reason, old.proposed_by, old.proposed_at)
+        and (new.totals = old.totals or new.status = 'approved')
+        """,
+    ),
+    db_rules.on_update(
+      "decided_by_right_person",
+      "correction",
+      """
+        (new.status = 'withdrawn' and new.decided_by = new.proposed_by)
+        or (new.status in ('approved', 'rejected') and exists (
+          select 1 from account
+          where account.id = new.decided_by and account.role in ('supervisor', 'admin')))
+        """,
+    ),
+    db_rules.on_delete("correction_is_kept", "correction", "false"),
+    db_rules.on_insert(
+      "move_comes_with_proposal",
+      "move",
+      """
+        exists (
+          select 1 from correction
+          where correction.id = new.correction_id and correction.proposed_at = now()
+            and correction.harvest_id
+              = (select weighing.harvest_id from weighing where weighing.id = new.weighing_id))
+        """,
+    ),
+    db_rules.on_update("move_is_final", "move", "false"),
+    db_rules.on_delete("move_is_kept", "move", "false"),
   ]
 }

@@ -9,9 +9,14 @@ with scenarios
 with Keys, keys.KeyChecks = test_keys()
 
 // Returns why the database refused the statement.
-fn refusal(statement: Sql) -> Text {
+fn refusal(statement: Sql) -> Text { refusal_of_all([statement]) }
+
+// The same, for statements that are one transaction.
+fn refusal_of_all(statements: [Sql]) -> Text {
   with db.Pool = db.new_pool(), db.Db = test_db.of_scene() {
-    _ = db.execute(db.unchecked(statement)) catch e {
+    db.transaction(tx => {
+      for statement in statements { tx.execute(db.unchecked(statement)) }
+    }) catch e {
       if e.cause is :duplicate(name) | :foreign_key(name) | :constraint(name) { return name }
       return "{e}"
     }
@@ -82,5 +87,78 @@ test "the database never lets a trial's layout change, or a harvest's trial or d
     expect refusal("insert into plot values (1, 'C1', 2, 0, 'Assam')").contains("comes_with_trial")
     expect refusal("update trial set laid_out_at = now()").contains("trial_is_final")
     expect refusal("update harvest set day = '2027-03-02'").contains("harvest_is_final")
+  })
+}
+
+test "the database keeps a correction's slip, moves and totals as they were proposed" {
+  with_server(() => {
+    team = Team.with_weights([100, 200])
+    for _ in 0..2 { expect team.propose(skipped_a2).status() == 201 }
+    expect team.approve(2).status() == 200
+    wait(1s)
+
+    // Correction 1 is pending and 2 is approved.
+    for id in [1, 2] {
+      edited = refusal("update move set to_plot = 'B1' where correction_id = {id}")
+      expect edited.contains("move_is_final")
+      expect refusal("delete from move where correction_id = {id}").contains("move_is_kept")
+      expect refusal("insert into move values ({id}, 1, 'A1', 'B1')").contains("with_proposal")
+    }
+
+    changes: List<Sql> = [
+      "slip = ''",
+      "reason = ''",
+      "totals = ''",
+      "proposed_by = 2",
+      "proposed_at = now()",
+    ]
+    rejection: Sql = "decided_by = 4, status = 'rejected'"
+    for change in changes {
+      expect refusal("update correction set {change}, {rejection} where id = 1")
+        .contains("proposal_is_final")
+    }
+
+    expect refusal("update correction set totals = totals where id = 1").contains("right_person")
+    expect refusal("update correction set {rejection} where id = 1") == "allowed"
+  })
+}
+
+fn new_correction(
+  id: Int,
+  harvest_id: Int,
+  status: Str = "pending",
+  decided_by: Int? = none,
+) -> Sql {
+  """
+    insert into correction (id, harvest_id, slip, reason, totals, proposed_by, status, decided_by)
+    values ({id}, {harvest_id}, '', '', '', 3, {status}, {decided_by})
+    """
+}
+
+test "the database only takes a pending correction, for its own harvest's weights, and keeps it" {
+  with_server(() => {
+    team = Team.with_weights([100])
+    next_week = `{"day":"2027-03-08","route":{"kind":"listed","plots":["A1","A2"]}}`
+    expect team.ravi.post("/trials/1/harvests", next_week).status() == 201
+
+    expect refusal(new_correction(1, 1, "approved", 4)).contains("correction_starts_pending")
+
+    move: Sql = "insert into move values (1, 1, 'A1', 'A2')"
+    expect refusal_of_all([new_correction(1, harvest_id: 2), move]).contains("with_proposal")
+    expect refusal_of_all([new_correction(1, harvest_id: 1), move]) == "allowed"
+
+    // This one has no moves, so no foreign key protects it.
+    expect refusal(new_correction(2, harvest_id: 1)) == "allowed"
+    expect refusal("delete from correction where id = 2").contains("correction_is_kept")
+  })
+}
+
+test "the database lets only a supervisor approve or reject, and only the proposer withdraw" {
+  with_server(() => {
+    expect Team.with_weights([100, 200]).propose(skipped_a2).status() == 201
+    for (status, by) in [("approved", 2), ("rejected", 3), ("withdrawn", 4), ("done", 4)] {
+      decided = refusal("update correction set status = {status}, decided_by = {by}")
+      expect decided.contains("decided_by_right_person")
+    }
   })
 }
