@@ -220,5 +220,26 @@ pub Migrations is db.Schema {
     ),
     db_rules.on_update("move_is_final", "move", "false"),
     db_rules.on_delete("move_is_kept", "move", "false"),
+
+    // A weight has arrived at each place as often as it has left it, apart from where it is now.
+    // It arrived first on the plot that it was recorded for, and null is off the plots. So an
+    // approval has to take each of its weights from where it is to where its move says, and nothing
+    // else can move one. Counting needs no order of approvals, which their times wouldn't give.
+    db_rules.always(
+      "weight_follows_approved_moves",
+      "weighing",
+      """
+        not exists (
+          select 1 from (
+            select weighing.recorded_plot as place, 1 as arrivals
+            union all
+            select (select attachment.plot from attachment where attachment.weighing_id = weighing.id), -1
+            union all
+            select unnest(array[move.to_plot, move.from_plot]), unnest(array[1, -1])
+            from move join correction on correction.id = move.correction_id
+            where move.weighing_id = weighing.id and correction.status = 'approved') as journey
+          group by journey.place having sum(journey.arrivals) <> 0)
+        """,
+    ),
   ]
 }

@@ -3,7 +3,8 @@ import keys
 import sql
 import server/scenarios { wait }
 import server/test_db
-import ./estate { Team, skipped_a2, test_keys, with_server }
+import ./estate { Team, admin, placing, skipped_a2, test_keys, with_server }
+import ./main
 
 with scenarios
 with Keys, keys.KeyChecks = test_keys()
@@ -38,8 +39,8 @@ test "the database keeps every weighing, and one weight to a plot" {
     expect refusal("insert into attachment values (1, 1, 'A0')").contains("border_has_no_weight")
 
     // Nothing refers to this one, so no foreign key protects it.
-    expect refusal("insert into weighing values (3, 1, 300, 'A3', 2)") == "allowed"
-    expect refusal("delete from weighing where id = 3").contains("weighing_is_kept")
+    added: Sql = "insert into weighing values (3, 1, 300, 'A3', 2)"
+    expect refusal_of_all([added, "delete from weighing where id = 3"]).contains("weighing_is_kept")
   })
 }
 
@@ -160,5 +161,110 @@ test "the database lets only a supervisor approve or reject, and only the propos
       decided = refusal("update correction set status = {status}, decided_by = {by}")
       expect decided.contains("decided_by_right_person")
     }
+  })
+}
+
+fn approval(id: Int) -> Sql {
+  "update correction set status = 'approved', decided_by = 4 where id = {id}"
+}
+
+fn lift(weighing_id: Int) -> Sql { "delete from attachment where weighing_id = {weighing_id}" }
+
+fn put(weighing_id: Int, plot: Str) -> Sql {
+  "insert into attachment values ({weighing_id}, 1, {plot})"
+}
+
+const misplaced: Str = "weight_follows_approved_moves"
+
+test "the database takes an approval only with all of its moves, and just those" {
+  with_server(() => {
+    // Weight 2 is to go from A2 to A3, and weight 3 from A3 off the plots.
+    team = Team.with_weights([100, 200, 300])
+    expect team.propose(`{"kind":"shift","from":"A2","to":"A3","by":1}`).status() == 201
+
+    wrong: List<List<Sql>> = [
+      [approval(1)],
+      [approval(1), lift(3)],
+      [approval(1), lift(2), lift(3)],
+      [approval(1), lift(2), lift(3), put(2, "B1")],
+      [approval(1), lift(2), lift(3), put(3, "A3")],
+      [approval(1), lift(2), lift(3), put(2, "A3"), put(3, "A2")],
+    ]
+    for statements in wrong { expect refusal_of_all(statements).contains(misplaced) }
+
+    expect refusal_of_all([approval(1), lift(2), lift(3), put(2, "A3")]) == "allowed"
+    expect team.plots() == "A1 A3 -"
+  })
+}
+
+test "the database attaches a held weight only with an approval" {
+  with_server(() => {
+    team = Team.with_weights([100])
+    team.correct(`{"kind":"shift","from":"A1","by":-1}`)
+    expect team.propose(placing(1, "A2")).status() == 201
+    for plot in ["A1", "A2"] { expect refusal(put(1, plot)).contains(misplaced) }
+    expect refusal_of_all([approval(2), put(1, "A2")]) == "allowed"
+  })
+}
+
+test "the database doesn't let an old approval move a weight again" {
+  with_server(() => {
+    team = Team.with_weights([100])
+    for _ in 0..2 { team.correct(`{"kind":"swap","plots":["A1","A2"]}`) }
+    expect team.plots() == "A1"
+    expect refusal(lift(1)).contains(misplaced)
+    expect refusal_of_all([lift(1), put(1, "A2")]).contains(misplaced)
+  })
+}
+
+test "the database refuses an approval whose weight has gone elsewhere since the preview" {
+  with_server(() => {
+    team = Team.with_weights([100])
+    for _ in 0..2 {
+      expect team.propose(`{"kind":"swap","plots":["A1","A2"]}`).status() == 201
+    }
+
+    expect team.propose(`{"kind":"swap","plots":["A1","A3"]}`).status() == 201
+    expect team.approve(1).status() == 200
+    expect refusal(approval(2)).contains(misplaced)
+
+    // It has left A2 before, so that alone wouldn't stop it.
+    for _ in 0..2 { team.correct(`{"kind":"swap","plots":["A2","B1"]}`) }
+    expect refusal_of_all([approval(3), lift(1), put(1, "A3")]).contains(misplaced)
+  })
+}
+
+test "the database starts a weight on the plot that it was recorded for" {
+  with_server(() => {
+    _ = Team.with_harvest()
+    weighing: Sql = "insert into weighing values (1, 1, 300, 'A3', 2)"
+    expect refusal(weighing).contains(misplaced)
+    expect refusal_of_all([weighing, put(1, "A2")]).contains(misplaced)
+    expect refusal_of_all([weighing, put(1, "A3")]) == "allowed"
+  })
+}
+
+// How many migrations the first release had.
+const first_release = 21
+
+test "the first release's rows meet the later rules, and its pending corrections still work" {
+  inserts: List<Sql> = [
+    "insert into account (name, role) values ('Sita', 'scientist')",
+    "insert into trial values (1, 'Old')",
+    "insert into plot values (1, 'A1', 0, 0, 'Assam'), (1, 'A2', 0, 1, 'China')",
+    "insert into harvest values (1, 1, '2027-02-01')",
+    "insert into visit values (1, 1, 0, 'A1'), (1, 1, 1, 'A2')",
+    "insert into weighing values (1, 1, 100, 'A1', 2)",
+    "insert into attachment values (1, 1, 'A1')",
+    """
+      insert into correction (id, harvest_id, slip, reason, totals, proposed_by, status, decided_by)
+      values (1, 1, '', '', '', 2, 'approved', 1), (2, 1, '', '', '', 2, 'approved', 1),
+        (3, 1, {`{"kind":"swap","plots":["A1","A2"]}`}, '', '', 2, 'pending', null)
+      """,
+    "insert into move values (1, 1, 'A1', null), (2, 1, null, 'A1'), (3, 1, 'A1', 'A2')",
+  ]
+  test_db.run(main.main, Migrations.steps[..first_release], inserts: inserts, () => {
+    expect admin().post("/corrections/3/approve", "").status() == 200
+    expect admin().get("/weighings/1").text_at("plot") == "A2"
   })
 }
