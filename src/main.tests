@@ -1,122 +1,43 @@
 // Tests of the service as a whole.
 import json
 import keys
-import random
 import server/access_test { Customer }
 import server/request_search
 import server/scenarios
 import server/test_db
-import ./estate {
-  Team, admin, hire, north_slope, placing, proposal, skipped_a2, test_keys, walking_order,
-  with_server,
-}
+import ./estate { admin, hire, north_slope, placing, proposal, skipped_a2, test_keys, with_server }
+import ./season
 
 with scenarios
 with Keys, keys.KeyChecks = test_keys()
 
-// ## A plain model
-// It's the recorder's paper sheet, mended with scissors, and calls nothing in src/field. There's a
-// line for each weighed plot. Every weight is different, so it also names its weighing.
+// ## The paper model
 
-type Paper { lines: List<Int?>, held: List<Int> = [] }
-
-const varieties: List<Text> = ["Assam", "Cambod", "China", "Assam", "China", "Cambod"]
-
-// Cuts a line from one end of the stretch, and pastes a blank one in at the other.
-fn Paper.slide(edit self, cut: Int, paste: Int) {
-  if @lines.remove(cut) is some(grams) { @held.push(grams) }
-  @lines.insert(paste, none)
-}
-
-// Mends the paper in some way, and returns the slip that should do the same.
-fn Paper.mend_at_random(edit self, edit rng: random.Rng, ids: Map<Int, Int>) -> Text {
-  first = rng.below(6)
-  if @lines[first] is none and @held.pop() is some(grams) {
-    @lines[first] = grams
-    return placing(ids.get(grams) else panic("it was weighed"), walking_order[first])
-  }
-
-  last = first + rng.below(6 - first)
-  (from, to) = (walking_order[first], walking_order[last])
-  match rng.below(3) {
-    0 => {
-      by = [-2, -1, 1, 2][rng.below(4)]
-      for _ in 0..by.abs() {
-        if by > 0 { @slide(last, first) } else { @slide(first, last) }
-      }
-
-      json.object().put("kind", "shift").put("from", from).put("to", to).put("by", by).finish()
-    }
-    1 => {
-      @lines[first..last + 1].reverse()
-      json.object().put("kind", "reverse").put("from", from).put("to", to).finish()
-    }
-    else => {
-      @lines.swap(first, last)
-      json.object().put("kind", "swap").put("plots", [from, to]).finish()
-    }
-  }
-}
-
-fn Paper.expect_to_match(self, team: Team) {
-  var saved = Paper { lines: List.filled(6, none) }
-  page = json.parse(team.uma.get("/weighings").body)
-  for weighing in page.at("items").items() {
-    grams = weighing.at("grams").int()
-    expect weighing.at("samples").item(0).text() == "L-{grams}"
-    if weighing.at("status").text() == "held" {
-      saved.held.push(grams)
-    } else {
-      line = walking_order.find(weighing.at("plot").text()) else panic("it's on a border")
-      expect saved.lines[line] is none
-      saved.lines[line] = grams
-    }
-  }
-
-  expect saved.lines == @lines and saved.held.sorted() == @held.sorted()
-
-  harvest = team.uma.get("/harvests/1")
-  expect harvest.int_at("totals.off_plots.grams") == @held.sum()
-  for variety in varieties {
-    var total = 0
-    for line, grams in @lines {
-      if varieties[line] == variety { total += grams else 0 }
-    }
-
-    expect harvest.int_at("totals.varieties.{variety}.grams") == total
-  }
-}
-
-test "a long run of weighings and corrections matches the paper sheet" {
+test "long seasons match the paper sheets, through every kind of step and slip" {
   set_time_limit(5m)
-  seed = each(1, 2, 3)
-  with_server(() => {
-    team = Team.with_harvest()
-    var rng = random.new(u64(seed)), ids = Map<Int, Int>()
-    var paper = Paper { lines: List.filled(6, none) }
-    for grams in 1000..1080 {
-      line = rng.below(6)
-      weighed = team.weigh(walking_order[line], grams)
-      expect weighed.status() == if paper.lines[line] is none { 201 } else { 409 }
-      if paper.lines[line] is none {
-        id = weighed.int_at("id")
-        sample = json.object().put("code", "L-{grams}").finish()
-        expect team.ravi.post("/weighings/{id}/samples", sample).status() == 201
-        paper.lines[line] = grams
-        ids[grams] = id
-      }
+  var outcomes = Set<Text>()
+  for seed in 1..=6 {
+    with_server(() => outcomes.add_all(season.play(u64(seed), steps: 250)))
+  }
 
-      before = paper.lines
-      slip = paper.mend_at_random(edit rng, ids)
-      if paper.lines == before {
-        expect team.propose(slip).text_at("code") == "nothing_moves"
-      } else {
-        team.correct(slip)
-      }
+  for (step, endings) in [
+    ("weigh", "done border_plot not_on_route plot_taken"),
+    ("annotate", "done"),
+    ("dismiss", "done not_held"),
+    ("reroute", "done plot_left_out"),
+    ("propose", "done backward_stretch not_a_stop not_held nothing_moves plot_taken"),
+    ("approve", "done already_decided own_correction stale"),
+    ("approved", "shift reverse swap place"),
+    ("reject", "done already_decided"),
+    ("withdraw", "done already_decided not_yours"),
+  ] {
+    for ending in endings.words() { expect outcomes.has("{step}: {ending}") }
+  }
+}
 
-      paper.expect_to_match(team)
-    }
-  })
+test "any short season matches the paper sheets" (seed: u64) {
+  set_time_limit(5m)
+  with_server(() => _ = season.play(seed, steps: 40))
 }
 
 // ## Generated requests
