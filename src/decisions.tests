@@ -1,6 +1,6 @@
 import keys
 import tasks
-import server/scenarios
+import server/scenarios { Reply }
 import ./estate { Team, admin, placing, proposal, skipped_a2, test_keys, with_server }
 
 with scenarios
@@ -168,5 +168,57 @@ test "a held weight isn't placed on a plot that has been weighed since" {
     expect team.weigh("A2", 150).status() == 201
     expect team.approve(id).text_at("code") == "stale"
     expect team.plots() == "A1 A3 B3 B2 B1 - A2"
+  })
+}
+
+// Sends both requests at once, varying the order of the server's tasks, and returns their statuses.
+fn race(send: concurrent fn(Int) -> Reply) -> List<Int> {
+  simulate(only: [], () => tasks.map_index(2, i => send(i).status()))
+}
+
+test "when an approval races a rejection or a withdrawal, the weights follow whichever wins" {
+  decision = each("reject", "withdraw")
+  with_server(() => {
+    team = Team.with_weights([100, 200])
+    expect team.propose(swapped).status() == 201
+    (rival, body) = if decision == "reject" {
+      (admin(), `{"reason":"No."}`)
+    } else {
+      (team.sita, "")
+    }
+
+    statuses = race(i => if i == 0 {
+      team.approve(1)
+    } else {
+      rival.post("/corrections/1/{decision}", body)
+    })
+
+    outcome = (statuses, team.plots())
+    expect outcome == ([200, 409], "A2 A1") or outcome == ([409, 200], "A1 A2")
+  })
+}
+
+test "when an approval races a route that leaves out its plot, no weight ends up off the route" {
+  with_server(() => {
+    team = Team.with_weights([100, 200])
+    expect team.propose(skipped_a2).status() == 201
+    short = `{"kind":"listed","plots":["A1","A2"]}`
+    statuses =
+      race(i => if i == 0 { team.approve(1) } else { team.sita.put("/harvests/1/route", short) })
+    outcome = (statuses, team.plots(), team.route(1) == "A1 A2")
+    expect outcome == ([200, 409], "A1 A3", false) or outcome == ([409, 200], "A1 A2", true)
+  })
+}
+
+test "when a placing races a dismissal, the weight is placed, and isn't left dismissed" {
+  with_server(() => {
+    team = Team.with_weights([100])
+    team.correct(`{"kind":"shift","from":"A1","by":-1}`)
+    expect team.propose(placing(1, "A2")).status() == 201
+    why = `{"reason":"Weighed twice."}`
+    statuses =
+      race(i => if i == 0 { team.approve(2) } else { admin().post("/weighings/1/dismiss", why) })
+    expect statuses == [200, 200] or statuses == [200, 409]
+    expect team.plots() == "A2" and team.uma.get("/weighings/1").json_at("dismissed_by") == "null"
   })
 }
