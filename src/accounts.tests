@@ -1,5 +1,6 @@
 import keys
 import server/scenarios { anonymous }
+import server/two_worlds
 import ./estate { admin, hire, test_keys, with_server }
 
 with scenarios
@@ -25,5 +26,14 @@ test "only an admin hands out tokens, and a new token ends the last one" {
     expect admin().post("/accounts/3/token", "").status() == 404
     expect admin().post("/accounts/2/token", "").status() == 201
     expect uma.get("/accounts").status() == 401
+  })
+}
+
+// Sita can tell, since her old token stops working. Uma may do all that the other roles may.
+test "no reply to anyone else depends on a person's token" {
+  set_time_limit(5m)
+  two_worlds.run(with_server, worlds => {
+    (sita, uma) = (hire("Sita", :scientist), hire("Uma", :supervisor))
+    _ = worlds.secretly(owner: sita, outsiders: [uma], () => admin().post("/accounts/2/token", ""))
   })
 }

@@ -78,6 +78,8 @@ fn set_up(name: Str) -> Customer {
 
   Customer {
     people: [uma, sita, ravi],
+    staff: [admin()],
+    staff_only: ["POST /accounts/*"],
     never_changes: [
       ([uma, sita, ravi], "select account::text from account"),
       ([uma, sita, ravi], "select * from weighing where id <= {weighed[3]}"),
@@ -93,12 +95,7 @@ fn set_up(name: Str) -> Customer {
 // Everyone works on one estate, so it's roles that are kept apart, and not teams.
 test "no route lets a stranger in, or lets a role change what it mustn't" {
   set_time_limit(10m)
-  access_test.run(
-    with_server,
-    set_up,
-    [:shared("/*"), :untested("POST /accounts/*")],
-    read_rows: test_db.rows,
-  )
+  access_test.run(with_server, set_up, [:shared("/*")], read_rows: test_db.rows)
 }
 
 test "no sequence of requests panics or breaks a rule of the database" (seed: request_search.Seed) {
