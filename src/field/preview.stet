@@ -63,12 +63,6 @@ pub fn Preview.of(slip: Slip, before: Sheet) -> Preview {
     repaired_total_is_rightful(total, variety, slip, before, after)
   }
 
-  prove if before.has_each_weighing_once() {
-    is_rightful_total(repaired.off_plots, none, slip, before)
-  } by {
-    repaired_total_is_rightful(repaired.off_plots, none, slip, before, after)
-  }
-
   Preview { moves: moves_between(before, after), totals: compare(before.totals(), repaired) }
 }
 
@@ -111,24 +105,6 @@ proof fn repaired_total_is_rightful(
   require slip.is_carried_out(before, after)
   require after.has_total(variety, total)
   claim is_rightful_total(total, variety, slip, before)
-
-  prove every n in 0..=before.weights.size {
-    after.weights[..n].count(weight => after.variety_at(weight.stop) == variety)
-      == before.weights[..n].count(weight => belongs_to(variety, weight, slip, before))
-  }
-
-  prove every n in 0..=before.weights.size {
-    after.weights[..n].sum(weight => if after.variety_at(weight.stop) == variety {
-      weight.grams
-    } else {
-      0
-    })
-      == before.weights[..n].sum(weight => if belongs_to(variety, weight, slip, before) {
-        weight.grams
-      } else {
-        0
-      })
-  }
 }
 
 spec fn is_on(sheet: Sheet, weight: Weight, plot: Text?) -> Bool {

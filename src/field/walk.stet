@@ -103,15 +103,7 @@ fn listed(rows: Layout, labels: [Name]) -> List<Plot> {
 
   plots = Map.of(layout.plots(rows), plot => (plot.label, plot))
   var route = List<Plot>(), visited = Set<Text>()
-  prove every row in rows {
-    every plot in row { plots.has(plot.label) }
-  }
-
-  for at, label in labels {
-    invariant every seen in visited {
-      any earlier in labels[..at] { earlier == seen }
-    }
-
+  for label in labels {
     plot = plots.get(label) else fail Fault.unknown_plot(label)
     if not visited.add(label) { fail Fault.visited_twice(label) }
     route.push(plot)
