@@ -91,15 +91,33 @@ A list has up to 100 `items`, and its `next` goes in `?after=`. An error has an 
 
 ## What's proved, and what isn't
 
-**Proved,** of the code that works out a correction from a harvest's weights (src/field):
-- Every weight is still there afterward, with the same value. If no plot had two weights, none has now.
-- Weights go where a shift, a reversal or a swap says. Those outside the marked plots stay put, and nothing is moved onto their plots.
+**Proved,** of the code that works out a correction (src/field):
+- A back-and-forth route takes the rows in turn from its corner, and changes direction at each. A listed route has just the plots that were listed, in that order, and none twice.
+- Weights are laid along the route in walking order, each on its own plot, passing over the borders.
+- A slip gets a preview just when the plots that it names are on the route and aren't borders, a shift's ends are in order, and a placing is of a weight that's off the plots, onto an empty one. Refusing one that would move nothing is only tested.
+- The preview's moves take each weight from its plot to where the slip says, counting from the plots that the scientist named. None is left out, there are no others, and none touches a plot that wasn't marked.
 - A weight is held just when a shift pushes it off the end of the stretch, and no other correction than placing it brings it back.
-- The listed moves are the whole difference between before and after.
-- A variety's total is the sum of the weights on its plots. Those totals and what's off the plots add up to all that was weighed.
+- Every weight is still there afterward, with the same value. If no plot had two weights, none has now.
+- A variety's total is the sum of the weights on its plots, and the preview shows it as it is and as those moves would leave it. Those totals and what's off the plots add up to all that was weighed.
 
-It's also proved that the approval route only moves weights for a pending correction that someone else proposed, and then by the moves that its check for staleness returned.
+These proofs start from the rows that were loaded. They rely on the tables' keys for no weighing or plot being there twice, and say nothing of a call that panics.
 
-**Checked by the database on every write:** a weighing, a sample or a note is never changed or deleted. A plot has at most one weight per harvest, and a border has none. A weight only leaves a plot that an approved correction lists it as leaving. Nobody approves their own correction, and a decision is final.
+**Proved,** of approving (src/decisions.stet):
+- Only the approval route can replace a weight's plot. It does so once, for a pending correction that someone else proposed.
+- The moves that it makes are the slip's preview of that harvest as just loaded, and are the same as the proposal's saved moves.
+- It marks the correction as approved, with that preview's totals, only after making them, and never succeeds without doing both.
 
-**Only tested:** turning a layout into a route, and a slip's labels into places along it; putting the proved pieces together into a preview; loading and saving rows; noticing that a preview is stale; roles; and races, retries and crashes. One test compares long runs of corrections with a paper-and-scissors model, and test/largest.py takes 5,000 plots through two copies of the built server.
+These proofs say which functions are called, and with what. They stop short of what the SQL does.
+
+**Checked by the database at every commit,** whichever program writes (src/database.stet):
+- A weighing, a sample, a note or a trial's plot is never changed or deleted. No plot is added to a trial later, and a harvest keeps its trial and its day.
+- A plot has at most one weight per harvest. A border has none, and nor does a plot that's off the route.
+- A weight starts on the plot that it was recorded for, and is always where its approved moves leave it. So an approval comes with all of its moves, each from where the weight is, and nothing else lifts, places or moves one.
+- A correction starts as pending and is never deleted. Its slip, reason and moves never change, and its saved totals change only as it's approved.
+- Only a supervisor or an admin is recorded as approving or rejecting, and only the proposer as withdrawing. Nobody approves their own correction, and a decision is final.
+
+The database doesn't know what a slip means, so it doesn't check that the moves or the totals fit it.
+
+**Only tested:** loading and saving rows, and turning them into replies; checking a new layout; that a valid request is accepted, and a preview that's still right isn't called stale; dismissals; signing in and roles; that no reply gives away someone else's token; and races, retries and crashes.
+
+Random seasons of work are compared with a paper-and-scissors model (src/paper.tests), including each preview's moves and totals. They have several layouts, routes and harvests, and corrections that wait and go stale. test/largest.py takes 5,000 plots through two copies of the built server. It prints its timings, but no test limits them.
