@@ -103,7 +103,7 @@ A list has up to 100 `items`, and its `next` goes in `?after=`. An error has an 
 These proofs start from the rows that were loaded. They rely on the tables' keys for no weighing or plot being there twice, and say nothing of a call that panics.
 
 **Proved,** of approving (src/decisions.stet):
-- Only the approval route can replace a weight's plot. It does so once, for a pending correction that someone else proposed.
+- Only the approval route calls the code that moves weights. It does so once, for a pending correction that someone else proposed.
 - The moves that it makes are the slip's preview of that harvest as just loaded, and are the same as the proposal's saved moves.
 - It marks the correction as approved, with that preview's totals, only after making them, and never succeeds without doing both.
 

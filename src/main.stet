@@ -19,7 +19,7 @@ import ./harvests
 import ./trials
 import ./weighings
 
-// No other route moves a weight, so the claims on `approve` cover every move.
+// Nothing else calls `reattach`, so the claims on `approve` cover every call of it.
 claim never uses access.attachments_to_replace except [decisions.reattach]
 claim never uses decisions.reattach except [decisions.approve]
 
