@@ -1,7 +1,7 @@
 import keys
 import server/scenarios { anonymous }
 import server/two_worlds
-import ./estate { admin, hire, test_keys, with_server }
+import ./estate { admin, hire, proposal, skipped_a2, test_keys, with_server }
 
 with scenarios
 with Keys, keys.KeyChecks = test_keys()
@@ -35,5 +35,9 @@ test "no reply to anyone else depends on a person's token" {
   two_worlds.run(with_server, worlds => {
     (sita, uma) = (hire("Sita", :scientist), hire("Uma", :supervisor))
     _ = worlds.secretly(owner: sita, outsiders: [uma], () => admin().post("/accounts/2/token", ""))
+
+    // The search can't make up these two bodies.
+    expect uma.post("/harvests/1/corrections", proposal(skipped_a2)).status() == 404
+    expect uma.post("/weighings/1/dismiss", `{"reason":"Weighed twice."}`).status() == 404
   })
 }
