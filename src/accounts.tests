@@ -1,5 +1,6 @@
 import keys
-import server/scenarios { anonymous }
+import tasks
+import server/scenarios { Reply, TestClient, anonymous, wait }
 import server/two_worlds
 import ./estate { admin, hire, proposal, skipped_a2, test_keys, with_server }
 
@@ -26,6 +27,27 @@ test "only an admin hands out tokens, and a new token ends the last one" {
     expect admin().post("/accounts/3/token", "").status() == 404
     expect admin().post("/accounts/2/token", "").status() == 201
     expect uma.get("/accounts").status() == 401
+  })
+}
+
+// Replaces the account's token while its owner is still sending this request.
+fn shut_out_during(account_id: Int, owner: TestClient, method: Str, path: Str) -> Reply {
+  replies = tasks.map_index(2, i => {
+    if i == 0 {
+      return owner.with_slow_body(1s).call(method, path, `{        }`)
+    }
+
+    wait(500ms)
+    admin().post("/accounts/{account_id}/token", "")
+  })
+
+  expect replies[1].status() == 201
+  replies[0]
+}
+
+test "an admin who has been shut out can't finish making themselves a new token" {
+  with_server(() => {
+    expect shut_out_during(2, hire("Ada", :admin), "POST", "/accounts/2/token").status() == 401
   })
 }
 
