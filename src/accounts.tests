@@ -1,6 +1,6 @@
 import keys
 import tasks
-import server/scenarios { Reply, TestClient, anonymous, wait }
+import server/scenarios { Reply, TestClient, anonymous, fill_in_path, served_routes, wait }
 import server/two_worlds
 import ./estate { admin, hire, proposal, skipped_a2, test_keys, with_server }
 
@@ -48,6 +48,19 @@ fn shut_out_during(account_id: Int, owner: TestClient, method: Str, path: Str) -
 test "an admin who has been shut out can't finish making themselves a new token" {
   with_server(() => {
     expect shut_out_during(2, hire("Ada", :admin), "POST", "/accounts/2/token").status() == 401
+  })
+}
+
+// A handler that ran would answer 400 or 404, since the body is empty and there are no rows.
+test "no write reaches its handler once its caller has been shut out" {
+  with_server(() => {
+    writes = served_routes().filter(((method, _)) => method != "GET")
+    expect writes.has(("POST", "/corrections/:id/approve"))
+    for index, (method, pattern) in writes {
+      path = fill_in_path(pattern, ["1"])[0]
+      reply = shut_out_during(index + 2, hire("Ada {index}", :admin), method, path)
+      expect (pattern, reply.status()) == (pattern, 401)
+    }
   })
 }
 
