@@ -17,6 +17,7 @@
 
 ## Other rules
 - Nobody approves their own correction, whatever their role.
+- A write whose token is replaced before its transaction begins is refused, even if the request began earlier.
 - A pending correction is stale, and can't be approved, while its slip would make other moves than it did when it was proposed. A new weight outside its stretch doesn't make it stale.
 - A pending preview's totals are as of now, and an approved one's are as of its approval. A stale, rejected or withdrawn one shows them as they were proposed.
 - A slip can't name a border plot, and has to move at least one weight. A shift's `from` can't come after its `to` on the route, but a reversal's ends can come in either order.

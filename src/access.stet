@@ -1,14 +1,16 @@
 // Who is calling, and what they may reach. Everyone on the estate reads everything. A statement can
 // only write to a table through a function here, which takes a caller of the role that it needs.
 
+import error
 import json { Json }
 import keys
 import sql { Row }
 import server/auth
+import server/db { Tx }
 import server/http { SignedIn, Staff }
 import server/row_ids
 import server/tables
-import server/verbs { NoDatabase }
+import server/verbs
 
 // ## Callers
 
@@ -17,29 +19,58 @@ pub type Role = recorder | scientist | supervisor | admin
 pub Role is Json
 pub Role is Row
 
-pub type Person = SignedIn<Text>
-pub type Admin = Staff<Text>
+// Whose token a request has. The hash is none for ADMIN_TOKEN, which isn't stored.
+pub type Bearer { account_id: Int, token_hash: [u8; 32]? }
 
-pub fn id_of(person: Person) -> Int { person.id.to_int() else panic("sign_in gives a row's id") }
+fn Bearer.name(self) -> Text { "{@account_id}" }
+
+// Anyone with a token may read. A write takes one of the four callers below.
+pub type Person = SignedIn<Bearer>
+
+pub check Recorder { pub readonly id: Int }
+
+pub Recorder is verbs.Caller<Bearer> {
+  checks = ["recorder"]
+  fn admit(take by: Person, _given: (), edit tx: Tx) -> Recorder {
+    Recorder { id: current_account(edit tx, by.id) }
+  }
+}
 
 pub check Scientist { pub readonly id: Int }
 
-pub Scientist is verbs.Caller<Text> {
+pub Scientist is verbs.Caller<Bearer> {
   checks = ["scientist"]
   role = Int(Role.scientist)
-  fn admit(take by: Person, _given: (), edit _tx: NoDatabase) -> Scientist {
-    Scientist { id: id_of(by) }
+  fn admit(take by: Person, _given: (), edit tx: Tx) -> Scientist {
+    Scientist { id: current_account(edit tx, by.id) }
   }
 }
 
 pub check Supervisor { pub readonly id: Int }
 
-pub Supervisor is verbs.Caller<Text> {
+pub Supervisor is verbs.Caller<Bearer> {
   checks = ["supervisor"]
   role = Int(Role.supervisor)
-  fn admit(take by: Person, _given: (), edit _tx: NoDatabase) -> Supervisor {
-    Supervisor { id: id_of(by) }
+  fn admit(take by: Person, _given: (), edit tx: Tx) -> Supervisor {
+    Supervisor { id: current_account(edit tx, by.id) }
   }
+}
+
+pub check Admin { pub readonly id: Int }
+
+pub Admin is verbs.Caller<Bearer> {
+  checks = ["admin"]
+  fn admit(take by: Staff<Bearer>, _given: (), edit tx: Tx) -> Admin {
+    Admin { id: current_account(edit tx, by.id) }
+  }
+}
+
+// Fails with 401 if the token has been replaced since the request signed in, which can be seconds
+// before its transaction begins.
+fn current_account(edit tx: Tx, bearer: Bearer) -> Int {
+  hash = bearer.token_hash else return bearer.account_id
+  tx.one<Int>("select id from {accounts()} where token_hash = {hash}")
+    else fail error.new(401, "This token has been replaced.", code: "token_replaced")
 }
 
 // The account that ADMIN_TOKEN signs in to, which the first migration adds.
@@ -47,19 +78,22 @@ pub const first_admin_id = 1
 
 data TokenOwner is Row { id: Int, role: Role }
 
-pub fn sign_in(request: http.SignInRequest, admin_token: keys.Key) -> auth.SignIn<Text> {
+pub fn sign_in(request: http.SignInRequest, admin_token: keys.Key) -> auth.SignIn<Bearer> {
   proof = auth.verify_key("ADMIN_TOKEN", request.bearer(), admin_token) catch e {
     return auth.key_unavailable(e)
   }
 
   if proof is not none {
-    return auth.by_proof_lookup(proof, _ => :found("{first_admin_id}", Int(Role.admin)))
+    admin = Bearer { account_id: first_admin_id, token_hash: none }
+    return auth.by_proof_lookup_with_id(proof, _ => :found(admin, Int(Role.admin)), Bearer.name)
   }
 
-  auth.by_hash(request.bearer(), hash => {
-    owner = Accounts.whole().find_by_token<TokenOwner>("token_hash", hash) else return :unknown
-    :found("{owner.id}", Int(owner.role))
-  })
+  auth.by_hash_with_id(request.bearer(), find_bearer, Bearer.name)
+}
+
+fn find_bearer(take hash: [u8; 32]) -> auth.LookupResult<Bearer> {
+  owner = Accounts.whole().find_by_token<TokenOwner>("token_hash", hash) else return :unknown
+  :found(Bearer { account_id: owner.id, token_hash: hash }, Int(owner.role))
 }
 
 // ## Tables
@@ -98,14 +132,14 @@ pub Harvests is row_ids.Table {
 }
 
 pub fn harvests() -> sql.Rows<Harvests> { Harvests.rows().read_only() }
-pub fn harvests_to_add(_: Person) -> Writable<Harvests> { Harvests.rows() }
+pub fn harvests_to_add(_: Recorder) -> Writable<Harvests> { Harvests.rows() }
 
 // The plots of each harvest's route.
 pub type Visits {}
 Visits is tables.Shared { name = "visit" }
 
 pub fn visits() -> sql.Rows<Visits> { Visits.rows().read_only() }
-pub fn visits_to_add(_: Person) -> Writable<Visits> { Visits.rows() }
+pub fn visits_to_add(_: Recorder) -> Writable<Visits> { Visits.rows() }
 pub fn visits_to_replace(_: Scientist) -> Writable<Visits> { Visits.rows() }
 
 pub type Weighings {}
@@ -117,27 +151,27 @@ pub Weighings is row_ids.Table {
 }
 
 pub fn weighings() -> sql.Rows<Weighings> { Weighings.rows().read_only() }
-pub fn weighings_to_add(_: Person) -> Writable<Weighings> { Weighings.rows() }
+pub fn weighings_to_add(_: Recorder) -> Writable<Weighings> { Weighings.rows() }
 
 // Which plot each weighing counts for.
 pub type Attachments {}
 Attachments is tables.Shared { name = "attachment" }
 
 pub fn attachments() -> sql.Rows<Attachments> { Attachments.rows().read_only() }
-pub fn attachments_to_add(_: Person) -> Writable<Attachments> { Attachments.rows() }
+pub fn attachments_to_add(_: Recorder) -> Writable<Attachments> { Attachments.rows() }
 pub fn attachments_to_replace(_: Supervisor) -> Writable<Attachments> { Attachments.rows() }
 
 pub type Samples {}
 Samples is tables.Shared { name = "sample" }
 
 pub fn samples() -> sql.Rows<Samples> { Samples.rows().read_only() }
-pub fn samples_to_add(_: Person) -> Writable<Samples> { Samples.rows() }
+pub fn samples_to_add(_: Recorder) -> Writable<Samples> { Samples.rows() }
 
 pub type Notes {}
 Notes is tables.Shared { name = "note" }
 
 pub fn notes() -> sql.Rows<Notes> { Notes.rows().read_only() }
-pub fn notes_to_add(_: Person) -> Writable<Notes> { Notes.rows() }
+pub fn notes_to_add(_: Recorder) -> Writable<Notes> { Notes.rows() }
 
 pub type Corrections {}
 Corrections is tables.Shared { name = "correction" }

@@ -8,10 +8,10 @@ import server/http { Created }
 import server/owned { Wanted }
 import server/row
 import server/verbs { Verbs }
-import ./access { Admin, Person, Role }
+import ./access { Admin, Bearer, Person, Role }
 import ./words { Name }
 
-pub fn add_routes(edit router: http.Router<Text>) {
+pub fn add_routes(edit router: http.Router<Bearer>) {
   router.read("GET /accounts", list_accounts)
   router.change("POST /accounts", add_account)
 

@@ -9,7 +9,7 @@ import server/owned { Wanted }
 import server/row
 import server/row_ids { Id }
 import server/verbs { Verbs }
-import ./access { Corrections, Harvests, Person, Scientist, Weighings }
+import ./access { Bearer, Corrections, Harvests, Person, Scientist, Weighings }
 import ./field/preview { ChangedTotals, Move, Preview }
 import ./field/sheet { Grams }
 import ./field/slip { Slip }
@@ -17,7 +17,7 @@ import ./harvests
 import ./refusals
 import ./words { Remark }
 
-pub fn add_routes(edit router: http.Router<Text>) {
+pub fn add_routes(edit router: http.Router<Bearer>) {
   router.read("GET /corrections", list_corrections)
   router.query("GET /corrections/:id", show_correction)
   router.change("POST /harvests/:harvest_id/corrections", propose)

@@ -7,13 +7,13 @@ import server/db { Tx }
 import server/http
 import server/row_ids { Id }
 import server/verbs { Verbs }
-import ./access { Corrections, Harvests, Scientist, Supervisor }
+import ./access { Bearer, Corrections, Harvests, Scientist, Supervisor }
 import ./corrections { Correction, Details, Status }
 import ./dismissals
 import ./field/preview { ChangedTotals, Move }
 import ./words { Remark }
 
-pub fn add_routes(edit router: http.Router<Text>) {
+pub fn add_routes(edit router: http.Router<Bearer>) {
   router.change("POST /corrections/:id/approve", approve)
   router.change("POST /corrections/:id/reject", reject)
   router.change("POST /corrections/:id/withdraw", withdraw)

@@ -6,11 +6,11 @@ import server/db { Tx }
 import server/http
 import server/row_ids { Id }
 import server/verbs { Verbs }
-import ./access { Supervisor, Weighings }
+import ./access { Bearer, Supervisor, Weighings }
 import ./weighings { Weighing }
 import ./words { Remark }
 
-pub fn add_routes(edit router: http.Router<Text>) {
+pub fn add_routes(edit router: http.Router<Bearer>) {
   router.change("POST /weighings/:id/dismiss", dismiss)
 }
 

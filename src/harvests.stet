@@ -8,14 +8,14 @@ import server/http { Created }
 import server/owned { Wanted }
 import server/row_ids { Id }
 import server/verbs { Verbs }
-import ./access { Harvests, Person, Scientist, Trials }
+import ./access { Bearer, Harvests, Person, Recorder, Scientist, Trials }
 import ./field/layout { Plot }
 import ./field/sheet { SavedWeight, Sheet, Totals }
 import ./field/walk { Walk }
 import ./refusals
 import ./trials
 
-pub fn add_routes(edit router: http.Router<Text>) {
+pub fn add_routes(edit router: http.Router<Bearer>) {
   router.read("GET /harvests", list_harvests)
   router.query("GET /harvests/:id", show_harvest)
   router.with(trials.room_for_every_plot, group => {
@@ -97,19 +97,19 @@ fn details(edit tx: Tx, harvest: Harvest) -> Details {
 data NewHarvest is Json { day: Date, route: Walk }
 
 fn open_harvest(
-  person: Person,
+  recorder: Recorder,
   edit tx: Tx,
   trial_id: Id<Trials>,
   new: NewHarvest,
 ) -> Created<Details> {
   route = plan_route(edit tx, trial_id, new.route)
   harvest = tx.execute_one<Harvest>("""
-    insert into {access.harvests_to_add(person)} (trial_id, day) values ({trial_id}, {new.day})
+    insert into {access.harvests_to_add(recorder)} (trial_id, day) values ({trial_id}, {new.day})
     on conflict (trial_id, day) do nothing returning *
     """)
     else fail error.conflict("This trial already has a harvest on that day.", code: "day_taken")
 
-  _ = tx.insert_all(access.visits_to_add(person), visits(harvest, route))
+  _ = tx.insert_all(access.visits_to_add(recorder), visits(harvest, route))
   Created(details(edit tx, harvest))
 }
 

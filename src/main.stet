@@ -8,7 +8,7 @@ import system
 import server/config
 import server/db { Db, Tx }
 import server/http
-import ./access { Role }
+import ./access { Bearer, Role }
 import ./accounts
 import ./annotations
 import ./corrections
@@ -23,7 +23,7 @@ import ./weighings
 claim never uses access.attachments_to_replace except [decisions.reattach]
 claim never uses decisions.reattach except [decisions.approve]
 
-fn add_routes(edit router: http.Router<Text>) {
+fn add_routes(edit router: http.Router<Bearer>) {
   accounts.add_routes(edit router)
   trials.add_routes(edit router)
   harvests.add_routes(edit router)

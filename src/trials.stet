@@ -7,12 +7,12 @@ import server/http { Created }
 import server/owned { Wanted }
 import server/row_ids { Id }
 import server/verbs { Verbs }
-import ./access { Person, Scientist, Trials }
+import ./access { Bearer, Person, Scientist, Trials }
 import ./field/layout { Layout, Plot }
 import ./refusals
 import ./words { Name }
 
-pub fn add_routes(edit router: http.Router<Text>) {
+pub fn add_routes(edit router: http.Router<Bearer>) {
   router.read("GET /trials", list_trials)
   router.query("GET /trials/:id", show_trial)
   router.with(room_for_every_plot, group => group.change("POST /trials", add_trial))

@@ -9,14 +9,14 @@ import server/owned { Wanted }
 import server/row
 import server/row_ids { Id }
 import server/verbs { Verbs }
-import ./access { Harvests, Person, Weighings }
+import ./access { Bearer, Harvests, Person, Recorder, Weighings }
 import ./field/layout { Plot }
 import ./field/sheet { Grams }
 import ./harvests
 import ./refusals
 import ./words { Name }
 
-pub fn add_routes(edit router: http.Router<Text>) {
+pub fn add_routes(edit router: http.Router<Bearer>) {
   router.query("GET /weighings", list_weighings)
   router.query("GET /weighings/:id", show_weighing)
   router.change("POST /harvests/:harvest_id/weighings", weigh)
@@ -102,7 +102,7 @@ fn list_weighings(_: Person, edit tx: Tx, filter: Filter, paging: Wanted<100>) -
 data NewWeighing is Json { plot: Name, grams: Grams }
 
 fn weigh(
-  person: Person,
+  recorder: Recorder,
   edit tx: Tx,
   harvest_id: Id<Harvests>,
   new: NewWeighing,
@@ -113,11 +113,11 @@ fn weigh(
   if plot.variety is none { fail refusals.border_plot(new.plot) }
 
   id = row.required(tx.execute_one<Id<Weighings>>("""
-    insert into {access.weighings_to_add(person)} (harvest_id, grams, recorded_plot, recorded_by)
-    values ({harvest_id}, {new.grams}, {new.plot}, {access.id_of(person)}) returning id
+    insert into {access.weighings_to_add(recorder)} (harvest_id, grams, recorded_plot, recorded_by)
+    values ({harvest_id}, {new.grams}, {new.plot}, {recorder.id}) returning id
     """))
   attached = tx.execute_and_count("""
-    insert into {access.attachments_to_add(person)} (weighing_id, harvest_id, plot)
+    insert into {access.attachments_to_add(recorder)} (weighing_id, harvest_id, plot)
     values ({id}, {harvest_id}, {new.plot}) on conflict (harvest_id, plot) do nothing
     """)
   if attached == 0 { fail refusals.plot_taken(new.plot) }
