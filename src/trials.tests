@@ -30,3 +30,11 @@ test "a faulty layout is refused, and the reply names the plot" {
     expect sita.get("/trials").int_at("items.size") == 0
   })
 }
+
+test "a variety that was pasted with a no-break space doesn't get a total of its own" {
+  with_server(() => {
+    pasted = north_slope.replace("Assam", "TRI 2025").replace("China", "TRI\u{a0}2025")
+    refused = hire("Sita", :scientist).post("/trials", pasted)
+    expect refused.status() == 400 and refused.text_at("code") == "variety_spelled_twice"
+  })
+}
