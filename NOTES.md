@@ -24,7 +24,7 @@
 - There's no undo. A wrong correction is repaired by more corrections, and the history keeps them all.
 - A mistyped weight can't be edited. Shift it off its plot, with the same `from` and `to`, and record the right one.
 - A dismissed weight is kept, counts as off the plots, and can still be placed.
-- A trial's layout never changes. Its plot labels have to differ by more than case, and each variety is spelled one way.
+- A trial's layout never changes. Two of its labels, or two of its varieties, have to differ by more than case, the kind or width of a gap, or characters that can't be seen.
 - A route visits a plot at most once. A replacement has to include every plot that has a weight.
 - A trial's name and a sample's code are unique across the estate.
 - Weights are whole grams, from 0 to ten tonnes. A trial has up to 5,000 plots, and a weighing up to 20 samples and 20 notes. A name has up to 80 characters, and a note or a reason up to 1,000.

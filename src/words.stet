@@ -10,3 +10,18 @@ pub type Name = Text
 pub type Remark = Text
   where it.char_count() <= 1000 and not unicode.trim(it).is_empty(),
     "must have up to 1,000 characters, and can't be blank"
+
+// Two names have the same key if they differ only in case, in how an accent was typed, in the kind
+// or the width of a gap, or by characters that can't be seen.
+pub fn key_of(name: Str) -> Text {
+  var seen = ""
+  for char in name.chars {
+    if not is_unseen(char) { seen.push_char(char) }
+  }
+
+  unicode.name_key(unicode.words(seen).join(" "))
+}
+
+fn is_unseen(char: Char) -> Bool {
+  unicode.is_default_ignorable(char) or (unicode.category(char) == :control and not char.is_space())
+}

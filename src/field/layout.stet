@@ -1,7 +1,6 @@
 // How a trial's plots lie in the field.
 import json { Json }
 import sql { Row }
-import unicode
 import ../words { Name }
 
 pub const max_plots = 5000
@@ -30,11 +29,11 @@ pub fn fault(rows: Layout) -> Fault? {
 
   var labels = Set<Text>(), spellings = Map<Text, Text>()
   for plot in plots(rows) {
-    if not labels.add(unicode.name_key(plot.label)) { return :repeated_plot(plot.label) }
+    if not labels.add(words.key_of(plot.label)) { return :repeated_plot(plot.label) }
 
     // "TV1" beside "tv1" would split one variety's total in two.
     variety = plot.variety else continue
-    if spellings.get_or_insert(unicode.name_key(variety), variety) != variety {
+    if spellings.get_or_insert(words.key_of(variety), variety) != variety {
       return :variety_spelled_twice(variety)
     }
   }
