@@ -15,9 +15,10 @@ opener = urllib.request.build_opener(urllib.request.ProxyHandler({}))
 
 
 def send(token, method, path, body=None, copy=0):
+    # The first copy gets JSON at its longest, with escapes, and the second gets plain UTF-8.
     request = urllib.request.Request(
         f"http://127.0.0.1:{PORTS[copy]}{path}",
-        None if body is None else json.dumps(body, ensure_ascii=False).encode(),
+        None if body is None else json.dumps(body, ensure_ascii=copy == 0).encode(),
         {"authorization": f"Bearer {token}", "content-type": "application/json"},
         method=method,
     )
