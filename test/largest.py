@@ -11,14 +11,16 @@ from concurrent.futures import ThreadPoolExecutor
 ADMIN = "the admin's token for this script"
 PORTS = [int(os.environ["PORT"]) + i for i in range(2)]
 ROWS, COLUMNS = 50, 100
+LONGEST_REMARK = "🍃" * 1000
 opener = urllib.request.build_opener(urllib.request.ProxyHandler({}))
 
 
 def send(token, method, path, body=None, copy=0):
-    # The first copy gets JSON at its longest, with escapes, and the second gets plain UTF-8.
+    # The first copy gets long JSON, with escapes and indents, and the second gets plain UTF-8.
+    style = {"indent": 4} if copy == 0 else {"ensure_ascii": False}
     request = urllib.request.Request(
         f"http://127.0.0.1:{PORTS[copy]}{path}",
-        None if body is None else json.dumps(body, ensure_ascii=copy == 0).encode(),
+        None if body is None else json.dumps(body, **style).encode(),
         {"authorization": f"Bearer {token}", "content-type": "application/json"},
         method=method,
     )
@@ -54,7 +56,7 @@ def wait_until_up(copy):
 
 
 def hire(role):
-    account = call(ADMIN, "POST", "/accounts", {"name": role, "role": role})
+    account = call(ADMIN, "POST", "/accounts", {"name": longest(role), "role": role})
     return call(ADMIN, "POST", f"/accounts/{account['id']}/token")["token"]
 
 
@@ -72,10 +74,12 @@ def check():
     ]
     route = [plot for r, row in enumerate(rows) for plot in (row[::-1] if r % 2 else row)]
     labels = [plot["label"] for plot in route]
-    timed(scientist, "POST", "/trials", {"name": "Largest", "rows": rows})
+    timed(scientist, "POST", "/trials", {"name": longest("Largest"), "rows": rows})
     assert timed(recorder, "GET", "/trials/1")["rows"] == rows
     harvest = {"day": "2027-03-01", "route": {"kind": "back_and_forth", "start": "top_left"}}
     assert timed(recorder, "POST", "/trials/1/harvests", harvest)["route"] == route
+    listed = {"kind": "listed", "plots": labels}
+    timed(recorder, "POST", "/trials/1/harvests", {"day": "2027-03-08", "route": listed})
 
     def weigh(stop):
         weighing = {"plot": labels[stop], "grams": 10_000_000 - stop}
@@ -91,11 +95,11 @@ def check():
         path = f"/weighings/{weighing['id']}"
         for n in range(20):
             call(recorder, "POST", f"{path}/samples", {"code": longest(f"L{weighing['id']}.{n}")})
-            call(recorder, "POST", f"{path}/notes", {"text": "🍃" * 1000})
+            call(recorder, "POST", f"{path}/notes", {"text": LONGEST_REMARK})
     assert len(timed(recorder, "GET", "/weighings?harvest_id=1")["items"]) == 100
-    timed(scientist, "PUT", "/harvests/1/route", {"kind": "listed", "plots": labels})
+    timed(scientist, "PUT", "/harvests/1/route", listed)
 
-    proposal = {"reason": "Began late.", "slip": {"kind": "shift", "from": labels[0], "by": 1}}
+    proposal = {"reason": LONGEST_REMARK, "slip": {"kind": "shift", "from": labels[0], "by": 1}}
     ids = [timed(scientist, "POST", "/harvests/1/corrections", proposal)["id"] for _ in PORTS]
     assert len(timed(supervisor, "GET", f"/corrections/{ids[0]}")["moves"]) == len(route)
 
@@ -114,6 +118,11 @@ def check():
     assert [totals["varieties"][plot["variety"]]["grams"] for plot in route] == [0] + grams[:-1]
     held = timed(recorder, "GET", "/weighings?status=held")["items"]
     assert [weighing["grams"] for weighing in held] == grams[-1:]
+
+    why = {"reason": LONGEST_REMARK}
+    timed(supervisor, "POST", f"/weighings/{held[0]['id']}/dismiss", why)
+    [loser] = call(supervisor, "GET", "/corrections?status=pending")["items"]
+    timed(supervisor, "POST", f"/corrections/{loser['id']}/reject", why)
 
 
 servers = []
