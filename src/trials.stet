@@ -18,8 +18,9 @@ pub fn add_routes(edit router: http.Router<Bearer>) {
   router.with(room_for_every_plot, group => group.change("POST /trials", add_trial))
 }
 
-// For a route whose body may name each plot of the largest trial.
-pub const room_for_every_plot = http.Options { max_body: 4 << 20 }
+// For a route whose body may name each plot of the largest trial. A plot's two names can take
+// 1,920 bytes with JSON's escapes, and the rest is for punctuation and indents.
+pub const room_for_every_plot = http.Options { max_body: layout.max_plots * 2200 }
 
 data Summary is Json, Row { id: Id<Trials>, name: Text }
 data Trial is Json { id: Id<Trials>, name: Text, rows: Layout }
