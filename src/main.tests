@@ -3,9 +3,11 @@ import json
 import keys
 import server/access_test { Customer }
 import server/request_search
-import server/scenarios
+import server/scenarios { anonymous }
 import server/test_db
-import ./estate { admin, hire, north_slope, placing, proposal, skipped_a2, test_keys, with_server }
+import ./estate {
+  Team, admin, hire, north_slope, placing, proposal, skipped_a2, test_keys, with_server,
+}
 import ./season
 
 with scenarios
@@ -96,6 +98,29 @@ fn set_up(name: Str) -> Customer {
 test "no route lets a stranger in, or lets a role change what it mustn't" {
   set_time_limit(10m)
   access_test.run(with_server, set_up, [:shared("/*")], read_rows: test_db.rows)
+}
+
+// The access test doesn't reach every kind, even though the set-up sends them all.
+test "each kind of slip and route needs a scientist, and none moves a weight by itself" {
+  with_server(() => {
+    team = Team.with_weights([100, 200])
+    team.correct(`{"kind":"shift","from":"A1","by":-1}`)
+    requests: List<(Text, Text, Text)> = [
+      ("POST", "corrections", proposal(`{"kind":"shift","from":"A1","by":1}`)),
+      ("POST", "corrections", proposal(`{"kind":"reverse","from":"A1","to":"A3"}`)),
+      ("POST", "corrections", proposal(`{"kind":"swap","plots":["A1","A2"]}`)),
+      ("POST", "corrections", proposal(placing(1, "A2"))),
+      ("PUT", "route", `{"kind":"listed","plots":["A2","A1"]}`),
+      ("PUT", "route", `{"kind":"back_and_forth","start":"bottom_right"}`),
+    ]
+    for (method, part, body) in requests {
+      path = "/harvests/1/{part}"
+      expect anonymous().call(method, path, body).status() == 401
+      expect team.ravi.call(method, path, body).status() == 403
+      expect team.sita.call(method, path, body).status() == if method == "PUT" { 200 } else { 201 }
+      expect team.plots() == "- A1"
+    }
+  })
 }
 
 test "no sequence of requests panics or breaks a rule of the database" (seed: request_search.Seed) {
