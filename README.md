@@ -94,7 +94,7 @@ A list has up to 100 `items`, and its `next` goes in `?after=`. An error has an 
 **Proved,** of the code that works out a correction (src/field):
 - A back-and-forth route takes the rows in turn from its corner, and changes direction at each. A listed route has just the plots that were listed, in that order, and none twice.
 - Weights are laid along the route in walking order, each on its own plot, passing over the borders.
-- A slip gets a preview just when the plots that it names are on the route and aren't borders, a shift's ends are in order, and a placing is of a weight that's off the plots, onto an empty one. Refusing one that would move nothing is only tested.
+- A slip gets a preview just when the plots that it names are on the route and aren't borders, a shift's ends are in order, and a placing is of a weight that's off the plots, onto an empty one.
 - The preview's moves take each weight from its plot to where the slip says, counting from the plots that the scientist named. None is left out, there are no others, and none touches a plot that wasn't marked.
 - A weight is held just when a shift pushes it off the end of the stretch, and no other correction than placing it brings it back.
 - Every weight is still there afterward, with the same value. If no plot had two weights, none has now.
@@ -102,7 +102,9 @@ A list has up to 100 `items`, and its `next` goes in `?after=`. An error has an 
 
 These proofs start from the rows that were loaded. They rely on the tables' keys for no weighing or plot being there twice, and say nothing of a call that panics.
 
-**Proved,** of approving (src/decisions.stet):
+**Proved,** of proposing and approving (src/corrections.stet, src/decisions.stet):
+- A proposal is only saved with its slip's preview of that harvest as just loaded, and never if that would move nothing.
+- The check for staleness fails a correction just when its slip no longer gives the proposal's saved moves.
 - Only the approval route calls the code that moves weights. It does so once, for a pending correction that someone else proposed.
 - The moves that it makes are the slip's preview of that harvest as just loaded, and are the same as the proposal's saved moves.
 - It marks the correction as approved, with that preview's totals, only after making them, and never succeeds without doing both.
@@ -118,6 +120,6 @@ These proofs say which functions are called, and with what. They stop short of w
 
 The database doesn't know what a slip means, so it doesn't check that the moves or the totals fit it.
 
-**Only tested:** loading and saving rows, and turning them into replies; checking a new layout; that a valid request is accepted, and a preview that's still right isn't called stale; dismissals; signing in and roles; that no reply gives away someone else's token; and races, retries and crashes.
+**Only tested:** loading and saving rows, and turning them into replies; checking a new layout; that a valid request is accepted; dismissals; signing in and roles; that no reply gives away someone else's token; and races, retries and crashes.
 
 Random seasons of work are compared with a paper-and-scissors model (src/paper.tests), including each preview's moves and totals. They have several layouts, routes and harvests, and corrections that wait and go stale. test/largest.py takes 5,000 plots through two copies of the built server. It prints its timings, but no test limits them.

@@ -64,6 +64,17 @@ pub fn current_preview(edit tx: Tx, correction: Correction) -> Preview? {
       and identical(fresh, Preview.of(correction.slip.value, sheet))
   }
 
+  // A preview that's still right is never called stale.
+  claim if succeeds and result is none {
+    last proposed_moves(id: asked) returned proposed
+      and asked == correction.id
+      and last harvests.sheet_of(id: loaded) returned sheet
+      and loaded == correction.harvest_id
+      and if correction.slip.value.makes_sense_on(sheet) {
+        Preview.of(correction.slip.value, sheet).moves != proposed
+      }
+  }
+
   proposed = proposed_moves(edit tx, correction.id)
   sheet = harvests.sheet_of(edit tx, correction.harvest_id)
   current = Preview.of(correction.slip.value, sheet) catch _ { return none }
@@ -85,22 +96,43 @@ fn propose(
   harvest_id: Id<Harvests>,
   new: Proposal,
 ) -> Created<Details> {
-  harvest = harvests.find(edit tx, harvest_id)
-  sheet = harvests.sheet_of(edit tx, harvest.id)
+  // What's saved is the caller's slip, with its preview of this harvest, which moves something.
+  claim before save(harvest_id: harvest, proposal: sent, planned: saved) {
+    harvest == harvest_id
+      and identical(sent, new)
+      and last harvests.sheet_of(id: loaded) returned sheet
+      and loaded == harvest_id
+      and identical(saved, Preview.of(new.slip, sheet))
+      and not saved.moves.is_empty()
+  }
+
+  _ = harvests.find(edit tx, harvest_id)
+  sheet = harvests.sheet_of(edit tx, harvest_id)
   planned = Preview.of(new.slip, sheet) catch fault { fail refusals.of_slip(fault) }
   if planned.moves.is_empty() {
     fail error.conflict("That wouldn't move any weight.", code: "nothing_moves")
   }
 
+  id = save(scientist, edit tx, harvest_id, new, planned)
+  Created(details(edit tx, id))
+}
+
+fn save(
+  scientist: Scientist,
+  edit tx: Tx,
+  harvest_id: Id<Harvests>,
+  proposal: Proposal,
+  planned: Preview,
+) -> Id<Corrections> {
   id = row.required(tx.execute_one<Id<Corrections>>("""
     insert into {access.corrections_to_add(scientist)} (harvest_id, slip, reason, totals, proposed_by)
-    values ({harvest_id}, {json.AsText(new.slip)}, {new.reason}, {json.AsText(planned.totals)},
-      {scientist.id})
+    values ({harvest_id}, {json.AsText(proposal.slip)}, {proposal.reason},
+      {json.AsText(planned.totals)}, {scientist.id})
     returning id
     """))
   moves = planned.moves.map(move => MoveRow { correction_id: id, move })
   _ = tx.insert_all(access.moves_to_add(scientist), moves)
-  Created(details(edit tx, id))
+  id
 }
 
 // ## Reading
