@@ -92,10 +92,10 @@ A list has up to 100 `items`, and its `next` goes in `?after=`. An error has an 
 ## What's proved, and what isn't
 
 **Proved,** of the code that works out a correction (src/field):
-- A back-and-forth route takes the rows in turn from its corner, and changes direction at each. A listed route has just the plots that were listed, in that order, and none twice.
+- A back-and-forth route takes the rows in turn from its corner, and changes direction at each. A listed route has just the plots that were listed, in that order. It's only refused if it repeats a plot, names an unknown one, or has only borders, and always for the first two.
 - Weights are laid along the route in walking order, each on its own plot, passing over the borders.
 - A slip gets a preview just when the plots that it names are on the route and aren't borders, a shift's ends are in order, and a placing is of a weight that's off the plots, onto an empty one.
-- The preview's moves take each weight from its plot to where the slip says, counting from the plots that the scientist named. None is left out, there are no others, and none touches a plot that wasn't marked.
+- The preview's moves take each weight from its plot to where the slip says, counting from the plots that the scientist named. None is left out or listed twice, there are no others, and none touches a plot that wasn't marked.
 - A weight is held just when a shift pushes it off the end of the stretch, and no other correction than placing it brings it back.
 - Every weight is still there afterward, with the same value. If no plot had two weights, none has now.
 - A variety's total is the sum of the weights on its plots, and the preview shows it as it is and as those moves would leave it. Those totals and what's off the plots add up to all that was weighed.

@@ -42,6 +42,9 @@ pub fn Preview.of(slip: Slip, before: Sheet) -> Preview {
     }
   }
 
+  // No weight is told to go to two places, or shown twice.
+  claim if succeeds and before.has_each_weighing_once() { moves_each_once(result.moves) }
+
   // Each variety is shown, with its weights as they are and as the slip says they should be.
   claim if succeeds {
     every stop in before.stops { result.totals.varieties.has(stop.variety) }
@@ -70,6 +73,12 @@ spec fn Move.puts_right(self, weight: Weight, slip: Slip, sheet: Sheet) -> Bool 
   @weighing_id == weight.id
     and @from_plot == sheet.label_at(weight.stop)
     and @to_plot == sheet.label_at(slip.rightful_stop(sheet, weight))
+}
+
+spec fn moves_each_once(moves: [Move]) -> Bool {
+  every i, one in moves {
+    every j, other in moves { i == j or one.weighing_id != other.weighing_id }
+  }
 }
 
 spec fn is_marked(plot: Text?, slip: Slip, sheet: Sheet) -> Bool {
@@ -133,6 +142,8 @@ fn moves_between(before: Sheet, after: Sheet) -> List<Move> {
       weight.stop != after.weights[i].stop and move.describes(before, after, i)
     }
   }
+
+  claim if before.has_each_weighing_once() { moves_each_once(result) }
 
   var moves = List<Move>()
   for i, weight in before.weights {

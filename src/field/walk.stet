@@ -51,6 +51,14 @@ spec fn are_different_plots(rows: Layout, labels: [Name]) -> Bool {
   }
 }
 
+spec fn has_plot_to_weigh(rows: Layout, labels: [Name]) -> Bool {
+  any label in labels {
+    every plots in rows {
+      every plot in plots { plot.label != label or plot.variety is not none }
+    }
+  }
+}
+
 // Returns the plots in walking order, border plots included.
 pub fn Walk.route(self, rows: Layout) -> List<Plot> {
   claim if self is :back_and_forth(walk) {
@@ -59,6 +67,10 @@ pub fn Walk.route(self, rows: Layout) -> List<Plot> {
 
   claim if self is :listed(walk) and succeeds {
     are_different_plots(rows, walk.plots) and is_as_listed(result, rows, walk.plots)
+  }
+
+  claim if self is :listed(walk) and fails {
+    not (are_different_plots(rows, walk.plots) and has_plot_to_weigh(rows, walk.plots))
   }
 
   match self {
@@ -100,6 +112,7 @@ fn listed(rows: Layout, labels: [Name]) -> List<Plot> {
   }
 
   claim if are_different_plots(rows, labels) { succeeds or fails Fault.nothing_to_weigh }
+  claim if are_different_plots(rows, labels) and has_plot_to_weigh(rows, labels) { succeeds }
 
   plots = Map.of(layout.plots(rows), plot => (plot.label, plot))
   var route = List<Plot>(), visited = Set<Text>()
