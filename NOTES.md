@@ -2,9 +2,14 @@
 
 ## Open questions
 - **Off the end of what?** A weight is held when it's pushed past either end of the *marked stretch*, even if the next plot is empty. So a correction never touches a plot that the scientist didn't mark.
-- **Can a harvest have several routes?** Here a harvest is one trial on one day, with one route. If recorders split a trial, list their walks one after another, and end each stretch within one walk.
+- **Can a harvest have several routes?** Here a harvest is one trial on one day, with one route. If recorders split a trial, list their walks one after another, and end each stretch within one walk, since a shift with no `to` runs on into the next.
 - **Is a border plot ever weighed?** Here it never is. A trial plot that merely has no weight isn't passed over: its gap moves as a weight would.
 - **Can a note stand without a weight?** Here every note, like every sample, belongs to a weighing.
+- **Is an admin trusted to act as anyone?** Here an admin can make a token for any account, and so can approve their own correction under another's name. The alternative is that admins can't propose, and people set their own credentials.
+- **Can a mistyped day, sample or layout be mended?** Here it can't, and any day is accepted, even 2072 for 2027. A sample that's put on the wrong weighing keeps its code for good. The alternative is to let a supervisor void one.
+- **Are `L-7` and `l-7` one sample?** Here they're two: sample codes and trial names are compared exactly, unseen characters included. The alternative is to compare them as a layout's labels are.
+- **Should a dismissal stop a placing that's already pending?** Here it doesn't, and the preview doesn't show it. The alternative is to make the placing stale.
+- **Should there be quotas?** Here there are none. On the largest trial, each proposal or new harvest stores up to 5,000 rows for good.
 
 ## What must always hold
 1. A correction never changes a measured value, and never loses one.

@@ -11,6 +11,8 @@ Postgres 14 or later has to be installed.
 
 `stet release` builds it for production, where `DATABASE_URL` names the database. `HOST`, `PORT` and `HOSTS` set its address and the names that it answers to. Several copies can share a database.
 
+Back it up with `pg_dump -Fc`, and restore the whole dump into an empty database. A data-only restore into tables that the server has made is refused. A restore brings back any tokens that were replaced since, so replace them again.
+
 ## A skipped plot
 
 Run this in another shell, with the same `ADMIN_TOKEN`. The [north slope](examples/north-slope.json) has two rows, with a border plot at each end:
@@ -87,12 +89,12 @@ A **route** is `{"kind": "back_and_forth", "start": "top_left"}`, from any of th
 | `{"kind": "swap", "plots": ["A1", "A3"]}` | Each plot has the other's weight |
 | `{"kind": "place", "weighing_id": 6, "plot": "A2"}` | A held weight belongs on this empty plot |
 
-A list has up to 100 `items`, and its `next` goes in `?after=`. An error has an `error` message, and a `code` if one of the service's rules refused it. A write that's sent again with the same `Idempotency-Key` header isn't done twice, apart from making a token.
+A list has up to 100 `items`, and its `next` goes in `?after=`. An error has an `error` message, and a `code` if one of the service's rules refused it. A write that's sent again within a day, with the same `Idempotency-Key` header, isn't done twice, apart from making a token.
 
 ## What's proved, and what isn't
 
 **Proved,** of the code that works out a correction (src/field):
-- A back-and-forth route takes the rows in turn from its corner, and changes direction at each. A listed route has just the plots that were listed, in that order. It's only refused if it repeats a plot, names an unknown one, or has only borders, and always for the first two.
+- A back-and-forth route takes the rows in turn from its corner, and changes direction at each. A listed route has just the plots that were listed, in that order, and none twice. It's only refused if it repeats a plot, names an unknown one or has none to weigh.
 - Weights are laid along the route in walking order, each on its own plot, passing over the borders.
 - A slip gets a preview just when the plots that it names are on the route and aren't borders, a shift's ends are in order, and a placing is of a weight that's off the plots, onto an empty one.
 - The preview's moves take each weight from its plot to where the slip says, counting from the plots that the scientist named. None is left out or listed twice, there are no others, and none touches a plot that wasn't marked.
@@ -105,21 +107,21 @@ These proofs start from the rows that were loaded. They rely on the tables' keys
 **Proved,** of proposing and approving (src/corrections.stet, src/decisions.stet):
 - A proposal is only saved with its slip's preview of that harvest as just loaded, and never if that would move nothing.
 - The check for staleness fails a correction just when its slip no longer gives the proposal's saved moves.
-- Only the approval route calls the code that moves weights. It does so once, for a pending correction that someone else proposed.
+- Only the function that approves calls the code that moves weights. It does so once, for a pending correction that someone else proposed.
 - The moves that it makes are the slip's preview of that harvest as just loaded, and are the same as the proposal's saved moves.
 - It marks the correction as approved, with that preview's totals, only after making them, and never succeeds without doing both.
 
-These proofs say which functions are called, and with what. They stop short of what the SQL does.
+These proofs say which functions are called, and with what. They stop short of what the SQL does, and of which route leads to which function.
 
 **Checked by the database at every commit,** whichever program writes (src/database.stet):
 - A weighing, a sample, a note or a trial's plot is never changed or deleted. No plot is added to a trial later, and a harvest keeps its trial and its day.
 - A plot has at most one weight per harvest. A border has none, and nor does a plot that's off the route.
-- A weight starts on the plot that it was recorded for, and is always where its approved moves leave it. So an approval comes with all of its moves, each from where the weight is, and nothing else lifts, places or moves one.
+- A weight starts on the plot that it was recorded for, and is always where its approved moves leave it. So an approval comes with all of its moves, and nothing else lifts, places or moves one.
 - A correction starts as pending and is never deleted. Its slip, reason and moves never change, and its saved totals change only as it's approved.
 - Only a supervisor or an admin is recorded as approving or rejecting, and only the proposer as withdrawing. Nobody approves their own correction, and a decision is final.
 
-The database doesn't know what a slip means, so it doesn't check that the moves or the totals fit it.
+The database doesn't know what a slip means, so it doesn't check that the moves or the totals fit it. Nor does it notice false moves that cancel out, if one transaction approves several corrections, which no route does.
 
-**Only tested:** loading and saving rows, and turning them into replies; checking a new layout; that a valid request is accepted; dismissals; signing in and roles; that no reply gives away someone else's token; and races, retries and crashes.
+**Only tested:** loading and saving rows, and turning them into replies; checking a new layout; that a valid request is accepted; dismissals; signing in and roles; that every write refuses a token that was replaced while it was being sent; that no reply gives away someone else's token; and races, retries and crashes.
 
 Random seasons of work are compared with a paper-and-scissors model (src/paper.tests), including each preview's moves and totals. They have several layouts, routes and harvests, and corrections that wait and go stale. test/largest.py takes 5,000 plots through two copies of the built server. It prints its timings, but no test limits them.
