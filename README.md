@@ -105,7 +105,7 @@ A list has up to 100 `items`, and its `next` goes in `?after=`. An error has an 
 These proofs start from the rows that were loaded. They rely on the tables' keys for no weighing or plot being there twice, and say nothing of a call that panics.
 
 **Proved,** of proposing and approving (src/corrections.stet, src/decisions.stet):
-- A proposal is only saved with its slip's preview of that harvest as just loaded, and never if that would move nothing.
+- The function that proposes only saves a slip with its preview of that harvest as just loaded, and never if that would move nothing.
 - The check for staleness fails a correction just when its slip no longer gives the proposal's saved moves.
 - Only the function that approves calls the code that moves weights. It does so once, for a pending correction that someone else proposed.
 - The moves that it makes are the slip's preview of that harvest as just loaded, and are the same as the proposal's saved moves.
