@@ -1,15 +1,8 @@
 # Notes
 
 ## Open questions
-- **Off the end of what?** A weight is held when it's pushed past either end of the *marked stretch*, even if the next plot is empty. So a correction never touches a plot that the scientist didn't mark.
-- **Can a harvest have several routes?** Here a harvest is one trial on one day, with one route. If recorders split a trial, list their walks one after another, and end each stretch within one walk, since a shift with no `to` runs on into the next.
-- **Is a border plot ever weighed?** Here it never is. A trial plot that merely has no weight isn't passed over: its gap moves as a weight would.
-- **Can a note stand without a weight?** Here every note, like every sample, belongs to a weighing.
-- **Is an admin trusted to act as anyone?** Here an admin can make a token for any account, and so can approve their own correction under another's name. The alternative is that admins can't propose, and people set their own credentials.
-- **Can a mistyped day, sample or layout be mended?** Here it can't, and any day is accepted, even 2072 for 2027. A sample that's put on the wrong weighing keeps its code for good. The alternative is to let a supervisor void one.
-- **Are `L-7` and `l-7` one sample?** Here they're two: sample codes and trial names are compared exactly, unseen characters included. The alternative is to compare them as a layout's labels are.
+- **Are `L-7` and `l-7` one sample?** Here they're two: sample codes are compared exactly, unseen characters included. The alternative is to compare them as a layout's labels are.
 - **Should a dismissal stop a placing that's already pending?** Here it doesn't, and the preview doesn't show it. The alternative is to make the placing stale.
-- **Should there be quotas?** Here there are none. On the largest trial, each proposal or new harvest stores up to 5,000 rows for good.
 
 ## What must always hold
 1. A correction never changes a measured value, and never loses one.
@@ -21,7 +14,12 @@
 7. A variety's total is the sum of the weights on its plots, and every gram is in one total or is shown as off the plots.
 
 ## Other rules
-- Nobody approves their own correction, whatever their role.
+- A weight is held when it's pushed past either end of the marked stretch, even if the next plot is empty.
+- A harvest is one trial on one day, with one route. If recorders split a trial, list their walks one after another, and end each stretch within one walk, since a shift with no `to` runs on into the next.
+- A border plot is never weighed. A trial plot that merely has no weight isn't passed over: its gap moves as a weight would.
+- Every note, like every sample, belongs to a weighing.
+- No account approves its own correction, whatever its role. An admin is trusted, and can make a token for another account.
+- A harvest's day, a sample and a layout can't be changed once they're entered. Any day is accepted.
 - A write whose token is replaced before its transaction begins is refused, even if the request began earlier.
 - A pending correction is stale, and can't be approved, while its slip would make other moves than it did when it was proposed. A new weight outside its stretch doesn't make it stale.
 - A pending preview's totals are as of now, and an approved one's are as of its approval. A stale, rejected or withdrawn one shows them as they were proposed.
@@ -29,7 +27,8 @@
 - There's no undo. A wrong correction is repaired by more corrections, and the history keeps them all.
 - A mistyped weight can't be edited. Shift it off its plot, with the same `from` and `to`, and record the right one.
 - A dismissed weight is kept, counts as off the plots, and can still be placed.
-- A trial's layout never changes. Two of its labels, or two of its varieties, have to differ by more than case, the kind or width of a gap, or characters that can't be seen.
+- Two of a layout's labels, or two of its varieties, have to differ by more than case, the kind or width of a gap, or characters that can't be seen.
 - A route visits a plot at most once. A replacement has to include every plot that has a weight.
-- A trial's name and a sample's code are unique across the estate.
+- A trial's name and a sample's code are unique across the estate. Trial names are compared exactly, unseen characters included.
+- There are no quotas.
 - Weights are whole grams, from 0 to ten tonnes. A trial has up to 5,000 plots, and a weighing up to 20 samples and 20 notes. A name has up to 80 characters, and a note or a reason up to 1,000.

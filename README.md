@@ -91,6 +91,11 @@ A **route** is `{"kind": "back_and_forth", "start": "top_left"}`, from any of th
 
 A list has up to 100 `items`, and its `next` goes in `?after=`. An error has an `error` message, and a `code` if one of the service's rules refused it. A write that's sent again within a day, with the same `Idempotency-Key` header, isn't done twice, apart from making a token.
 
+## Limits
+
+- The rule against approving one's own correction goes by account. An admin is trusted: they can make a token for another account, and so approve their own correction under its name.
+- A harvest's day, a sample and a layout can't be changed once they're entered, so check them first. Any day is accepted, even 2072 for 2027, and a sample that's put on the wrong weighing stays there and keeps its code.
+
 ## What's proved, and what isn't
 
 **Proved,** of the code that works out a correction (src/field):
