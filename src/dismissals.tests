@@ -1,6 +1,6 @@
 import keys
 import server/scenarios
-import ./estate { Team, placing, test_keys, with_server }
+import ./estate { Team, admin, placing, test_keys, with_server }
 
 with scenarios
 with Keys, keys.KeyChecks = test_keys()
@@ -41,5 +41,110 @@ test "a dismissed weight can be placed after all, and is held if it's pushed off
       expect count(team, "attached") == 1
       expect team.uma.get("/weighings/1").json_at("dismissal_reason") == "null"
     }
+  })
+}
+
+// ## A dismissal and a pending placing
+
+fn push_off(team: Team, plot: Str) {
+  shift = json.object().put("kind", "shift").put("from", plot).put("to", plot).put("by", 1)
+  team.correct(shift.finish())
+}
+
+// Weighing 3 is held, by correction 1. Assam has 1,200 g, and Cambod has 700 g.
+fn with_a3_held() -> Team {
+  team = Team.with_weights([1200, 700, 1300])
+  push_off(team, "A3")
+  team
+}
+
+// The admin, whose account is 1, dismisses, and Uma approves.
+fn dismiss_as_duplicate(weighing_id: Int) {
+  dismissed = admin().post("/weighings/{weighing_id}/dismiss", `{"reason":"Same bag twice."}`)
+  expect dismissed.status() == 200
+}
+
+fn grams(team: Team, total: Str) -> Int {
+  team.uma.get("/harvests/1").int_at("totals.{total}.grams")
+}
+
+fn expect_stale(team: Team, id: Int) {
+  expect team.uma.get("/corrections/{id}").json_at("is_stale") == "true"
+  refused = team.approve(id)
+  expect refused.status() == 409 and refused.text_at("code") == "stale"
+}
+
+fn dismissal_shown(team: Team, id: Int) -> (Text, Text) {
+  shown = team.uma.get("/corrections/{id}")
+  (shown.json_at("moves.0.dismissed_by"), shown.json_at("moves.0.dismissal_reason"))
+}
+
+test "a dismissal stops a pending placing, and only a later proposal overturns it" {
+  with_server(() => {
+    team = with_a3_held()
+    early = team.propose(placing(3, "B3")).int_at("id")
+    dismiss_as_duplicate(3)
+    expect_stale(team, early)
+    dismissed = team.uma.get("/weighings/3")
+    expect dismissed.text_at("status") == "dismissed"
+    expect dismissed.text_at("dismissal_reason") == "Same bag twice."
+    expect grams(team, "varieties.Assam") == 1200 and grams(team, "off_plots") == 1300
+
+    proposed = team.propose(placing(3, "B3"))
+    late = proposed.int_at("id")
+    expect proposed.json_at("is_stale") == "false"
+    expect dismissal_shown(team, late) == ("1", `"Same bag twice."`)
+    expect team.approve(late).status() == 200
+    expect grams(team, "varieties.Assam") == 2500 and grams(team, "off_plots") == 0
+    placed = team.uma.get("/weighings/3")
+    expect placed.text_at("status") == "attached" and placed.json_at("dismissal_reason") == "null"
+    expect dismissal_shown(team, late) == ("1", `"Same bag twice."`)
+
+    // It's held again, just as it was at the first proposal.
+    push_off(team, "B3")
+    expect dismissal_shown(team, late + 1) == ("null", "null")
+    expect team.uma.get("/weighings/3").text_at("status") == "held"
+    revived = team.uma.get("/corrections/{early}")
+    expect revived.text_at("status") == "pending" and revived.json_at("is_stale") == "false"
+    expect dismissal_shown(team, early) == ("null", "null")
+  })
+}
+
+test "a later dismissal is a different one, even in the same words" {
+  with_server(() => {
+    team = with_a3_held()
+    dismiss_as_duplicate(3)
+    on_b3 = team.propose(placing(3, "B3")).int_at("id")
+    on_b1 = team.propose(placing(3, "B1")).int_at("id")
+    expect team.approve(on_b3).status() == 200
+    push_off(team, "B3")
+    expect_stale(team, on_b1)
+
+    dismiss_as_duplicate(3)
+    expect_stale(team, on_b1)
+    expect grams(team, "varieties.Cambod") == 700
+  })
+}
+
+test "dismissing another weight doesn't stop a placing" {
+  with_server(() => {
+    team = with_a3_held()
+    push_off(team, "A2")
+    id = team.propose(placing(3, "B3")).int_at("id")
+    dismiss_as_duplicate(2)
+    expect team.approve(id).status() == 200
+    expect grams(team, "varieties.Assam") == 2500 and grams(team, "off_plots") == 700
+  })
+}
+
+test "a placing that a dismissal has stopped can still be rejected or withdrawn" {
+  with_server(() => {
+    team = with_a3_held()
+    for _ in 0..2 { expect team.propose(placing(3, "B3")).status() == 201 }
+    dismiss_as_duplicate(3)
+    for id in [2, 3] { expect_stale(team, id) }
+    expect team.uma.post("/corrections/2/reject", why).text_at("status") == "rejected"
+    expect team.sita.post("/corrections/3/withdraw", "").text_at("status") == "withdrawn"
+    expect team.uma.get("/weighings/3").text_at("status") == "dismissed"
   })
 }
