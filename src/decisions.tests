@@ -210,7 +210,7 @@ test "when an approval races a route that leaves out its plot, no weight ends up
   })
 }
 
-test "when a placing races a dismissal, the weight is placed, and isn't left dismissed" {
+test "when a placing races a dismissal, the weight is placed or dismissed, and never both" {
   with_server(() => {
     team = Team.with_weights([100])
     team.correct(`{"kind":"shift","from":"A1","by":-1}`)
@@ -218,7 +218,7 @@ test "when a placing races a dismissal, the weight is placed, and isn't left dis
     why = `{"reason":"Weighed twice."}`
     statuses =
       race(i => if i == 0 { team.approve(2) } else { admin().post("/weighings/1/dismiss", why) })
-    expect statuses == [200, 200] or statuses == [200, 409]
-    expect team.plots() == "A2" and team.uma.get("/weighings/1").json_at("dismissed_by") == "null"
+    outcome = (statuses, team.plots(), team.uma.get("/weighings/1").json_at("dismissed_by"))
+    expect outcome == ([200, 409], "A2", "null") or outcome == ([409, 200], "-", "1")
   })
 }

@@ -1,6 +1,6 @@
 import keys
 import server/scenarios
-import ./estate { Team, admin, placing, test_keys, with_server }
+import ./estate { Team, admin, placing, pushing_off, test_keys, with_server }
 
 with scenarios
 with Keys, keys.KeyChecks = test_keys()
@@ -46,15 +46,10 @@ test "a dismissed weight can be placed after all, and is held if it's pushed off
 
 // ## A dismissal and a pending placing
 
-fn push_off(team: Team, plot: Str) {
-  shift = json.object().put("kind", "shift").put("from", plot).put("to", plot).put("by", 1)
-  team.correct(shift.finish())
-}
-
 // Weighing 3 is held, by correction 1. Assam has 1,200 g, and Cambod has 700 g.
 fn with_a3_held() -> Team {
   team = Team.with_weights([1200, 700, 1300])
-  push_off(team, "A3")
+  team.correct(pushing_off("A3"))
   team
 }
 
@@ -101,7 +96,7 @@ test "a dismissal stops a pending placing, and only a later proposal overturns i
     expect dismissal_shown(team, late) == ("1", `"Same bag twice."`)
 
     // It's held again, just as it was at the first proposal.
-    push_off(team, "B3")
+    team.correct(pushing_off("B3"))
     expect dismissal_shown(team, late + 1) == ("null", "null")
     expect team.uma.get("/weighings/3").text_at("status") == "held"
     revived = team.uma.get("/corrections/{early}")
@@ -117,7 +112,7 @@ test "a later dismissal is a different one, even in the same words" {
     on_b3 = team.propose(placing(3, "B3")).int_at("id")
     on_b1 = team.propose(placing(3, "B1")).int_at("id")
     expect team.approve(on_b3).status() == 200
-    push_off(team, "B3")
+    team.correct(pushing_off("B3"))
     expect_stale(team, on_b1)
 
     dismiss_as_duplicate(3)
@@ -129,7 +124,7 @@ test "a later dismissal is a different one, even in the same words" {
 test "dismissing another weight doesn't stop a placing" {
   with_server(() => {
     team = with_a3_held()
-    push_off(team, "A2")
+    team.correct(pushing_off("A2"))
     id = team.propose(placing(3, "B3")).int_at("id")
     dismiss_as_duplicate(2)
     expect team.approve(id).status() == 200

@@ -97,3 +97,7 @@ pub fn Team.correct(self, slip: Str) {
 pub fn placing(weighing_id: Int, plot: Str) -> Text {
   json.object().put("kind", "place").put("weighing_id", weighing_id).put("plot", plot).finish()
 }
+
+pub fn pushing_off(plot: Str) -> Text {
+  json.object().put("kind", "shift").put("from", plot).put("to", plot).put("by", 1).finish()
+}

@@ -42,6 +42,16 @@ test "any short season matches the paper sheets" (seed: u64) {
   with_server(() => _ = season.play(seed, steps: 40))
 }
 
+test "disputed weights match the paper sheets, whatever becomes of a dismissal" {
+  set_time_limit(5m)
+  var outcomes = Set<Text>()
+  for seed in 1..=4 {
+    with_server(() => outcomes.add_all(season.play_disputes(u64(seed), steps: 200)))
+  }
+
+  for change in ["same", "new", "gone", "another"] { expect outcomes.has("dismissal: {change}") }
+}
+
 // ## Generated requests
 
 // A team with a trial of its own, in which weights are held and corrections are pending.

@@ -15,9 +15,18 @@ pub data Bag is Json {
   status: Text = "attached",
   samples: List<Text> = [],
   notes: List<Text> = [],
+  dismissed_by: Int? = none,
+  dismissal_reason: Text? = none,
 }
 
-pub data Move is Json { weighing_id: Int, from_plot: Text?, to_plot: Text? }
+pub data Move is Json {
+  weighing_id: Int,
+  from_plot: Text?,
+  to_plot: Text?,
+  dismissed_by: Int?,
+  dismissal_reason: Text?,
+}
+
 pub data Total is Json { weights: Int, grams: Int }
 pub data Totals is Json { varieties: Map<Text, Total>, off_plots: Total }
 pub data Change is Json { before: Total, after: Total, change_grams: Int }
@@ -51,8 +60,13 @@ pub fn back_and_forth(field: List<List<Plot>>, corner: Str) -> List<Plot> {
   rows.flat_map(row => copy row)
 }
 
-// One harvest's sheet.
-pub data Paper { field: List<List<Plot>>, route: List<Plot>, bags: List<Bag> = [] }
+// One harvest's sheet. Each dismissal adds its bag's id to the list in the margin.
+pub data Paper {
+  field: List<List<Plot>>,
+  route: List<Plot>,
+  bags: List<Bag> = [],
+  margin: List<Int> = [],
+}
 
 // The sheet has a line for each plot of the route that isn't a border.
 pub fn Paper.lines(self) -> List<Plot> { @route.filter(plot => plot.variety is not none) }
@@ -80,6 +94,13 @@ pub fn Paper.reroute(edit self, route: List<Plot>) {
   }
 
   @route = route
+}
+
+// Returns where in the margin the dismissal is that this slip would overturn, if there's one.
+pub fn Paper.dismissal_against(self, slip: Slip) -> Int? {
+  :place(id, _) = slip else return none
+  if not @bags.any(bag => bag.id == id and bag.status == "dismissed") { return none }
+  @margin.find_last_where(entry => entry == id)
 }
 
 // Returns the column of bags, one to a line, once it has been cut and pasted as the slip says.
@@ -119,6 +140,7 @@ pub fn Paper.mended(self, slip: Slip) -> Paper {
   for edit bag in mended.bags {
     if column.find(bag.id) is some(line) {
       bag = Bag { ..bag, plot: lines[line].label, variety: lines[line].variety, status: "attached" }
+      bag = Bag { ..bag, dismissed_by: none, dismissal_reason: none }
     } else if bag.plot is not none {
       bag = Bag { ..bag, plot: none, variety: none, status: "held" }
     }
@@ -150,7 +172,14 @@ pub fn Paper.preview(self, slip: Slip) -> Preview {
   mended = @mended(slip)
   var moves = List<Move>()
   for index, bag in @bags {
-    move = Move { weighing_id: bag.id, from_plot: bag.plot, to_plot: mended.bags[index].plot }
+    move = Move {
+      weighing_id: bag.id,
+      from_plot: bag.plot,
+      to_plot: mended.bags[index].plot,
+      dismissed_by: bag.dismissed_by,
+      dismissal_reason: bag.dismissal_reason,
+    }
+
     if move.from_plot != move.to_plot { moves.push(move) }
   }
 
@@ -160,10 +189,18 @@ pub fn Paper.preview(self, slip: Slip) -> Preview {
 }
 
 // `preview` is as it was proposed, or as it was approved.
-pub data Proposal { harvest: Int, slip: Slip, by: Int, preview: Preview, status: Text = "pending" }
+pub data Proposal {
+  harvest: Int,
+  slip: Slip,
+  by: Int,
+  preview: Preview,
+  dismissal: Int?,  // that stood against it when it was proposed
+  status: Text = "pending",
+}
 
 // Returns none if the proposal is stale.
 pub fn Proposal.afresh(self, paper: Paper) -> Preview? {
+  if paper.dismissal_against(@slip) != @dismissal { return none }
   now = paper.preview(@slip) catch _ { return none }
   if now.moves == @preview.moves { now } else { none }
 }

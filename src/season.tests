@@ -2,7 +2,7 @@
 import json { Json }
 import random { Rng }
 import server/scenarios { Reply, TestClient }
-import ./estate { hire, placing, proposal }
+import ./estate { hire, placing, proposal, pushing_off }
 import ./paper { Bag, Paper, Plot, Preview, Proposal, Refusal, Slip, Totals, refuse_if }
 
 // The ids of harvests and corrections are their positions here, plus one.
@@ -10,11 +10,12 @@ type Season {
   rng: Rng,
   recorder: TestClient,
   scientist: TestClient,
-  supervisors: List<TestClient>,
+  supervisors: List<TestClient>,  // whose accounts are 4 and 5
   papers: List<Paper> = [],
   proposals: List<Proposal> = [],
   reply: Reply? = none,  // to the step that's being taken
   outcomes: Set<Text> = Set(),
+  is_disputing: Bool = false,
 }
 
 // Proposals come faster than decisions, so that they pile up and go stale.
@@ -29,15 +30,18 @@ table Step | share: Size {
   withdraw | 1
 }
 
-// Returns each way that a step ended, such as "approve: stale".
-pub fn play(seed: u64, steps: Int) -> Set<Text> {
-  var season = Season {
+fn Season.new(seed: u64) -> Season {
+  Season {
     rng: random.new(seed),
     recorder: hire("Ravi", :recorder),
     scientist: hire("Sita", :scientist),
     supervisors: [hire("Uma", :supervisor), hire("Vik", :supervisor)],
   }
+}
 
+// Returns each way that a step ended, such as "approve: stale".
+pub fn play(seed: u64, steps: Int) -> Set<Text> {
+  var season = Season(seed)
   season.open_trial(1, harvests: 2)
   season.open_trial(2, harvests: 1)
   for _ in 0..8 { season.take_step(:weigh, harvest: 0) }
@@ -50,6 +54,26 @@ pub fn play(seed: u64, steps: Int) -> Set<Text> {
   }
 
   for harvest in 0..season.papers.size { season.expect_harvest_to_match(harvest) }
+  for index in 0..season.proposals.size { season.expect_correction_to_match(index) }
+  season.outcomes
+}
+
+// Two weights are pushed off, dismissed and placed, over and over, while old placings wait. A whole
+// season seldom comes back to the same weight so often.
+pub fn play_disputes(seed: u64, steps: Int) -> Set<Text> {
+  var season = Season(seed)
+  season.open_trial(1, harvests: 1)
+  while season.bags().size < min(2, season.papers[0].lines().size) {
+    season.take_step(:weigh, harvest: 0)
+  }
+
+  season.is_disputing = true
+  mix: List<Step> = [:dismiss, :propose, :propose, :approve, :approve, :approve]
+  for _ in 0..steps {
+    season.take_step(season.pick(mix), harvest: 0)
+    season.expect_weighings_to_match()
+  }
+
   for index in 0..season.proposals.size { season.expect_correction_to_match(index) }
   season.outcomes
 }
@@ -128,6 +152,22 @@ fn Season.draw_slip(edit self, sheet: Paper) -> (Slip, Text) {
   }
 }
 
+// It pushes a weight off its plot, or places one that's off the plots.
+fn Season.draw_dispute(edit self, sheet: Paper) -> (Slip, Text) {
+  bag = @pick(sheet.bags)
+  if bag.plot is some(plot) { return (:shift(plot, plot, 1), pushing_off(plot)) }
+  plot = @draw_label(sheet)
+  (:place(bag.id, plot), placing(bag.id, plot))
+}
+
+// It's one of the latest few, or in a dispute any that's pending.
+fn Season.draw_proposal(edit self) -> Int? {
+  if @proposals.is_empty() { return none }
+  if not @is_disputing { return max(@proposals.size - 1 - @rng.below(4), 0) }
+  pending = List.filled_by(@proposals.size, i => i).filter(i => @proposals[i].status == "pending")
+  if pending.is_empty() { none } else { @pick(pending) }
+}
+
 // ## Steps
 
 fn Season.open_trial(edit self, id: Int, harvests: Int) {
@@ -195,9 +235,13 @@ fn Season.annotate(edit self, harvest: Int) {
 
 fn Season.dismiss(edit self, harvest: Int) {
   bag = @draw_bag(@papers[harvest]) else return
-  @reply = @supervisors[0].post("/weighings/{bag.id}/dismiss", `{"reason":"Weighed twice."}`)
+  by = @rng.below(2)
+  reason: Text = @pick(["Weighed twice.", "Not our leaf."])
+  why = json.object().put("reason", reason).finish()
+  @reply = @supervisors[by].post("/weighings/{bag.id}/dismiss", why)
   refuse_if(bag.status != "held", "not_held")
-  @replace_bag(Bag { ..bag, status: "dismissed" })
+  @papers[bag.harvest_id - 1].margin.push(bag.id)
+  @replace_bag(Bag { ..bag, status: "dismissed", dismissed_by: 4 + by, dismissal_reason: reason })
 }
 
 fn Season.replace_bag(edit self, changed: Bag) {
@@ -214,17 +258,18 @@ fn Season.reroute(edit self, harvest: Int) {
 }
 
 fn Season.propose(edit self, harvest: Int) {
-  (slip, asked) = @draw_slip(@papers[harvest])
+  sheet = @papers[harvest]
+  (slip, asked) = if @is_disputing { @draw_dispute(sheet) } else { @draw_slip(sheet) }
   by = @rng.below(2)
   @reply = @supervisors[by].post("/harvests/{harvest + 1}/corrections", proposal(asked))
-  @proposals.push(Proposal { harvest, slip, by, preview: @papers[harvest].preview(slip) })
+  (preview, dismissal) = (sheet.preview(slip), sheet.dismissal_against(slip))
+  @proposals.push(Proposal { harvest, slip, by, preview, dismissal })
   @expect_correction_to_match(@proposals.size - 1)
 }
 
-// It's one of the latest few, and usually in the hands of someone who may decide it.
+// It's usually in the hands of someone who may decide it.
 fn Season.decide(edit self, decision: Step) {
-  if @proposals.is_empty() { return }
-  index = max(@proposals.size - 1 - @rng.below(4), 0)
+  index = @draw_proposal() else return
   @expect_correction_to_match(index)
 
   var decided = copy @proposals[index]
@@ -236,6 +281,7 @@ fn Season.decide(edit self, decision: Step) {
   refuse_if(decided.status != "pending", "already_decided")
   if decision == :approve {
     refuse_if(is_own, "own_correction")
+    @note_dismissal(decided)
     decided.preview = decided.afresh(@papers[decided.harvest]) else fail Refusal { code: "stale" }
     decided.status = "approved"
     @papers[decided.harvest] = @papers[decided.harvest].mended(decided.slip)
@@ -250,6 +296,19 @@ fn Season.decide(edit self, decision: Step) {
   @proposals[index] = decided
   @expect_correction_to_match(index)
   @expect_harvest_to_match(decided.harvest)
+}
+
+// Records what has become of the dismissal, for a placing that nothing else would stop.
+fn Season.note_dismissal(edit self, proposed: Proposal) {
+  sheet = @papers[proposed.harvest]
+  _ = sheet.preview(proposed.slip) catch _ { return }
+  now = sheet.dismissal_against(proposed.slip)
+  @outcomes.add(match (proposed.dismissal, now) {
+    (none, none) => return
+    (none, some(_)) => "dismissal: new"
+    (some(_), none) => "dismissal: gone"
+    else => if now == proposed.dismissal { "dismissal: same" } else { "dismissal: another" }
+  })
 }
 
 // ## Comparing
