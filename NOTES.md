@@ -2,7 +2,6 @@
 
 ## Open questions
 - **Are `L-7` and `l-7` one sample?** Here they're two: sample codes are compared exactly, unseen characters included. The alternative is to compare them as a layout's labels are.
-- **Should a dismissal stop a placing that's already pending?** Here it doesn't, and the preview doesn't show it. The alternative is to make the placing stale.
 
 ## What must always hold
 1. A correction never changes a measured value, and never loses one.
@@ -12,6 +11,7 @@
 5. Laboratory samples and notes stay with the weighing that they came from.
 6. Nothing moves until a supervisor approves, and then just what was previewed moves, once.
 7. A variety's total is the sum of the weights on its plots, and every gram is in one total or is shown as off the plots.
+8. A dismissed weight only gets back onto a plot by a correction whose preview showed that very dismissal, even if a dismissal and an approval arrive together.
 
 ## Other rules
 - A weight is held when it's pushed past either end of the marked stretch, even if the next plot is empty.
@@ -22,11 +22,13 @@
 - A harvest's day, a sample and a layout can't be changed once they're entered. Any day is accepted.
 - A write whose token is replaced before its transaction begins is refused, even if the request began earlier.
 - A pending correction is stale, and can't be approved, while its slip would make other moves than it did when it was proposed. A new weight outside its stretch doesn't make it stale.
+- A pending placing is also stale while its weight's dismissal, or lack of one, isn't what it was at the proposal. A later dismissal is a different one, even in the same words. A stale correction can still be rejected or withdrawn.
+- A correction that was saved before moves showed dismissals counts as proposed with none.
 - A pending preview's totals are as of now, and an approved one's are as of its approval. A stale, rejected or withdrawn one shows them as they were proposed.
 - A slip can't name a border plot, and has to move at least one weight. A shift's `from` can't come after its `to` on the route, but a reversal's ends can come in either order.
 - There's no undo. A wrong correction is repaired by more corrections, and the history keeps them all.
 - A mistyped weight can't be edited. Shift it off its plot, with the same `from` and `to`, and record the right one.
-- A dismissed weight is kept, counts as off the plots, and can still be placed.
+- A dismissed weight is kept, counts as off the plots, and can still be placed by a proposal that's made after the dismissal. That ends the dismissal, so the weight is held if it's pushed off again.
 - Two of a layout's labels, or two of its varieties, have to differ by more than case, the kind or width of a gap, or characters that can't be seen.
 - A route visits a plot at most once. A replacement has to include every plot that has a weight.
 - A trial's name and a sample's code are unique across the estate. Trial names are compared exactly, unseen characters included.

@@ -47,7 +47,7 @@ get $SITA '/weighings?sample=L-7'
 
 The preview lists each move, and each variety's total before and after:
 
-    {"weighing_id":3,"grams":1300,"from_plot":"A3","to_plot":"B3","samples":["L-7"],"note_count":0}
+    {"weighing_id":3,"grams":1300,"from_plot":"A3","to_plot":"B3","samples":["L-7"],"note_count":0,"dismissed_by":null,"dismissal_reason":null}
     "Assam":{"before":{"weights":1,"grams":1200},"after":{"weights":2,"grams":2500},"change_grams":1300}
 
 ## The API
@@ -88,6 +88,8 @@ A **route** is `{"kind": "back_and_forth", "start": "top_left"}`, from any of th
 | `{"kind": "reverse", "from": "B3", "to": "B1"}` | The stretch was walked the other way |
 | `{"kind": "swap", "plots": ["A1", "A3"]}` | Each plot has the other's weight |
 | `{"kind": "place", "weighing_id": 6, "plot": "A2"}` | A held weight belongs on this empty plot |
+
+A move's `dismissed_by` and `dismissal_reason` are those of the **dismissal** that stood when it was proposed, or null if none did. They never change, so the history shows whose decision was overturned. A dismissal that comes after a placing was proposed makes it stale, so propose it again.
 
 A list has up to 100 `items`, and its `next` goes in `?after=`. An error has an `error` message, and a `code` if one of the service's rules refused it. A write that's sent again within a day, with the same `Idempotency-Key` header, isn't done twice, apart from making a token.
 

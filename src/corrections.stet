@@ -50,7 +50,7 @@ pub fn find(edit tx: Tx, id: Id<Corrections>) -> Correction {
 }
 
 // Works a pending correction out afresh. Returns none if it's stale, which means that it would no
-// longer make just the moves that were proposed.
+// longer make just the moves that were proposed, against the same dismissal or lack of one.
 pub fn current_preview(edit tx: Tx, correction: Correction) -> Preview? {
   claim if succeeds and result is some(fresh) {
     last proposed_moves(id: asked) returned proposed
@@ -137,7 +137,7 @@ fn save(
 
 // ## Reading
 
-// A move, with what travels in it.
+// A move, with what travels in it, and any dismissal that stood when it was proposed.
 pub data ShownMove {
   weighing_id: Id<Weighings>,
   grams: Grams,
@@ -145,6 +145,8 @@ pub data ShownMove {
   to_plot: Text?,
   samples: List<Text>,
   note_count: Int,
+  dismissed_by: Int?,
+  dismissal_reason: Text?,
 }
 
 pub ShownMove is Json { writes_null = true }
@@ -178,8 +180,10 @@ fn shown_moves(edit tx: Tx, id: Id<Corrections>) -> List<ShownMove> {
       array(
         select sample.code from {access.samples()}
         where sample.weighing_id = weighing.id order by sample.code) as samples,
-      (select count(*) from {access.notes()} where note.weighing_id = weighing.id) as note_count
+      (select count(*) from {access.notes()} where note.weighing_id = weighing.id) as note_count,
+      dismissal.dismissed_by, dismissal.reason as dismissal_reason
     from {access.moves()} join {access.weighings()} on weighing.id = move.weighing_id
+      left join {access.dismissals()} on dismissal.id = move.dismissal_id
     where move.correction_id = {id} order by move.weighing_id
     """)
 }

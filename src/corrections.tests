@@ -16,7 +16,7 @@ test "a proposal previews the moves round the turn, past the borders, and moves 
     expect proposed.json_at("slip") == skipped_a2 and proposed.int_at("proposed_by") == 3
     expect proposed.int_at("moves.size") == 5
     expect proposed.json_at("moves.1")
-      == `{"weighing_id":3,"grams":300,"from_plot":"A3","to_plot":"B3","samples":["L-7"],"note_count":1}`
+      == `{"weighing_id":3,"grams":300,"from_plot":"A3","to_plot":"B3","samples":["L-7"],"note_count":1,"dismissed_by":null,"dismissal_reason":null}`
     expect proposed.json_at("moves.4.to_plot") == "null"
     expect proposed.json_at("totals.varieties.Cambod")
       == `{"before":{"weights":2,"grams":800},"after":{"weights":1,"grams":500},"change_grams":-300}`

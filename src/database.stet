@@ -241,5 +241,8 @@ pub Migrations is db.Schema {
           group by journey.place having sum(journey.arrivals) <> 0)
         """,
     ),
+
+    // The dismissal that stood when the move was proposed. Older moves count as having had none.
+    db.step("add_move_dismissal", "alter table move add dismissal_id bigint references dismissal"),
   ]
 }

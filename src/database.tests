@@ -3,7 +3,7 @@ import keys
 import sql
 import server/scenarios { wait }
 import server/test_db
-import ./estate { Team, admin, placing, skipped_a2, test_keys, with_server }
+import ./estate { Team, admin, hire, placing, proposal, skipped_a2, test_keys, with_server }
 import ./main
 
 with scenarios
@@ -266,5 +266,56 @@ test "the first release's rows meet the later rules, and its pending corrections
   test_db.run(main.main, Migrations.steps[..first_release], inserts: inserts, () => {
     expect admin().post("/corrections/3/approve", "").status() == 200
     expect admin().get("/weighings/1").text_at("plot") == "A2"
+  })
+}
+
+// How many migrations the second release had.
+const second_release = 35
+
+// Weighing 3 has been pushed off A3, proposed for B3 by correction 2, and then dismissed.
+const second_release_rows: List<Sql> = [
+  "insert into account (name, role) values ('Sita', 'scientist'), ('Uma', 'supervisor')",
+  "insert into trial values (1, 'Old')",
+  """
+    insert into plot values (1, 'A1', 0, 0, 'Assam'), (1, 'A2', 0, 1, 'Cambod'),
+      (1, 'A3', 0, 2, 'China'), (1, 'B3', 1, 0, 'Assam')
+    """,
+  "insert into harvest values (1, 1, '2027-02-01')",
+  "insert into visit values (1, 1, 0, 'A1'), (1, 1, 1, 'A2'), (1, 1, 2, 'A3'), (1, 1, 3, 'B3')",
+  """
+    with weighed as (
+      insert into weighing values (1, 1, 1200, 'A1', 2), (2, 1, 700, 'A2', 2), (3, 1, 1300, 'A3', 2)
+      returning id, harvest_id, recorded_plot)
+    insert into attachment select * from weighed
+    """,
+  """
+    insert into correction (harvest_id, slip, reason, totals, proposed_by)
+    select 1, slip, 'The bag tags disagree.', {old_totals}, 2
+    from unnest(array[{`{"kind":"shift","from":"A3","to":"A3","by":1}`},
+      {`{"kind":"place","weighing_id":3,"plot":"B3"}`}]) as slip
+    """,
+  "insert into move values (1, 3, 'A3', null), (2, 3, null, 'B3')",
+  """
+    with lifted as (delete from attachment where weighing_id = 3)
+    update correction set status = 'approved', decided_by = 3 where id = 1
+    """,
+  "insert into dismissal (weighing_id, reason, dismissed_by) values (3, 'Same bag twice.', 3)",
+]
+
+const old_totals: Str = `{"varieties":{},"off_plots":{"before":{"weights":1,"grams":1300},"after":{},"change_grams":-1300}}`
+
+fn with_second_release(scene: fn()) {
+  test_db.run(main.main, Migrations.steps[..second_release], inserts: second_release_rows, scene)
+}
+
+test "a placing that the second release saved counts as proposed with no dismissal" {
+  with_second_release(() => {
+    saved = admin().get("/corrections/2")
+    expect saved.json_at("is_stale") == "true" and saved.json_at("moves.0.dismissed_by") == "null"
+    expect admin().post("/corrections/2/approve", "").text_at("code") == "stale"
+
+    again = hire("Tara", :scientist).post("/harvests/1/corrections", proposal(placing(3, "B3")))
+    expect again.text_at("moves.0.dismissal_reason") == "Same bag twice."
+    expect admin().post("/corrections/3/approve", "").status() == 200
   })
 }

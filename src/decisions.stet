@@ -50,7 +50,7 @@ fn approve(supervisor: Supervisor, edit tx: Tx, id: Id<Corrections>) -> Details 
   }
 
   current = corrections.current_preview(edit tx, correction) else fail error.conflict(
-    "The stretch has changed since this preview. Propose it again.",
+    "The stretch or a dismissal has changed since this preview. Propose it again.",
     code: "stale",
   )
 

@@ -1,5 +1,5 @@
 // A supervisor ends the review of a held weight that belongs on no plot, such as a bag that was
-// weighed twice. The weighing is kept, and a correction can still place it.
+// weighed twice. The weighing is kept, and a correction that's proposed later can still place it.
 import error
 import json { Json }
 import server/db { Tx }

@@ -56,7 +56,9 @@ pub fn sheet_of(edit tx: Tx, id: Id<Harvests>) -> Sheet {
   saved = tx.all<SavedWeight>("""
     select weighing.id, weighing.grams,
       (select attachment.plot from {access.attachments()}
-        where attachment.weighing_id = weighing.id) as plot
+        where attachment.weighing_id = weighing.id) as plot,
+      (select dismissal.id from {access.dismissals()}
+        where dismissal.weighing_id = weighing.id and not dismissal.is_undone) as dismissal_id
     from {access.weighings()} where weighing.harvest_id = {id} order by weighing.id
     """)
   Sheet.of(route_of(edit tx, id), saved)

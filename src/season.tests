@@ -160,12 +160,14 @@ fn Season.draw_dispute(edit self, sheet: Paper) -> (Slip, Text) {
   (:place(bag.id, plot), placing(bag.id, plot))
 }
 
-// It's one of the latest few, or in a dispute any that's pending.
+// It's one of the latest few, or in a dispute the latest or a placing that's been left waiting.
 fn Season.draw_proposal(edit self) -> Int? {
   if @proposals.is_empty() { return none }
   if not @is_disputing { return max(@proposals.size - 1 - @rng.below(4), 0) }
-  pending = List.filled_by(@proposals.size, i => i).filter(i => @proposals[i].status == "pending")
-  if pending.is_empty() { none } else { @pick(pending) }
+  waiting = List
+    .filled_by(@proposals.size, i => i)
+    .filter(i => @proposals[i].status == "pending" and @proposals[i].slip is :place(_, _))
+  if waiting.is_empty() or @one_in(2) { @proposals.size - 1 } else { @pick(waiting) }
 }
 
 // ## Steps

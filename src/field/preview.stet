@@ -4,8 +4,9 @@ import sql { Row }
 import ./sheet { Sheet, Total, Totals, Weight }
 import ./slip { Slip }
 
-// A plot that's none means that the weight is off the plots.
-pub data Move { weighing_id: Int, from_plot: Text?, to_plot: Text? }
+// A plot that's none means that the weight is off the plots. Moving a dismissed weight overturns
+// that dismissal, so it's another move if the dismissal is another.
+pub data Move { weighing_id: Int, from_plot: Text?, to_plot: Text?, dismissal_id: Int? }
 pub Move is Row
 
 pub data Change { before: Total, after: Total, change_grams: Int }
@@ -39,6 +40,15 @@ pub fn Preview.of(slip: Slip, before: Sheet) -> Preview {
   claim if succeeds and before.has_each_weighing_once() {
     every move in result.moves {
       is_marked(move.from_plot, slip, before) and is_marked(move.to_plot, slip, before)
+    }
+  }
+
+  // No dismissed weight is moved without naming its dismissal, and no move names any other.
+  claim if succeeds and before.has_each_weighing_once() {
+    every move in result.moves {
+      every weight in before.weights {
+        weight.id != move.weighing_id or move.dismissal_id == weight.dismissal_id
+      }
     }
   }
 
@@ -127,6 +137,7 @@ spec fn Move.describes(self, before: Sheet, after: Sheet, index: Int) -> Bool {
     and @weighing_id == weight.id
     and is_on(before, weight, @from_plot)
     and is_on(after, moved, @to_plot)
+    and @dismissal_id == weight.dismissal_id
 }
 
 fn moves_between(before: Sheet, after: Sheet) -> List<Move> {
@@ -153,6 +164,7 @@ fn moves_between(before: Sheet, after: Sheet) -> List<Move> {
       weighing_id: weight.id,
       from_plot: plot_of(before, weight),
       to_plot: plot_of(after, moved),
+      dismissal_id: weight.dismissal_id,
     })
   }
 

@@ -16,8 +16,8 @@ fn weighed() -> Sheet {
 test "a preview has each move, and each variety's total before and after" {
   preview = Preview.of(:shift(Shift { from: "b", to: none, by: 1 }), weighed())
   expect preview.moves == [
-    Move { weighing_id: 8, from_plot: "b", to_plot: "c" },
-    Move { weighing_id: 9, from_plot: "c", to_plot: none },
+    Move { weighing_id: 8, from_plot: "b", to_plot: "c", dismissal_id: none },
+    Move { weighing_id: 9, from_plot: "c", to_plot: none, dismissal_id: none },
   ]
   expect preview.totals.varieties.get("Assam") == Change {
     before: Total { weights: 2, grams: 103 },

@@ -10,7 +10,8 @@ pub type Grams = Int where 0 <= it <= 10_000_000
 pub data Stop { label: Text, variety: Text }
 
 // `stop` is a position among the sheet's stops, or none for a weight that's on no plot.
-pub data Weight { id: Int, grams: Grams, stop: Size? }
+// `dismissal_id` is that of the dismissal that stood when the sheet was loaded, if any did.
+pub data Weight { id: Int, grams: Grams, stop: Size?, dismissal_id: Int? = none }
 
 // Border plots aren't stops, so whatever moves along `stops` passes over them.
 pub data Sheet { stops: List<Stop>, weights: List<Weight> }
@@ -46,7 +47,7 @@ fn stops_along(route: [Plot]) -> List<Stop> {
   route.filter_map(plot => Stop { label: plot.label, variety: try plot.variety })
 }
 
-pub data SavedWeight { id: Int, grams: Grams, plot: Text? }
+pub data SavedWeight { id: Int, grams: Grams, plot: Text?, dismissal_id: Int? }
 pub SavedWeight is Row
 
 // Lays each weight on the stop of its plot, which has to be on the route.
@@ -56,6 +57,7 @@ pub fn Sheet.of(route: [Plot], saved: [SavedWeight]) -> Sheet {
     weight.id == saved[i].id
       and weight.grams == saved[i].grams
       and result.label_at(weight.stop) == saved[i].plot
+      and weight.dismissal_id == saved[i].dismissal_id
   }
 
   stops = stops_along(route)
@@ -72,6 +74,7 @@ pub fn Sheet.of(route: [Plot], saved: [SavedWeight]) -> Sheet {
     stop: weight.plot.map(
       label => positions.get(label) else panic("weights are only attached to stops")
     ),
+    dismissal_id: weight.dismissal_id,
   })
 
   Sheet { stops, weights }

@@ -6,9 +6,9 @@ test "each weight counts for the variety of its plot, or as off the plots" {
     Plot { label: "c", variety: "Assam" },
   ]
   saved = [
-    SavedWeight { id: 1, grams: 100, plot: "c" },
-    SavedWeight { id: 2, grams: 20, plot: none },
-    SavedWeight { id: 3, grams: 3, plot: "a" },
+    SavedWeight { id: 1, grams: 100, plot: "c", dismissal_id: none },
+    SavedWeight { id: 2, grams: 20, plot: none, dismissal_id: 6 },
+    SavedWeight { id: 3, grams: 3, plot: "a", dismissal_id: none },
   ]
   sheet = Sheet.of(route, saved)
   expect sheet.weights.map(weight => weight.stop) == [2, none, 0]
