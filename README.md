@@ -124,6 +124,7 @@ These proofs say which functions are called, and with what. They stop short of w
 - A weighing, a sample, a note or a trial's plot is never changed or deleted. No plot is added to a trial later, and a harvest keeps its trial and its day.
 - A plot has at most one weight per harvest. A border has none, and nor does a plot that's off the route.
 - A weight starts on the plot that it was recorded for, and is always where its approved moves leave it. So an approval comes with all of its moves, and nothing else lifts, places or moves one.
+- A dismissed weight is on no plot, and its dismissal is only undone by an approved move that names it. A dismissal is never otherwise changed, or deleted.
 - A correction starts as pending and is never deleted. Its slip, reason and moves never change, and its saved totals change only as it's approved.
 - Only a supervisor or an admin is recorded as approving or rejecting, and only the proposer as withdrawing. Nobody approves their own correction, and a decision is final.
 

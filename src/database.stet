@@ -244,5 +244,35 @@ pub Migrations is db.Schema {
 
     // The dismissal that stood when the move was proposed. Older moves count as having had none.
     db.step("add_move_dismissal", "alter table move add dismissal_id bigint references dismissal"),
+
+    // A weight can't be put on a plot until its dismissal is undone, which takes an approved move
+    // that names that dismissal. Nothing else about one changes, since the history shows it.
+    db_rules.always(
+      "dismissed_weight_is_off_plots",
+      "dismissal",
+      """
+        dismissal.is_undone
+        or not exists (select 1 from attachment where attachment.weighing_id = dismissal.weighing_id)
+        """,
+    ),
+    db_rules.on_update(
+      "undone_only_with_approval",
+      "dismissal",
+      """
+        new.is_undone and exists (
+          select 1 from move join correction on correction.id = move.correction_id
+          where move.weighing_id = new.weighing_id and move.dismissal_id = new.id
+            and correction.status = 'approved')
+        """,
+    ),
+    db_rules.on_update(
+      "dismissal_is_final",
+      "dismissal",
+      """
+        (new.id, new.weighing_id, new.reason, new.dismissed_by, new.dismissed_at)
+          = (old.id, old.weighing_id, old.reason, old.dismissed_by, old.dismissed_at)
+        """,
+    ),
+    db_rules.on_delete("dismissal_is_kept", "dismissal", "false"),
   ]
 }

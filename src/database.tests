@@ -3,7 +3,9 @@ import keys
 import sql
 import server/scenarios { wait }
 import server/test_db
-import ./estate { Team, admin, hire, placing, proposal, skipped_a2, test_keys, with_server }
+import ./estate {
+  Team, admin, hire, placing, proposal, pushing_off, skipped_a2, test_keys, with_server,
+}
 import ./main
 
 with scenarios
@@ -241,6 +243,56 @@ test "the database starts a weight on the plot that it was recorded for" {
     expect refusal(weighing).contains(misplaced)
     expect refusal_of_all([weighing, put(1, "A2")]).contains(misplaced)
     expect refusal_of_all([weighing, put(1, "A3")]) == "allowed"
+  })
+}
+
+// Pushes weighing 1 off this plot, and has it dismissed.
+fn push_off_and_dismiss(team: Team, plot: Str) {
+  team.correct(pushing_off(plot))
+  expect team.uma.post("/weighings/1/dismiss", `{"reason":"Same bag twice."}`).status() == 200
+}
+
+const undo: Sql = "update dismissal set is_undone = true where not is_undone"
+
+test "the database places a dismissed weight only by a move that names that very dismissal" {
+  with_server(() => {
+    // Correction 2 names no dismissal, 5 names the first, and 8 names the second.
+    team = Team.with_weights([100])
+    team.correct(pushing_off("A1"))
+    expect team.propose(placing(1, "A2")).int_at("id") == 2
+    for id in [5, 8] {
+      team.correct(placing(1, "A1"))
+      push_off_and_dismiss(team, "A1")
+      expect team.propose(placing(1, "A2")).int_at("id") == id
+    }
+
+    expect refusal(undo).contains("undone_only_with_approval")
+    for id in [2, 5] {
+      expect refusal_of_all([approval(id), undo, put(1, "A2")]).contains("undone_only_with")
+    }
+
+    expect refusal_of_all([approval(8), put(1, "A2")]).contains("dismissed_weight_is_off_plots")
+    expect refusal_of_all([approval(8), undo, put(1, "A2")]) == "allowed"
+
+    dismissal: Sql = "insert into dismissal (weighing_id, reason, dismissed_by) values (1, '', 4)"
+    expect refusal(dismissal).contains("dismissed_weight_is_off_plots")
+  })
+}
+
+test "the database keeps each dismissal as it was made, and never brings one back" {
+  with_server(() => {
+    team = Team.with_weights([100])
+    push_off_and_dismiss(team, "A1")
+    expect refusal("delete from dismissal").contains("dismissal_is_kept")
+
+    team.correct(placing(1, "A1"))
+    team.correct(pushing_off("A1"))
+    changes: List<Sql> = ["reason = ''", "dismissed_by = 1", "dismissed_at = '2027-01-01'"]
+    for change in changes {
+      expect refusal("update dismissal set {change}").contains("dismissal_is_final")
+    }
+
+    expect refusal("update dismissal set is_undone = false").contains("undone_only_with_approval")
   })
 }
 
