@@ -1,5 +1,5 @@
 import keys
-import server/scenarios
+import server/scenarios { Reply }
 import ./estate { Team, test_keys, with_server }
 
 with scenarios
@@ -33,6 +33,41 @@ test "samples and notes need a weighing, which has room for 20 of each" {
         expect team.ravi.post("/weighings/1/{kind}", body).status()
           == if count <= 20 { 201 } else { 409 }
       }
+    }
+  })
+}
+
+// ## Codes that read the same
+
+fn add_code(team: Team, weighing_id: Int, code: Str) -> Reply {
+  team.ravi.post("/weighings/{weighing_id}/samples", json.object().put("code", code).finish())
+}
+
+test "a sample is known however its code is typed" {
+  with_server(() => {
+    team = Team.with_weights([1200, 700, 1300])
+    expect add_code(team, 3, "L-7").status() == 201
+    for code in ["l-7", "L-7\u{200b}"] {
+      refused = add_code(team, 1, code)
+      expect refused.status() == 409 and refused.text_at("code") == "code_taken"
+    }
+
+    for code in ["L7", "L-07"] { expect add_code(team, 1, code).status() == 201 }
+
+    found = team.sita.get("/weighings?sample=l-7")
+    expect found.int_at("items.size") == 1 and found.int_at("items.0.id") == 3
+    expect found.json_at("items.0.samples") == `["L-7"]`
+  })
+}
+
+test "a code with nothing visible in it is refused, as an empty one is" {
+  with_server(() => {
+    team = Team.with_weights([1200])
+    empty = add_code(team, 1, "")
+    expect empty.status() == 400
+    for code in ["\u{200b}", "\u{1}", "\u{feff} \u{ad}"] {
+      refused = add_code(team, 1, code)
+      expect refused.status() == 400 and refused.body == empty.body
     }
   })
 }
