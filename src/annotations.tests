@@ -1,4 +1,7 @@
 import keys
+import random { Rng }
+import tasks
+import unicode
 import server/scenarios { Reply }
 import ./estate { Team, test_keys, with_server }
 
@@ -68,6 +71,76 @@ test "a code with nothing visible in it is refused, as an empty one is" {
     for code in ["\u{200b}", "\u{1}", "\u{feff} \u{ad}"] {
       refused = add_code(team, 1, code)
       expect refused.status() == 400 and refused.body == empty.body
+    }
+  })
+}
+
+// Returns one of the ways to type a code that reads like this one.
+fn misspelled(edit rng: Rng, reading: Str) -> Text {
+  gaps = [" ", "  ", "\t", "\u{a0}", "\u{3000}", " \u{200b} "]
+  unseen = "\u{1}\u{ad}\u{200b}\u{200d}\u{2060}\u{fe0f}\u{feff}".char_list()
+  var typed = ""
+  for char in reading.chars {
+    if rng.below(6) == 0 { typed.push_char(unseen[rng.below(unseen.size)]) }
+    letter: Text = match char {
+      ' ' => gaps[rng.below(gaps.size)]
+      'é' if rng.below(2) == 0 => "e\u{301}"
+      else => "{char}"
+    }
+
+    typed.add(if rng.below(2) == 0 { unicode.upper(letter) } else { letter })
+  }
+
+  if rng.below(6) == 0 { typed.push_char(unseen[rng.below(unseen.size)]) }
+  typed
+}
+
+test "each code is on one weighing of the estate, as it was sent, and any spelling finds it" (
+  seed: u64,
+) {
+  set_time_limit(5m)
+  readings = ["l-7", "l7", "l 7", "l-07", "l_7", "l%", "thé 9", "the 9", "ж²", "ж2", "තේ", "ත"]
+  with_server(() => {
+    team = Team.with_weights([1200, 700])
+    next_week = `{"day":"2027-03-08","route":{"kind":"listed","plots":["A1"]}}`
+    expect team.ravi.post("/trials/1/harvests", next_week).status() == 201
+    expect team.ravi.post("/harvests/2/weighings", `{"plot":"A1","grams":5}`).int_at("id") == 3
+
+    // For each reading, the weighing that got it first, and how it was typed then.
+    var rng = random.new(seed), owners = Map<Text, (Int, Text)>()
+    for _ in 0..20 {
+      reading = readings[rng.below(readings.size)]
+      (id, typed) = (1 + rng.below(3), misspelled(edit rng, reading))
+      added = add_code(team, id, typed)
+      if owners.has(reading) {
+        expect added.status() == 409 and added.text_at("code") == "code_taken"
+      } else {
+        expect added.status() == 201
+        owners[reading] = (id, typed)
+      }
+    }
+
+    for reading in readings {
+      found = team.sita.get("/weighings?sample={misspelled(edit rng, reading).percent_encode()}")
+      expect found.int_at("items.size") == if owners.has(reading) { 1 } else { 0 }
+      (id, typed) = owners.get(reading) else continue
+      expect found.int_at("items.0.id") == id
+      expect json.decode<List<Text>>(found.json_at("items.0.samples")).has(typed)
+    }
+  })
+}
+
+test "of two matching codes that arrive at once, just one is accepted" {
+  codes = ["L-7", each("l-7", "L-7")]
+  with_server(() => {
+    team = Team.with_weights([1200, 700])
+    replies = simulate(only: [], () => tasks.map_index(2, i => add_code(team, i + 1, codes[i])))
+    expect replies.map(reply => reply.status()).sorted() == [201, 409]
+    for i, reply in replies {
+      is_accepted = reply.status() == 201
+      expect is_accepted or reply.text_at("code") == "code_taken"
+      expect team.sita.get("/weighings/{i + 1}").int_at("samples.size")
+        == if is_accepted { 1 } else { 0 }
     }
   })
 }
