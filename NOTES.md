@@ -1,7 +1,7 @@
 # Notes
 
 ## Open questions
-- **Are `L-7` and `l-7` one sample?** Here they're two: sample codes are compared exactly, unseen characters included. The alternative is to compare them as a layout's labels are.
+None.
 
 ## What must always hold
 1. A correction never changes a measured value, and never loses one.
@@ -12,6 +12,7 @@
 6. Nothing moves until a supervisor approves, and then just what was previewed moves, once.
 7. A variety's total is the sum of the weights on its plots, and every gram is in one total or is shown as off the plots.
 8. A dismissed weight only gets back onto a plot by a correction whose preview showed that very dismissal, even if a dismissal and an approval arrive together.
+9. No sample is accepted whose code reads the same as another's, and no saved sample is lost or changed.
 
 ## Other rules
 - A weight is held when it's pushed past either end of the marked stretch, even if the next plot is empty.
@@ -31,6 +32,8 @@
 - A dismissed weight is kept, counts as off the plots, and can still be placed by a proposal that's made after the dismissal. That ends the dismissal, so the weight is held if it's pushed off again.
 - Two of a layout's labels, or two of its varieties, have to differ by more than case, the kind or width of a gap, or characters that can't be seen.
 - A route visits a plot at most once. A replacement has to include every plot that has a weight.
-- A trial's name and a sample's code are unique across the estate. Trial names are compared exactly, unseen characters included.
+- A trial's name is unique across the estate, and is compared exactly, unseen characters included.
+- Sample codes are compared as a layout's labels are, across the estate, both in adding one and in a search. A code is kept and shown as it was sent, and one with nothing visible in it is refused as an empty one is.
+- Samples that were saved while codes were compared exactly all stay, even if they match or are invisible. A search finds every match, and a new code is checked against them too.
 - There are no quotas.
 - Weights are whole grams, from 0 to ten tonnes. A trial has up to 5,000 plots, and a weighing up to 20 samples and 20 notes. A name has up to 80 characters, and a note or a reason up to 1,000.

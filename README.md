@@ -11,6 +11,8 @@ Postgres 14 or later has to be installed.
 
 `stet release` builds it for production, where `DATABASE_URL` names the database. `HOST`, `PORT` and `HOSTS` set its address and the names that it answers to. Several copies can share a database.
 
+Before it serves, it gives any samples from earlier releases the keys that codes are compared by. From then on, a copy of an earlier release gets 500 if it adds a sample, or overturns a dismissal unseen.
+
 Back it up with `pg_dump -Fc`, and restore the whole dump into an empty database. A data-only restore into tables that the server has made is refused. A restore brings back any tokens that were replaced since, so replace them again.
 
 ## A skipped plot
@@ -91,6 +93,8 @@ A **route** is `{"kind": "back_and_forth", "start": "top_left"}`, from any of th
 
 A move's `dismissed_by` and `dismissal_reason` are those of the **dismissal** that stood when it was proposed, or null if none did. They never change, so the history shows whose decision was overturned. A dismissal that comes after a placing was proposed makes it stale, so propose it again.
 
+A **sample's code** is kept as it was sent. Case, the kind or width of a gap, and characters that can't be seen don't count, so `?sample=l-7` finds `L-7`, and adding `l-7` beside it gets 409 `code_taken`.
+
 A list has up to 100 `items`, and its `next` goes in `?after=`. An error has an `error` message, and a `code` if one of the service's rules refused it. A write that's sent again within a day, with the same `Idempotency-Key` header, isn't done twice, apart from making a token.
 
 ## Limits
@@ -122,13 +126,14 @@ These proofs say which functions are called, and with what. They stop short of w
 
 **Checked by the database at every commit,** whichever program writes (src/database.stet):
 - A weighing, a sample, a note or a trial's plot is never changed or deleted. No plot is added to a trial later, and a harvest keeps its trial and its day.
+- A new sample comes with a key that no other sample has, and a key is never changed or deleted.
 - A plot has at most one weight per harvest. A border has none, and nor does a plot that's off the route.
 - A weight starts on the plot that it was recorded for, and is always where its approved moves leave it. So an approval comes with all of its moves, and nothing else lifts, places or moves one.
 - A dismissed weight is on no plot, and its dismissal is only undone by an approved move that names it. A dismissal is never otherwise changed, or deleted.
 - A correction starts as pending and is never deleted. Its slip, reason and moves never change, and its saved totals change only as it's approved.
 - Only a supervisor or an admin is recorded as approving or rejecting, and only the proposer as withdrawing. Nobody approves their own correction, and a decision is final.
 
-The database doesn't know what a slip means, so it doesn't check that the moves or the totals fit it. Nor does it notice false moves that cancel out, if one transaction approves several corrections, which no route does.
+The database doesn't know what a slip means, so it doesn't check that the moves or the totals fit it. Nor does it notice false moves that cancel out, if one transaction approves several corrections, which no route does. It can't tell whether a sample's key is the right one for its code.
 
 **Only tested:** loading and saving rows, and turning them into replies; checking a new layout; that a valid request is accepted; dismissals; signing in and roles; that every write refuses a token that was replaced while it was being sent; that no reply gives away someone else's token; and races, retries and crashes.
 

@@ -9,4 +9,5 @@ limits src/main.stet
   only src/access may use server/tables
   only src/decisions may use src/access.attachments_to_replace
   only src/weighings may use src/access.attachments_to_add, src/access.weighings_to_add
+  only src/sample_keys may use src/access.missing_sample_keys
   nobody may use db.unchecked

@@ -167,6 +167,15 @@ Samples is tables.Shared { name = "sample" }
 pub fn samples() -> sql.Rows<Samples> { Samples.rows().read_only() }
 pub fn samples_to_add(_: Recorder) -> Writable<Samples> { Samples.rows() }
 
+pub type SampleKeys {}
+SampleKeys is tables.Shared { name = "sample_key" }
+
+pub fn sample_keys() -> sql.Rows<SampleKeys> { SampleKeys.rows().read_only() }
+pub fn sample_keys_to_add(_: Recorder) -> Writable<SampleKeys> { SampleKeys.rows() }
+
+// For the server's start, which has no caller. package.stet says who may use it.
+pub fn missing_sample_keys() -> Writable<SampleKeys> { SampleKeys.rows() }
+
 pub type Notes {}
 Notes is tables.Shared { name = "note" }
 

@@ -7,8 +7,9 @@ import server/http { Created }
 import server/row_ids { Id }
 import server/verbs { Verbs }
 import ./access { Bearer, Recorder, Weighings }
+import ./sample_keys
 import ./weighings { Weighing }
-import ./words { Name, Remark }
+import ./words { Remark, SampleCode }
 
 pub fn add_routes(edit router: http.Router<Bearer>) {
   router.change("POST /weighings/:id/samples", add_sample)
@@ -18,7 +19,7 @@ pub fn add_routes(edit router: http.Router<Bearer>) {
 const max_samples = 20
 const max_notes = 20
 
-data NewSample is Json { code: Name }
+data NewSample is Json { code: SampleCode }
 
 fn add_sample(
   recorder: Recorder,
@@ -30,14 +31,13 @@ fn add_sample(
     fail error.conflict("A weighing has at most {max_samples} samples.", code: "too_many_samples")
   }
 
-  added = tx.execute_and_count("""
-    insert into {access.samples_to_add(recorder)} (code, weighing_id) values ({new.code}, {id})
-    on conflict (code) do nothing
-    """)
-  if added == 0 {
+  if tx.one<Int>("select weighing_id from {sample_keys.matches(new.code)} limit 1") is not none {
     fail error.conflict("Another sample has that code.", code: "code_taken")
   }
 
+  samples = access.samples_to_add(recorder)
+  tx.execute("insert into {samples} (code, weighing_id) values ({new.code}, {id})")
+  sample_keys.add(recorder, edit tx, new.code)
   Created(weighings.find(edit tx, id))
 }
 

@@ -274,5 +274,26 @@ pub Migrations is db.Schema {
         """,
     ),
     db_rules.on_delete("dismissal_is_kept", "dismissal", "false"),
+
+    // A key isn't unique, since older samples may share one. A new sample has to come with a key
+    // that no other has, so an older build that's still serving can't add one.
+    db.step(
+      "create_sample_key",
+      """
+        create table sample_key (code text primary key references sample, key text not null);
+        create index sample_key_by_key on sample_key (key)
+        """,
+    ),
+    db_rules.on_insert(
+      "sample_has_key_of_its_own",
+      "sample",
+      """
+        1 = (
+          select count(*) from sample_key own join sample_key alike on alike.key = own.key
+          where own.code = new.code)
+        """,
+    ),
+    db_rules.on_update("sample_key_is_final", "sample_key", "false"),
+    db_rules.on_delete("sample_key_is_kept", "sample_key", "false"),
   ]
 }

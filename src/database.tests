@@ -1,4 +1,5 @@
 // No route sends these statements. They show that the database would refuse one that did.
+import json
 import keys
 import sql
 import server/scenarios { wait }
@@ -53,9 +54,24 @@ test "the database keeps each sample and note with its weighing" {
     expect team.ravi.post("/weighings/1/notes", `{"text":"wet"}`).status() == 201
 
     expect refusal("update sample set weighing_id = 2").contains("sample_is_final")
-    expect refusal("delete from sample").contains("sample_is_kept")
+    with_key: Sql = "with unkeyed as (delete from sample_key) delete from sample"
+    expect refusal(with_key).contains("sample_is_kept")
     expect refusal("update note set weighing_id = 2").contains("note_is_final")
     expect refusal("delete from note").contains("note_is_kept")
+  })
+}
+
+test "the database only takes a sample with a key of its own, and keeps that key" {
+  with_server(() => {
+    team = Team.with_weights([100, 200])
+    expect team.ravi.post("/weighings/1/samples", `{"code":"L-7"}`).status() == 201
+
+    sample: Sql = "insert into sample values ('l-7', 2)"
+    expect refusal(sample).contains("sample_has_key_of_its_own")
+    expect refusal_of_all([sample, "insert into sample_key values ('l-7', 'l-7')"])
+      .contains("sample_has_key_of_its_own")
+    expect refusal("update sample_key set key = 'other'").contains("sample_key_is_final")
+    expect refusal("delete from sample_key").contains("sample_key_is_kept")
   })
 }
 
@@ -352,12 +368,14 @@ const second_release_rows: List<Sql> = [
     update correction set status = 'approved', decided_by = 3 where id = 1
     """,
   "insert into dismissal (weighing_id, reason, dismissed_by) values (3, 'Same bag twice.', 3)",
+  "insert into sample values ('l-7', 1), ('M-1', 2), ('L-7', 3)",
 ]
 
 const old_totals: Str = `{"varieties":{},"off_plots":{"before":{"weights":1,"grams":1300},"after":{},"change_grams":-1300}}`
 
-fn with_second_release(scene: fn()) {
-  test_db.run(main.main, Migrations.steps[..second_release], inserts: second_release_rows, scene)
+fn with_second_release(more: List<Sql> = [], scene: fn()) {
+  inserts = second_release_rows + more
+  test_db.run(main.main, Migrations.steps[..second_release], inserts: inserts, scene)
 }
 
 test "a placing that the second release saved counts as proposed with no dismissal" {
@@ -369,5 +387,42 @@ test "a placing that the second release saved counts as proposed with no dismiss
     again = hire("Tara", :scientist).post("/harvests/1/corrections", proposal(placing(3, "B3")))
     expect again.text_at("moves.0.dismissal_reason") == "Same bag twice."
     expect admin().post("/corrections/3/approve", "").status() == 200
+  })
+}
+
+fn weighings_with(code: Str) -> List<Int> {
+  page = json.parse(admin().get("/weighings?sample={code.percent_encode()}").body)
+  page.at("items").items().map(item => item.at("id").int())
+}
+
+test "the second release's samples stay, even if they match, and are found and checked against" {
+  with_second_release(() => {
+    for id, samples in [`["l-7"]`, `["M-1"]`, `["L-7"]`] {
+      expect admin().get("/weighings/{id + 1}").json_at("samples") == samples
+    }
+
+    expect weighings_with("L-7") == [1, 3]
+    for code in [`{"code":"m-1"}`, `{"code":"L-7\u200b"}`] {
+      refused = admin().post("/weighings/1/samples", code)
+      expect refused.status() == 409 and refused.text_at("code") == "code_taken"
+    }
+  })
+}
+
+test "an old sample is found though it's invisible, or one of two on its weighing" {
+  with_second_release(["insert into sample values ({"\u{200b}"}, 2), ('m-1', 2)"], () => {
+    expect weighings_with("\u{feff}") == [2] and weighings_with("M-1") == [2]
+    expect admin().get("/weighings/2").int_at("samples.size") == 3
+  })
+}
+
+test "a start gives every old sample its key, even if the last one was cut short" {
+  steps = Migrations.steps[..second_release + 6]  // The last of these creates sample_key.
+  more: List<Sql> = [
+    "insert into sample select 'N-' || n, 2 from generate_series(1, 2500) as n",
+    "insert into sample_key select code, lower(code) from sample order by code limit 1000",
+  ]
+  test_db.run(main.main, steps, inserts: second_release_rows + more, () => {
+    expect test_db.rows("select count(*) from sample_key where key = lower(code)") == [["2503"]]
   })
 }

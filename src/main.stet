@@ -16,6 +16,7 @@ import ./database
 import ./decisions
 import ./dismissals
 import ./harvests
+import ./sample_keys
 import ./trials
 import ./weighings
 
@@ -55,6 +56,7 @@ pub fn main() {
   // handler has checked is still true when it commits.
   var opened = db.open_from_settings(db.all_serializable())
   opened.migrate<database.Migrations>()
+  with Db = opened { sample_keys.add_missing() }
 
   cores.each(config.core_count(port), _ => {
     with Db = opened {

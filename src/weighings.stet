@@ -14,6 +14,7 @@ import ./field/layout { Plot }
 import ./field/sheet { Grams }
 import ./harvests
 import ./refusals
+import ./sample_keys
 import ./words { Name }
 
 pub fn add_routes(edit router: http.Router<Bearer>) {
@@ -91,9 +92,7 @@ fn list_weighings(_: Person, edit tx: Tx, filter: Filter, paging: Wanted<100>) -
   if filter.status is some(status) { rows = rows.where("status = {status}") }
   if filter.plot is some(plot) { rows = rows.where("plot = {plot}") }
   if filter.sample is some(code) {
-    rows = rows.where(
-      "id in (select sample.weighing_id from {access.samples()} where sample.code = {code})"
-    )
+    rows = rows.where("id in (select found.weighing_id from {sample_keys.matches(code)} found)")
   }
 
   tx.page<Weighing>(rows, "id", paging.page())
