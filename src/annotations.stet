@@ -31,7 +31,7 @@ fn add_sample(
     fail error.conflict("A weighing has at most {max_samples} samples.", code: "too_many_samples")
   }
 
-  if tx.one<Int>("select weighing_id from {sample_keys.matches(new.code)} limit 1") is not none {
+  if not sample_keys.weighings_with(edit tx, new.code).is_empty() {
     fail error.conflict("Another sample has that code.", code: "code_taken")
   }
 

@@ -14,15 +14,13 @@ pub fn add(recorder: Recorder, edit tx: Tx, code: Str) {
   tx.insert(access.sample_keys_to_add(recorder), SampleKey.of(code))
 }
 
-pub data Match is Row { weighing_id: Int }
-
-// The samples whose codes read as this one does. Only earlier releases can have saved several.
-pub fn matches(code: Str) -> sql.Rows<Match> {
-  """
-    select sample.weighing_id
-    from {access.sample_keys()} join {access.samples()} on sample.code = sample_key.code
-    where sample_key.key = {words.key_of(code)}
-    """
+// Returns the weighing of each sample whose code reads as this one does. Only earlier releases can
+// have saved several.
+pub fn weighings_with(edit tx: Tx, code: Str) -> List<Int> {
+  tx.all<Int>("""
+    select (select sample.weighing_id from {access.samples()} where sample.code = sample_key.code)
+    from {access.sample_keys()} where sample_key.key = {words.key_of(code)}
+    """)
 }
 
 // Gives a key to each sample that has none, which a migration can't, since SQL doesn't compare text
@@ -31,10 +29,12 @@ pub fn matches(code: Str) -> sql.Rows<Match> {
 pub fn add_missing() {
   var after = ""
   loop {
+    // Both tables are read from `after`, or Postgres goes through all the earlier keys each time.
     codes = db.all<Text>("""
       select sample.code from {access.samples()}
       where sample.code > {after} and not exists (
-        select 1 from {access.sample_keys()} where sample_key.code = sample.code)
+        select 1 from {access.sample_keys()}
+        where sample_key.code = sample.code and sample_key.code > {after})
       order by sample.code limit 1000
       """)
     after = codes.last() else return

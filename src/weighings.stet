@@ -92,7 +92,8 @@ fn list_weighings(_: Person, edit tx: Tx, filter: Filter, paging: Wanted<100>) -
   if filter.status is some(status) { rows = rows.where("status = {status}") }
   if filter.plot is some(plot) { rows = rows.where("plot = {plot}") }
   if filter.sample is some(code) {
-    rows = rows.where("id in (select found.weighing_id from {sample_keys.matches(code)} found)")
+    ids = sample_keys.weighings_with(edit tx, code)
+    rows = rows.where("id = any({ids})")
   }
 
   tx.page<Weighing>(rows, "id", paging.page())
