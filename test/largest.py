@@ -5,6 +5,7 @@ import os
 import subprocess
 import time
 import urllib.error
+import urllib.parse
 import urllib.request
 from concurrent.futures import ThreadPoolExecutor
 
@@ -97,6 +98,19 @@ def check():
             call(recorder, "POST", f"{path}/samples", {"code": longest(f"L{weighing['id']}.{n}")})
             call(recorder, "POST", f"{path}/notes", {"text": LONGEST_REMARK})
     assert len(timed(recorder, "GET", "/weighings?harvest_id=1")["items"]) == 100
+    retyped = longest("l1.0")
+    found = call(recorder, "GET", "/weighings?sample=" + urllib.parse.quote(retyped))["items"]
+    assert [longest("L1.0") in weighing["samples"] for weighing in found] == [True]
+
+    # The copies race to add one code in two spellings.
+    def add_sample(copy):
+        path = f"/weighings/{weighings[-1 - copy]['id']}/samples"
+        return send(recorder, "POST", path, {"code": "Ll"[copy] + "\U0001d160" * 79}, copy)[0]
+
+    with ThreadPoolExecutor(2) as pool:
+        statuses = sorted(pool.map(add_sample, range(2)))
+    assert statuses == [201, 409], statuses
+
     timed(scientist, "PUT", "/harvests/1/route", listed)
 
     proposal = {"reason": LONGEST_REMARK, "slip": {"kind": "shift", "from": labels[0], "by": 1}}
@@ -123,6 +137,11 @@ def check():
     timed(supervisor, "POST", f"/weighings/{held[0]['id']}/dismiss", why)
     [loser] = call(supervisor, "GET", "/corrections?status=pending")["items"]
     timed(supervisor, "POST", f"/corrections/{loser['id']}/reject", why)
+
+    slip = {"kind": "place", "weighing_id": held[0]["id"], "plot": labels[0]}
+    placing = timed(scientist, "POST", "/harvests/1/corrections", {**proposal, "slip": slip})
+    [move] = timed(supervisor, "POST", f"/corrections/{placing['id']}/approve")["moves"]
+    assert move["dismissal_reason"] == LONGEST_REMARK
 
 
 servers = []
