@@ -158,6 +158,12 @@ fn moves_between(before: Sheet, after: Sheet) -> List<Move> {
 
   var moves = List<Move>()
   for i, weight in before.weights {
+    invariant every move in moves {
+      any earlier in 0..i { move.weighing_id == before.weights[earlier].id }
+    }
+
+    invariant if before.has_each_weighing_once() { moves_each_once(moves) }
+
     moved = after.weights[i]
     if moved.stop == weight.stop { continue }
     moves.push(Move {
