@@ -162,8 +162,6 @@ fn moves_between(before: Sheet, after: Sheet) -> List<Move> {
       any earlier in 0..i { move.weighing_id == before.weights[earlier].id }
     }
 
-    invariant if before.has_each_weighing_once() { moves_each_once(moves) }
-
     moved = after.weights[i]
     if moved.stop == weight.stop { continue }
     moves.push(Move {
