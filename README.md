@@ -109,6 +109,7 @@ A list has up to 100 `items`, and its `next` goes in `?after=`. An error has an 
 - Weights are laid along the route in walking order, each on its own plot, passing over the borders.
 - A slip gets a preview just when the plots that it names are on the route and aren't borders, a shift's ends are in order, and a placing is of a weight that's off the plots, onto an empty one.
 - The preview's moves take each weight from its plot to where the slip says, counting from the plots that the scientist named. None is left out or listed twice, there are no others, and none touches a plot that wasn't marked.
+- A move names the dismissal that its weight was loaded with, or none if it had none.
 - A weight is held just when a shift pushes it off the end of the stretch, and no other correction than placing it brings it back.
 - Every weight is still there afterward, with the same value. If no plot had two weights, none has now.
 - A variety's total is the sum of the weights on its plots, and the preview shows it as it is and as those moves would leave it. Those totals and what's off the plots add up to all that was weighed.
@@ -117,7 +118,7 @@ These proofs start from the rows that were loaded. They rely on the tables' keys
 
 **Proved,** of proposing and approving (src/corrections.stet, src/decisions.stet):
 - The function that proposes only saves a slip with its preview of that harvest as just loaded, and never if that would move nothing.
-- The check for staleness fails a correction just when its slip no longer gives the proposal's saved moves.
+- The check for staleness fails a correction just when its slip no longer gives the proposal's saved moves, each with the same dismissal or lack of one.
 - Only the function that approves calls the code that moves weights. It does so once, for a pending correction that someone else proposed.
 - The moves that it makes are the slip's preview of that harvest as just loaded, and are the same as the proposal's saved moves.
 - It marks the correction as approved, with that preview's totals, only after making them, and never succeeds without doing both.
@@ -135,6 +136,6 @@ These proofs say which functions are called, and with what. They stop short of w
 
 The database doesn't know what a slip means, so it doesn't check that the moves or the totals fit it. Nor does it notice false moves that cancel out, if one transaction approves several corrections, which no route does. It can't tell whether a sample's key is the right one for its code.
 
-**Only tested:** loading and saving rows, and turning them into replies; checking a new layout; that a valid request is accepted; dismissals; signing in and roles; that every write refuses a token that was replaced while it was being sent; that no reply gives away someone else's token; and races, retries and crashes.
+**Only tested:** loading and saving rows, and turning them into replies; checking a new layout; that a valid request is accepted; dismissing a weight, and finding the dismissal that stands; which sample codes match, and making the keys of old ones; signing in and roles; that every write refuses a token that was replaced while it was being sent; that no reply gives away someone else's token; and races, retries and crashes.
 
-Random seasons of work are compared with a paper-and-scissors model (src/paper.tests), including each preview's moves and totals. They have several layouts, routes and harvests, and corrections that wait and go stale. test/largest.py takes 5,000 plots through two copies of the built server. It prints its timings, but no test limits them.
+Random seasons of work are compared with a paper-and-scissors model (src/paper.tests), including each preview's moves and totals. They have several layouts, routes and harvests, and corrections that wait and go stale. Others dismiss and place the same two weights over and over. test/largest.py takes 5,000 plots through two copies of the built server. It prints its timings, but no test limits them.
