@@ -6,13 +6,15 @@ None.
 ## What must always hold
 1. A correction never changes a measured value, and never loses one.
 2. Each plot has at most one weight per harvest.
-3. Weights move along that day's route just as the slip says, passing over border plots. Nothing outside the marked stretch moves.
-4. A weight that's pushed off the end is held for review.
+3. Weights move along that day's route just as each slip says, passing over border plots. Nothing outside the marked stretches moves.
+4. A weight that a correction takes off the plots, by pushing it off the end, is held for review.
 5. Laboratory samples and notes stay with the weighing that they came from.
-6. Nothing moves until a supervisor approves, and then just what was previewed moves, once.
+6. Nothing moves until a supervisor approves, and then just what was previewed moves, once. An approval makes all of its moves or none, and nobody ever sees a half-repaired sheet.
 7. A variety's total is the sum of the weights on its plots, and every gram is in one total or is shown as off the plots.
 8. A dismissed weight only gets back onto a plot by a correction whose preview showed that very dismissal, even if a dismissal and an approval arrive together.
 9. No sample is accepted whose code reads the same as another's, and no saved sample is lost or changed.
+10. A correction leaves each weight on just the plot, or off the plots, where its slips would if they were approved one by one.
+11. Trying slips out changes nothing.
 
 ## Other rules
 - A weight is held when it's pushed past either end of the marked stretch, even if the next plot is empty.
@@ -22,14 +24,16 @@ None.
 - No account approves its own correction, whatever its role. An admin is trusted, and can make a token for another account.
 - A harvest's day, a sample and a layout can't be changed once they're entered. Any day is accepted.
 - A write whose token is replaced before its transaction begins is refused, even if the request began earlier.
-- A pending correction is stale, and can't be approved, while its slip would make other moves than it did when it was proposed. A new weight outside its stretch doesn't make it stale.
-- A pending placing is also stale while its weight's dismissal, or lack of one, isn't what it was at the proposal. A later dismissal is a different one, even in the same words. A stale correction can still be rejected or withdrawn.
+- A pending correction is stale, and can't be approved, while its slips would be refused, or would make other moves than they did when it was proposed. Nothing else about the sheets between its slips counts, and nor does a new weight outside its stretches.
+- A pending correction is also stale while the dismissal of a weight that it moves, or the lack of one, isn't what it was at the proposal. A later dismissal is a different one, even in the same words. A stale correction can still be rejected or withdrawn.
 - A correction that was saved before moves showed dismissals counts as proposed with none.
 - A pending preview's totals are as of now, and an approved one's are as of its approval. A stale, rejected or withdrawn one shows them as they were proposed.
-- A slip can't name a border plot, and has to move at least one weight. A shift's `from` can't come after its `to` on the route, but a reversal's ends can come in either order.
+- A slip can't name a border plot, and has to move at least one weight at its turn. A shift's `from` can't come after its `to` on the route, but a reversal's ends can come in either order.
+- A `slip` or `slips` that's null counts as left out. A slip that can't be read, such as one of an unknown kind, gets 400 before any is tried. It's named by its path in the JSON, which counts from 0, as in `slips[1].by`.
+- Trying slips out ignores an `Idempotency-Key`, and refuses a `reason` as it does any unknown field.
 - There's no undo. A wrong correction is repaired by more corrections, and the history keeps them all.
 - A mistyped weight can't be edited. Shift it off its plot, with the same `from` and `to`, and record the right one.
-- A dismissed weight is kept, counts as off the plots, and can still be placed by a proposal that's made after the dismissal. That ends the dismissal, so the weight is held if it's pushed off again.
+- A dismissed weight is kept, counts as off the plots, and can still be placed by a proposal that's made after the dismissal. That ends the dismissal, so the weight is held if a later correction pushes it off. If the same correction pushes it off again, it stays dismissed, by the same dismissal.
 - Two of a layout's labels, or two of its varieties, have to differ by more than case, the kind or width of a gap, or characters that can't be seen.
 - A route visits a plot at most once. A replacement has to include every plot that has a weight.
 - A trial's name is unique across the estate, and is compared exactly, unseen characters included.
