@@ -11,6 +11,7 @@ import server/row_ids { Id }
 import server/verbs { Verbs }
 import ./access { Bearer, Corrections, Harvests, Person, Scientist, Weighings }
 import ./field/preview { ChangedTotals, Move, Preview }
+import ./field/sequence { are_allowed }
 import ./field/sheet { Grams }
 import ./field/slip { Slip }
 import ./harvests
@@ -61,7 +62,7 @@ pub fn current_preview(edit tx: Tx, correction: Correction) -> Preview? {
   claim if succeeds and result is some(fresh) {
     last harvests.sheet_of(id: loaded) returned sheet
       and loaded == correction.harvest_id
-      and identical(fresh, Preview.of(correction.slip.value, sheet))
+      and identical(fresh, Preview.of([correction.slip.value], sheet))
   }
 
   // A preview that's still right is never called stale.
@@ -70,14 +71,14 @@ pub fn current_preview(edit tx: Tx, correction: Correction) -> Preview? {
       and asked == correction.id
       and last harvests.sheet_of(id: loaded) returned sheet
       and loaded == correction.harvest_id
-      and if correction.slip.value.makes_sense_on(sheet) {
-        Preview.of(correction.slip.value, sheet).moves != proposed
+      and if are_allowed([correction.slip.value], sheet) {
+        Preview.of([correction.slip.value], sheet).moves != proposed
       }
   }
 
   proposed = proposed_moves(edit tx, correction.id)
   sheet = harvests.sheet_of(edit tx, correction.harvest_id)
-  current = Preview.of(correction.slip.value, sheet) catch _ { return none }
+  current = Preview.of([correction.slip.value], sheet) catch _ { return none }
   if current.moves == proposed { current } else { none }
 }
 
@@ -102,17 +103,13 @@ fn propose(
       and identical(sent, new)
       and last harvests.sheet_of(id: loaded) returned sheet
       and loaded == harvest_id
-      and identical(saved, Preview.of(new.slip, sheet))
+      and identical(saved, Preview.of([new.slip], sheet))
       and not saved.moves.is_empty()
   }
 
   _ = harvests.find(edit tx, harvest_id)
   sheet = harvests.sheet_of(edit tx, harvest_id)
-  planned = Preview.of(new.slip, sheet) catch fault { fail refusals.of_slip(fault) }
-  if planned.moves.is_empty() {
-    fail error.conflict("That wouldn't move any weight.", code: "nothing_moves")
-  }
-
+  planned = Preview.of([new.slip], sheet) catch refusal { fail refusals.of_slip(refusal.fault) }
   id = save(scientist, edit tx, harvest_id, new, planned)
   Created(details(edit tx, id))
 }

@@ -57,5 +57,6 @@ pub fn of_slip(fault: slip.Fault) -> Error {
       error.bad_request("The route reaches `to` before `from`.", code: "backward_stretch")
     :not_held => error.conflict("That weighing isn't held in this harvest.", code: "not_held")
     :plot_taken(label) => plot_taken(label)
+    :nothing_moves => error.conflict("That wouldn't move any weight.", code: "nothing_moves")
   }
 }

@@ -1,6 +1,7 @@
 // What a repair would do to a harvest, as the supervisor is shown it.
 import json { Json }
 import sql { Row }
+import ./sequence { are_allowed, one_by_one }
 import ./sheet { Sheet, Total, Totals, Weight }
 import ./slip { Slip }
 
@@ -17,29 +18,32 @@ pub ChangedTotals is Json
 // The moves are in the order of the sheet's weights.
 pub data Preview { moves: List<Move>, totals: ChangedTotals }
 
-pub fn Preview.of(slip: Slip, before: Sheet) -> Preview {
-  claim succeeds == slip.makes_sense_on(before)
+pub fn Preview.of(slips: [Slip], before: Sheet) -> Preview {
+  claim if slips.size == 1 or before.has_each_weighing_once() {
+    succeeds == are_allowed(slips, before)
+  }
 
-  // Each weight that the slip says is on the wrong plot has a move, and there are no others.
+  // Each weight that the slips say is on the wrong plot has a move, and there are no others.
   claim if succeeds and before.has_each_weighing_once() {
-    every weight in before.weights {
-      weight.stop == slip.rightful_stop(before, weight)
-        or any move in result.moves { move.puts_right(weight, slip, before) }
+    every i, weight in before.weights {
+      weight.stop == one_by_one(slips, before).weights[i].stop
+        or any move in result.moves { move.describes(before, one_by_one(slips, before), i) }
     }
   }
 
   claim if succeeds and before.has_each_weighing_once() {
     every move in result.moves {
-      any weight in before.weights {
-        weight.stop != slip.rightful_stop(before, weight) and move.puts_right(weight, slip, before)
+      any i, weight in before.weights {
+        weight.stop != one_by_one(slips, before).weights[i].stop
+          and move.describes(before, one_by_one(slips, before), i)
       }
     }
   }
 
-  // Whatever the slip means, no plot that the scientist didn't mark loses or gains a weight.
+  // Whatever the slips mean, no plot that the scientist didn't mark loses or gains a weight.
   claim if succeeds and before.has_each_weighing_once() {
     every move in result.moves {
-      is_marked(move.from_plot, slip, before) and is_marked(move.to_plot, slip, before)
+      is_marked(move.from_plot, slips, before) and is_marked(move.to_plot, slips, before)
     }
   }
 
@@ -55,34 +59,21 @@ pub fn Preview.of(slip: Slip, before: Sheet) -> Preview {
   // No weight is told to go to two places, or shown twice.
   claim if succeeds and before.has_each_weighing_once() { moves_each_once(result.moves) }
 
-  // Each variety is shown, with its weights as they are and as the slip says they should be.
+  // Each variety is shown, with its weights as they are and as the slips say they should be.
   claim if succeeds {
     every stop in before.stops { result.totals.varieties.has(stop.variety) }
   }
 
   claim if succeeds and before.has_each_weighing_once() {
-    every variety, change in result.totals.varieties { change.is_for(variety, slip, before) }
+    every variety, change in result.totals.varieties { change.is_for(variety, slips, before) }
   }
 
   claim if succeeds and before.has_each_weighing_once() {
-    result.totals.off_plots.is_for(none, slip, before)
+    result.totals.off_plots.is_for(none, slips, before)
   }
 
-  after = slip.applied_to(before)
-  repaired = after.totals()
-  prove every variety, total in repaired.varieties {
-    if before.has_each_weighing_once() { is_rightful_total(total, variety, slip, before) }
-  } by {
-    repaired_total_is_rightful(total, variety, slip, before, after)
-  }
-
-  Preview { moves: moves_between(before, after), totals: compare(before.totals(), repaired) }
-}
-
-spec fn Move.puts_right(self, weight: Weight, slip: Slip, sheet: Sheet) -> Bool {
-  @weighing_id == weight.id
-    and @from_plot == sheet.label_at(weight.stop)
-    and @to_plot == sheet.label_at(slip.rightful_stop(sheet, weight))
+  after = sequence.apply(slips, before)
+  Preview { moves: moves_between(before, after), totals: compare(before.totals(), after.totals()) }
 }
 
 spec fn moves_each_once(moves: [Move]) -> Bool {
@@ -91,39 +82,16 @@ spec fn moves_each_once(moves: [Move]) -> Bool {
   }
 }
 
-spec fn is_marked(plot: Text?, slip: Slip, sheet: Sheet) -> Bool {
-  plot is none or any at, stop in sheet.stops { plot == stop.label and slip.covers(sheet, at) }
+spec fn is_marked(plot: Text?, slips: [Slip], sheet: Sheet) -> Bool {
+  plot is none or any at, stop in sheet.stops {
+    plot == stop.label and any slip in slips { slip.covers(sheet, at) }
+  }
 }
 
-spec fn Change.is_for(self, variety: Text?, slip: Slip, sheet: Sheet) -> Bool {
+spec fn Change.is_for(self, variety: Text?, slips: [Slip], sheet: Sheet) -> Bool {
   sheet.has_total(variety, @before)
-    and is_rightful_total(@after, variety, slip, sheet)
+    and one_by_one(slips, sheet).has_total(variety, @after)
     and @change_grams == @after.grams - @before.grams
-}
-
-spec fn is_rightful_total(total: Total, variety: Text?, slip: Slip, sheet: Sheet) -> Bool {
-  total.weights == sheet.weights.count(weight => belongs_to(variety, weight, slip, sheet))
-    and total.grams == sheet.weights.sum(weight => if belongs_to(variety, weight, slip, sheet) {
-      weight.grams
-    } else {
-      0
-    })
-}
-
-spec fn belongs_to(variety: Text?, weight: Weight, slip: Slip, sheet: Sheet) -> Bool {
-  sheet.variety_at(slip.rightful_stop(sheet, weight)) == variety
-}
-
-proof fn repaired_total_is_rightful(
-  total: Total,
-  variety: Text?,
-  slip: Slip,
-  before: Sheet,
-  after: Sheet,
-) {
-  require slip.is_carried_out(before, after)
-  require after.has_total(variety, total)
-  claim is_rightful_total(total, variety, slip, before)
 }
 
 spec fn is_on(sheet: Sheet, weight: Weight, plot: Text?) -> Bool {
