@@ -31,7 +31,8 @@ pub Status is Row
 pub data Correction {
   id: Id<Corrections>,
   harvest_id: Id<Harvests>,
-  slip: json.AsText<Slip>,
+  slip: json.AsText<Slip>?,  // if it has just one
+  slips: json.AsText<List<Slip>>,
   reason: Text,
   status: Status,
   proposed_by: Int,
@@ -43,11 +44,31 @@ pub data Correction {
 
 pub Correction is Json { writes_null = true }
 pub Correction is Row
-pub Correction is row_ids.Searchable { skip slip }
+
+pub Correction is row_ids.Searchable {
+  skip slip
+  skip slips
+}
+
+// The column `slip` has one slip as it is, or a list of several. So old rows need no change, and an
+// earlier release can't mistake several slips for one.
+fn slip_column(slips: [Slip]) -> Text {
+  if slips is [only] { json.encode(only) } else { json.encode(slips) }
+}
+
+fn in_full() -> sql.Rows<Correction> {
+  """
+    select id, harvest_id, reason, status, proposed_by, proposed_at, decided_by, decided_at,
+      rejection_reason,
+      case when slip not like '[%' then slip end as slip,
+      case when slip like '[%' then slip else '[' || slip || ']' end as slips
+    from {access.corrections()}
+    """
+}
 
 // Fails with 404 if there's no such correction.
 pub fn find(edit tx: Tx, id: Id<Corrections>) -> Correction {
-  error.found(tx.find<Correction>(access.corrections(), id))
+  error.found(tx.find<Correction>(in_full(), id))
 }
 
 // Works a pending correction out afresh. Returns none if it's stale, which means that it would no
@@ -62,7 +83,7 @@ pub fn current_preview(edit tx: Tx, correction: Correction) -> Preview? {
   claim if succeeds and result is some(fresh) {
     last harvests.sheet_of(id: loaded) returned sheet
       and loaded == correction.harvest_id
-      and identical(fresh, Preview.of([correction.slip.value], sheet))
+      and identical(fresh, Preview.of(correction.slips.value, sheet))
   }
 
   // A preview that's still right is never called stale.
@@ -71,14 +92,14 @@ pub fn current_preview(edit tx: Tx, correction: Correction) -> Preview? {
       and asked == correction.id
       and last harvests.sheet_of(id: loaded) returned sheet
       and loaded == correction.harvest_id
-      and if are_allowed([correction.slip.value], sheet) {
-        Preview.of([correction.slip.value], sheet).moves != proposed
+      and if are_allowed(correction.slips.value, sheet) {
+        Preview.of(correction.slips.value, sheet).moves != proposed
       }
   }
 
   proposed = proposed_moves(edit tx, correction.id)
   sheet = harvests.sheet_of(edit tx, correction.harvest_id)
-  current = Preview.of([correction.slip.value], sheet) catch _ { return none }
+  current = Preview.of(correction.slips.value, sheet) catch _ { return none }
   if current.moves == proposed { current } else { none }
 }
 
@@ -88,7 +109,9 @@ fn proposed_moves(edit tx: Tx, id: Id<Corrections>) -> List<Move> {
 
 // ## Proposing
 
-data Proposal is Json { slip: Slip, reason: Remark }
+type Slips = List<Slip> where 1 <= it.size <= 20, "must have 1 to 20 slips"
+
+data Proposal is Json { slip: Slip?, slips: Slips?, reason: Remark }
 data MoveRow is Row { correction_id: Id<Corrections>, move: Move }
 
 fn propose(
@@ -97,34 +120,55 @@ fn propose(
   harvest_id: Id<Harvests>,
   new: Proposal,
 ) -> Created<Details> {
-  // What's saved is the caller's slip, with its preview of this harvest, which moves something.
-  claim before save(harvest_id: harvest, proposal: sent, planned: saved) {
+  // What's saved is the caller's slips, with their preview of this harvest, which moves something.
+  claim before save(harvest_id: harvest, slips: sent, reason: why, planned: saved) {
     harvest == harvest_id
-      and identical(sent, new)
+      and (if new.slip is some(only) {
+        sent == [only]
+      } else {
+        new.slips is some(all) and sent == all
+      })
+      and why == new.reason
       and last harvests.sheet_of(id: loaded) returned sheet
       and loaded == harvest_id
-      and identical(saved, Preview.of([new.slip], sheet))
+      and identical(saved, Preview.of(sent, sheet))
       and not saved.moves.is_empty()
   }
 
+  slips = one_or_several(new.slip, new.slips)
+  planned = plan(edit tx, harvest_id, slips)
+  id = save(scientist, edit tx, harvest_id, slips, new.reason, planned)
+  Created(details(edit tx, id))
+}
+
+fn one_or_several(slip: Slip?, slips: Slips?) -> List<Slip> {
+  match (slip, slips) {
+    (some(only), none) => [only]
+    (none, some(all)) => all
+    else => fail error.bad_request("Send either `slip` or `slips`.")
+  }
+}
+
+// Previews the slips on the harvest as it is now, or fails with the refusal for the caller.
+fn plan(edit tx: Tx, harvest_id: Id<Harvests>, slips: [Slip]) -> Preview {
   _ = harvests.find(edit tx, harvest_id)
   sheet = harvests.sheet_of(edit tx, harvest_id)
-  planned = Preview.of([new.slip], sheet) catch refusal { fail refusals.of_slip(refusal.fault) }
-  id = save(scientist, edit tx, harvest_id, new, planned)
-  Created(details(edit tx, id))
+  planned = Preview.of(slips, sheet) catch refusal { fail refusals.of_slips(refusal, slips.size) }
+  if planned.moves.is_empty() { fail refusals.nothing_moves() }
+  planned
 }
 
 fn save(
   scientist: Scientist,
   edit tx: Tx,
   harvest_id: Id<Harvests>,
-  proposal: Proposal,
+  slips: [Slip],
+  reason: Str,
   planned: Preview,
 ) -> Id<Corrections> {
   id = row.required(tx.execute_one<Id<Corrections>>("""
     insert into {access.corrections_to_add(scientist)} (harvest_id, slip, reason, totals, proposed_by)
-    values ({harvest_id}, {json.AsText(proposal.slip)}, {proposal.reason},
-      {json.AsText(planned.totals)}, {scientist.id})
+    values ({harvest_id}, {slip_column(slips)}, {reason}, {json.AsText(planned.totals)}, {scientist.id})
     returning id
     """))
   moves = planned.moves.map(move => MoveRow { correction_id: id, move })
@@ -200,7 +244,7 @@ data Filter is http.Query {
 }
 
 fn list_corrections(_: Person, filter: Filter, paging: Wanted<100>) -> Page<Correction> {
-  var rows = access.corrections()
+  var rows = in_full()
   if filter.harvest_id is some(harvest_id) { rows = rows.where("harvest_id = {harvest_id}") }
   if filter.status is some(status) { rows = rows.where("status = {status}") }
   if filter.weighing_id is some(id) {

@@ -1,6 +1,9 @@
 import keys
-import server/scenarios
-import ./estate { Team, skipped_a2, test_keys, with_server }
+import server/scenarios { Reply }
+import ./estate {
+  Team, list_of, placing, pushing_off, reversing, shifting, skipped_a2, swapping, test_keys,
+  with_server,
+}
 
 with scenarios
 with Keys, keys.KeyChecks = test_keys()
@@ -60,5 +63,186 @@ test "corrections are found by harvest, status or weighing" {
     for query in ["harvest_id=2", "status=approved", "weighing_id=1"] {
       expect team.uma.get("/corrections?{query}").int_at("items.size") == 0
     }
+  })
+}
+
+// ## Several slips
+
+const six_weights: List<Int> = [1200, 700, 1300, 900, 500, 1100]
+
+// A2 was skipped and weighed last, and row B was walked backward.
+fn whole_repair() -> List<Text> { [skipped_a2, reversing("B3", "B1"), placing(6, "A2")] }
+
+// Returns a text such as "2 A2>A3, 6 B1>-".
+fn moves_in(reply: Reply) -> Text {
+  shown = json.parse(reply.body)
+  moves = shown.at("moves").items().map(move => {
+    (from, to) = (move.at("from_plot").opt_text() else "-", move.at("to_plot").opt_text() else "-")
+    "{move.at("weighing_id").int()} {from}>{to}"
+  })
+
+  moves.join(", ")
+}
+
+// Returns the grams of Assam, Cambod and China, and those off the plots.
+fn grams_in(reply: Reply, field: Str = "after.grams") -> List<Int> {
+  totals = ["varieties.Assam", "varieties.Cambod", "varieties.China", "off_plots"]
+  totals.map(total => reply.int_at("totals.{total}.{field}"))
+}
+
+fn harvested(team: Team) -> List<Int> { grams_in(team.uma.get("/harvests/1"), "grams") }
+
+test "a skip, a reversal and a placing are previewed and approved as one" {
+  with_server(() => {
+    team = Team.with_weights(six_weights)
+    expect team.ravi.post("/weighings/6/samples", `{"code":"L-7"}`).status() == 201
+    proposed = team.propose_all(whole_repair())
+    expect moves_in(proposed) == "2 A2>A3, 3 A3>B1, 4 B3>B2, 5 B2>B3, 6 B1>A2"
+    expect grams_in(proposed, "before.grams") == [2100, 1800, 1800, 0]
+    expect grams_in(proposed) == [1700, 2400, 1600, 0]
+
+    shown = [(proposed, ""), (team.approve(1), ""), (team.ravi.get("/corrections"), "items.0.")]
+    for (reply, at) in shown {
+      expect reply.json_at("{at}slips") == list_of(whole_repair())
+      expect reply.json_at("{at}slip") == "null"
+    }
+
+    expect harvested(team) == [1700, 2400, 1600, 0]
+    expect team.uma.get("/weighings?status=held").int_at("items.size") == 0
+    found = team.sita.get("/weighings?sample=L-7")
+    expect found.int_at("items.0.id") == 6 and found.text_at("items.0.plot") == "A2"
+  })
+}
+
+test "one slip is shown as both `slip` and `slips`, whichever it was sent as" {
+  with_server(() => {
+    team = Team.with_weights(six_weights)
+    for proposed in [team.propose(skipped_a2), team.propose_all([skipped_a2])] {
+      expect proposed.json_at("slip") == skipped_a2
+      expect proposed.json_at("slips") == "[{skipped_a2}]"
+    }
+  })
+}
+
+test "the order of the slips matters" {
+  with_server(() => {
+    team = Team.with_weights(six_weights)
+    swaps = [swapping("A1", "A2"), swapping("A2", "A3")]
+    expect moves_in(team.propose_all(swaps)) == "1 A1>A3, 2 A2>A1, 3 A3>A2"
+    expect moves_in(team.propose_all(swaps.reversed())) == "1 A1>A2, 2 A2>A3, 3 A3>A1"
+  })
+}
+
+// Sends these fields of a proposal, which has to leave no correction behind.
+fn refusal(team: Team, fields: [Text]) -> Reply {
+  with_reason = (fields + [`"reason":"The bag tags disagree."`]).join(",")
+  refused = team.sita.post("/harvests/1/corrections", `{` + with_reason + "}")
+  expect team.uma.get("/corrections").int_at("items.size") == 0
+  refused
+}
+
+test "the first slip that breaks a rule refuses them all, and is named if there are several" {
+  with_server(() => {
+    team = Team.with_weights(six_weights)
+    backward: Text = `{"kind":"shift","from":"B1","to":"B3","by":1}`
+    cases: List<(List<Text>, Int, Text, Int?)> = [
+      ([placing(6, "A2"), skipped_a2], 409, "not_held", 1),
+      ([skipped_a2, placing(6, "A3")], 409, "plot_taken", 2),
+      ([skipped_a2, swapping("A1", "A4")], 400, "not_a_stop", 2),
+      ([skipped_a2, pushing_off("A2"), swapping("A1", "A4")], 409, "nothing_moves", 2),
+      (List.filled(19, swapping("A1", "A2")) + [backward], 400, "backward_stretch", 20),
+      ([swapping("A1", "A2"), swapping("A1", "A2")], 409, "nothing_moves", none),
+      ([placing(6, "A2")], 409, "not_held", none),
+    ]
+    for (slips, status, code, turn) in cases {
+      refused = refusal(team, [`"slips":` + list_of(slips)])
+      expect refused.status() == status and refused.text_at("code") == code
+      message = refused.text_at("error")
+      expect if turn is some(n) {
+        message.contains("(slip {n})")
+      } else {
+        not message.contains("slip")
+      }
+
+      if code == "not_a_stop" { expect refused.text_at("field") == "A4" }
+    }
+  })
+}
+
+test "a request has either `slip`, or 1 to 20 `slips`" {
+  with_server(() => {
+    team = Team.with_weights(six_weights)
+    requests: List<List<Text>> = [
+      [],
+      [`"slip":null`, `"slips":null`],
+      [`"slips":[]`],
+      [`"slips":` + list_of(List.filled(21, swapping("A1", "A2")))],
+      [`"slip":` + skipped_a2, `"slips":` + list_of([skipped_a2])],
+    ]
+    for fields in requests { expect refusal(team, fields).status() == 400 }
+
+    unread = refusal(team, [`"slips":` + list_of([skipped_a2, `{"kind":"shift","from":"A1"}`])])
+    expect unread.status() == 400 and unread.text_at("field") == "slips[1].by"
+
+    twenty = List.filled(19, swapping("A1", "A2")) + [shifting("B1")]
+    expect moves_in(team.propose_all(twenty)) == "1 A1>A2, 2 A2>A1, 6 B1>-"
+  })
+}
+
+test "a dismissed weight that's placed and pushed off again stays dismissed" {
+  with_server(() => {
+    team = Team.with_weights(six_weights)
+    team.correct(shifting("B1"))
+    dismissed = team.uma.post("/weighings/6/dismiss", `{"reason":"Same bag twice."}`)
+
+    waiting = team.propose_all([placing(6, "B1"), swapping("B1", "A1")])
+    expect moves_in(waiting) == "1 A1>B1, 6 ->A1"
+    expect waiting.json_at("moves.0.dismissal_reason") == "null"
+    expect waiting.text_at("moves.1.dismissal_reason") == "Same bag twice."
+
+    expect moves_in(team.propose_all([placing(6, "B1"), shifting("B2")])) == "5 B2>B1"
+    expect team.approve(3).status() == 200
+    expect team.uma.get("/weighings/6").body == dismissed.body
+    history = team.uma.get("/corrections?weighing_id=6")
+    expect history.int_at("items.size") == 2 and history.int_at("items.1.id") == 2
+    expect harvested(team) == [2100, 1200, 1300, 1100]
+    expect team.uma.get("/corrections/2").json_at("is_stale") == "true"
+  })
+}
+
+test "dismissing a weight that would end where it began doesn't make a correction stale" {
+  with_server(() => {
+    team = Team.with_weights(six_weights)
+    team.correct(shifting("B1"))
+    expect team.propose_all([placing(6, "B1"), shifting("B2")]).status() == 201
+    dismissed = team.uma.post("/weighings/6/dismiss", `{"reason":"Same bag twice."}`)
+    expect team.approve(2).status() == 200
+    expect team.uma.get("/weighings/6").body == dismissed.body
+  })
+}
+
+test "a new weight only makes several slips stale if they'd leave it somewhere else" {
+  with_server(() => {
+    team = Team.with_weights(six_weights[..4])
+    expect team.propose_all([swapping("A1", "A2"), shifting("B3")]).status() == 201
+    expect moves_in(team.propose_all([reversing("A3", "B1"), swapping("B3", "B2")])) == "3 A3>B1"
+    expect team.weigh("B2", 500).status() == 201
+
+    refused = team.approve(1)
+    expect refused.status() == 409 and refused.text_at("code") == "stale"
+    expect team.plots() == "A1 A2 A3 B3 B2"
+    expect team.uma.get("/corrections/2").json_at("is_stale") == "false"
+    expect team.approve(2).status() == 200
+    expect harvested(team) == [2100, 2000, 500, 0]
+  })
+}
+
+test "a correction is stale once a slip of it would move nothing, though its moves are the same" {
+  with_server(() => {
+    team = Team.with_weights(six_weights[..4])
+    slips = [swapping("A1", "A2"), swapping("B3", "B2"), swapping("B3", "B2")]
+    expect moves_in(team.propose_all(slips)) == "1 A1>A2, 2 A2>A1"
+    team.correct(pushing_off("B3"))
+    expect team.approve(1).text_at("code") == "stale"
   })
 }

@@ -5,7 +5,8 @@ import sql
 import server/scenarios { wait }
 import server/test_db
 import ./estate {
-  Team, admin, hire, placing, proposal, pushing_off, skipped_a2, test_keys, with_server,
+  Team, admin, hire, placing, proposal, proposal_of_all, pushing_off, skipped_a2, swapping,
+  test_keys, with_server,
 }
 import ./main
 
@@ -424,5 +425,64 @@ test "a start gives every old sample its key, even if the last one was cut short
   ]
   test_db.run(main.main, steps, inserts: second_release_rows + more, () => {
     expect test_db.rows("select count(*) from sample_key where key = lower(code)") == [["2503"]]
+  })
+}
+
+// The north slope's six weights, with a swap of A1 and A3 approved, and a skip of A2 pending.
+fn third_release_rows() -> List<Sql> {
+  [
+    "insert into account (name, role) values ('Sita', 'scientist'), ('Uma', 'supervisor')",
+    "insert into trial values (1, 'Old')",
+    """
+      insert into plot values (1, 'A1', 0, 0, 'Assam'), (1, 'A2', 0, 1, 'Cambod'),
+        (1, 'A3', 0, 2, 'China'), (1, 'B3', 0, 3, 'Assam'), (1, 'B2', 0, 4, 'China'),
+        (1, 'B1', 0, 5, 'Cambod')
+      """,
+    "insert into harvest values (1, 1, '2027-02-01')",
+    "insert into visit select 1, 1, column_index, label from plot",
+    """
+      with weighed as (
+        insert into weighing
+        select position + 1, 1, (array[1200, 700, 1300, 900, 500, 1100])[position + 1], plot, 2
+        from visit returning id, harvest_id, recorded_plot)
+      insert into attachment select * from weighed
+      """,
+    """
+      insert into correction (harvest_id, slip, reason, totals, proposed_by)
+      select 1, slip, 'The bag tags disagree.', {old_totals}, 2
+      from unnest(array[{swapping("A1", "A3")}, {skipped_a2}]) as slip
+      """,
+    """
+      insert into move values (1, 1, 'A1', 'A3'), (1, 3, 'A3', 'A1'), (2, 1, 'A3', 'B3'),
+        (2, 2, 'A2', 'A3'), (2, 4, 'B3', 'B2'), (2, 5, 'B2', 'B1'), (2, 6, 'B1', null)
+      """,
+    """
+      do $$ begin
+        update correction set status = 'approved', decided_by = 3 where id = 1;
+        delete from attachment where weighing_id in (1, 3);
+        insert into attachment values (1, 1, 'A3'), (3, 1, 'A1');
+      end $$
+      """,
+  ]
+}
+
+// How many migrations the third release had.
+const third_release = 44
+
+test "the third release's corrections each have a list of one slip, and can still be decided" {
+  test_db.run(main.main, Migrations.steps[..third_release], inserts: third_release_rows(), () => {
+    for at, (slip, status) in [(swapping("A1", "A3"), "approved"), (Text(skipped_a2), "pending")] {
+      saved = admin().get("/corrections/{at + 1}")
+      expect saved.json_at("slip") == slip and saved.json_at("slips") == "[{slip}]"
+      expect saved.text_at("status") == status and saved.json_at("is_stale") == "false"
+      expect admin().get("/corrections").json_at("items.{at}.slips") == "[{slip}]"
+    }
+
+    expect admin().post("/corrections/2/approve", "").status() == 200
+    expect admin().get("/weighings/6").text_at("status") == "held"
+
+    body = proposal_of_all([placing(6, "A2")])
+    proposed = hire("Tara", :scientist).post("/harvests/1/corrections", body)
+    expect proposed.json_at("slip") == placing(6, "A2")
   })
 }

@@ -101,3 +101,25 @@ pub fn placing(weighing_id: Int, plot: Str) -> Text {
 pub fn pushing_off(plot: Str) -> Text {
   json.object().put("kind", "shift").put("from", plot).put("to", plot).put("by", 1).finish()
 }
+
+pub fn shifting(from: Str) -> Text {
+  json.object().put("kind", "shift").put("from", from).put("by", 1).finish()
+}
+
+pub fn reversing(from: Str, to: Str) -> Text {
+  json.object().put("kind", "reverse").put("from", from).put("to", to).finish()
+}
+
+pub fn swapping(one: Str, other: Str) -> Text {
+  json.object().put("kind", "swap").put("plots", [one, other]).finish()
+}
+
+pub fn list_of(slips: [Text]) -> Text { "[{slips.join(",")}]" }
+
+pub fn proposal_of_all(slips: [Text]) -> Text {
+  `{"reason":"The bag tags disagree.","slips":` + list_of(slips) + "}"
+}
+
+pub fn Team.propose_all(self, slips: [Text]) -> Reply {
+  @sita.post("/harvests/1/corrections", proposal_of_all(slips))
+}

@@ -1,7 +1,7 @@
 // Turns the faults that src/field finds into errors for the caller.
-import error { Error }
+import error { Error, Sentence }
 import ./field/layout
-import ./field/slip
+import ./field/sequence
 import ./field/walk
 
 // Names the plot or the variety at fault, in the reply's "field" and at the start of its message.
@@ -43,20 +43,30 @@ pub fn border_plot(label: Str) -> Error {
   about(label, error.bad_request("is a border plot, which isn't weighed", code: "border_plot"))
 }
 
-pub fn plot_taken(label: Str) -> Error {
-  about(label, error.conflict("already has a weight in this harvest", code: "plot_taken"))
+pub fn plot_taken(label: Str, which: Sentence = "") -> Error {
+  about(label, error.conflict("already has a weight in this harvest{which}", code: "plot_taken"))
 }
 
-pub fn of_slip(fault: slip.Fault) -> Error {
-  match fault {
+pub fn nothing_moves(which: Sentence = "") -> Error {
+  error.conflict("That wouldn't move any weight{which}.", code: "nothing_moves")
+}
+
+// If there are several slips, the message says which was refused.
+pub fn of_slips(refusal: sequence.Refusal, slip_count: Int) -> Error {
+  which: Sentence = if slip_count > 1 { " (slip {refusal.turn + 1})" } else { "" }
+  match refusal.fault {
     :not_a_stop(label) => about(
       label,
-      error.bad_request("is a border plot, or isn't on this harvest's route", code: "not_a_stop"),
+      error.bad_request(
+        "is a border plot, or isn't on this harvest's route{which}",
+        code: "not_a_stop",
+      ),
     )
     :backward_stretch =>
-      error.bad_request("The route reaches `to` before `from`.", code: "backward_stretch")
-    :not_held => error.conflict("That weighing isn't held in this harvest.", code: "not_held")
-    :plot_taken(label) => plot_taken(label)
-    :nothing_moves => error.conflict("That wouldn't move any weight.", code: "nothing_moves")
+      error.bad_request("The route reaches `to` before `from`{which}.", code: "backward_stretch")
+    :not_held =>
+      error.conflict("That weighing isn't held in this harvest{which}.", code: "not_held")
+    :plot_taken(label) => plot_taken(label, which)
+    :nothing_moves => nothing_moves(which)
   }
 }
