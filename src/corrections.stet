@@ -1,9 +1,10 @@
-// A scientist proposes a correction, and anyone can read its preview. Nothing here moves a weight.
+// A scientist tries slips out and proposes a correction, and anyone can read its preview. Nothing
+// here moves a weight.
 import error
 import format
 import json { Json }
 import sql { Row }
-import server/db { Page, Tx }
+import server/db { Db, Page, Tx }
 import server/http { Created }
 import server/owned { Wanted }
 import server/row
@@ -11,7 +12,7 @@ import server/row_ids { Id }
 import server/verbs { Verbs }
 import ./access { Bearer, Corrections, Harvests, Person, Scientist, Weighings }
 import ./field/preview { ChangedTotals, Move, Preview }
-import ./field/sequence { are_allowed }
+import ./field/sequence { Step, are_allowed }
 import ./field/sheet { Grams }
 import ./field/slip { Slip }
 import ./harvests
@@ -22,6 +23,7 @@ pub fn add_routes(edit router: http.Router<Bearer>) {
   router.read("GET /corrections", list_corrections)
   router.query("GET /corrections/:id", show_correction)
   router.change("POST /harvests/:harvest_id/corrections", propose)
+  router.query("POST /harvests/:harvest_id/preview", try_out)
 }
 
 pub type Status = pending | approved | rejected | withdrawn
@@ -104,7 +106,11 @@ pub fn current_preview(edit tx: Tx, correction: Correction) -> Preview? {
 }
 
 fn proposed_moves(edit tx: Tx, id: Id<Corrections>) -> List<Move> {
-  tx.all<Move>("select * from {access.moves()} where correction_id = {id} order by weighing_id")
+  tx.all<Move>("select * from {saved_moves(id)} order by weighing_id")
+}
+
+fn saved_moves(id: Id<Corrections>) -> sql.Rows<Move> {
+  "select * from {access.moves()} where correction_id = {id}"
 }
 
 // ## Proposing
@@ -176,6 +182,34 @@ fn save(
   id
 }
 
+// ## Trying slips out
+
+data Draft is Json { slip: Slip?, slips: Slips? }
+
+data Tryout is Json {
+  moves: List<ShownMove>,
+  totals: ChangedTotals,
+  steps: List<Step>,
+  empty_plots: List<Text>,
+}
+
+fn try_out(_: Scientist, edit tx: Tx, harvest_id: Id<Harvests>, draft: Draft) -> Tryout {
+  claim never uses Db.write
+
+  Preview { moves, totals, steps, empty_plots } =
+    plan(edit tx, harvest_id, one_or_several(draft.slip, draft.slips))
+  Tryout { moves: shown_moves(edit tx, unsaved_moves(moves)), totals, steps, empty_plots }
+}
+
+fn unsaved_moves(moves: [Move]) -> sql.Rows<Move> {
+  (ids, dismissals) = (moves.map(move => move.weighing_id), moves.map(move => move.dismissal_id))
+  (from, to) = (moves.map(move => move.from_plot), moves.map(move => move.to_plot))
+  """
+    select * from unnest({ids}::bigint[], {from}::text[], {to}::text[], {dismissals}::bigint[])
+      as unsaved (weighing_id, from_plot, to_plot, dismissal_id)
+    """
+}
+
 // ## Reading
 
 // A move, with what travels in it, and any dismissal that stood when it was proposed.
@@ -210,12 +244,12 @@ pub fn details(edit tx: Tx, id: Id<Corrections>) -> Details {
   Details {
     correction: format.Flat(correction),
     is_stale: is_pending and current is none,
-    moves: shown_moves(edit tx, id),
+    moves: shown_moves(edit tx, saved_moves(id)),
     totals: current?.totals else saved_totals(edit tx, id),
   }
 }
 
-fn shown_moves(edit tx: Tx, id: Id<Corrections>) -> List<ShownMove> {
+fn shown_moves(edit tx: Tx, moves: sql.Rows<Move>) -> List<ShownMove> {
   tx.all<ShownMove>("""
     select move.weighing_id, weighing.grams, move.from_plot, move.to_plot,
       array(
@@ -223,9 +257,9 @@ fn shown_moves(edit tx: Tx, id: Id<Corrections>) -> List<ShownMove> {
         where sample.weighing_id = weighing.id order by sample.code) as samples,
       (select count(*) from {access.notes()} where note.weighing_id = weighing.id) as note_count,
       dismissal.dismissed_by, dismissal.reason as dismissal_reason
-    from {access.moves()} join {access.weighings()} on weighing.id = move.weighing_id
+    from {moves} as move join {access.weighings()} on weighing.id = move.weighing_id
       left join {access.dismissals()} on dismissal.id = move.dismissal_id
-    where move.correction_id = {id} order by move.weighing_id
+    order by move.weighing_id
     """)
 }
 

@@ -1,7 +1,7 @@
 import keys
-import server/scenarios { Reply }
+import server/scenarios { Reply, anonymous }
 import ./estate {
-  Team, list_of, placing, pushing_off, reversing, shifting, skipped_a2, swapping, test_keys,
+  Team, draft, list_of, placing, pushing_off, reversing, shifting, skipped_a2, swapping, test_keys,
   with_server,
 }
 
@@ -133,10 +133,12 @@ test "the order of the slips matters" {
   })
 }
 
-// Sends these fields of a proposal, which has to leave no correction behind.
+// Proposes these fields and tries them out. Both have to get the same reply, and save nothing.
 fn refusal(team: Team, fields: [Text]) -> Reply {
   with_reason = (fields + [`"reason":"The bag tags disagree."`]).join(",")
   refused = team.sita.post("/harvests/1/corrections", `{` + with_reason + "}")
+  tried = team.sita.post("/harvests/1/preview", `{` + fields.join(",") + "}")
+  expect tried.status() == refused.status() and tried.body == refused.body
   expect team.uma.get("/corrections").int_at("items.size") == 0
   refused
 }
@@ -244,5 +246,59 @@ test "a correction is stale once a slip of it would move nothing, though its mov
     expect moves_in(team.propose_all(slips)) == "1 A1>A2, 2 A2>A1"
     team.correct(pushing_off("B3"))
     expect team.approve(1).text_at("code") == "stale"
+  })
+}
+
+// ## Trying slips out
+
+test "a scientist who tries slips out sees their steps, and the plots that they leave empty" {
+  with_server(() => {
+    team = Team.with_weights(six_weights)
+    harvest = team.uma.get("/harvests/1")
+    body = draft(whole_repair()[..2])
+    tried = team.sita.post("/harvests/1/preview", body)
+    expect tried.status() == 200
+    expect moves_in(tried) == "2 A2>A3, 3 A3>B1, 4 B3>B2, 5 B2>B3, 6 B1>-"
+    expect grams_in(tried) == [1700, 1300, 1600, 1100]
+    expect tried.json_at("steps") == `[{"moved":5,"pushed_off":[6]},{"moved":2,"pushed_off":[]}]`
+    expect tried.json_at("empty_plots") == `["A2"]`
+
+    expect team.uma.get("/corrections").int_at("items.size") == 0
+    expect team.uma.get("/harvests/1").body == harvest.body
+
+    expect team.uma.post("/harvests/1/preview", body).body == tried.body
+    expect team.ravi.post("/harvests/1/preview", body).status() == 403
+    expect anonymous().post("/harvests/1/preview", body).status() == 401
+    expect team.sita.post("/harvests/2/preview", body).status() == 404
+  })
+}
+
+test "trying slips out shows what proposing them does, with samples, notes and dismissals" {
+  with_server(() => {
+    team = Team.with_weights(six_weights)
+    for code in [`{"code":"M-1"}`, `{"code":"L-7"}`] {
+      expect team.ravi.post("/weighings/6/samples", code).status() == 201
+    }
+
+    expect team.ravi.post("/weighings/1/notes", `{"text":"wet"}`).status() == 201
+    team.correct(shifting("B1"))
+    expect team.uma.post("/weighings/6/dismiss", `{"reason":"Same bag twice."}`).status() == 200
+
+    slips = [placing(6, "B1"), swapping("B1", "A1"), pushing_off("A2")]
+    (tried, proposed) = (team.try_out(slips), team.propose_all(slips))
+    for part in ["moves", "totals"] { expect tried.json_at(part) == proposed.json_at(part) }
+    expect tried.json_at("moves.2")
+      == `{"weighing_id":6,"grams":1100,"from_plot":null,"to_plot":"A1","samples":["L-7","M-1"],"note_count":0,"dismissed_by":4,"dismissal_reason":"Same bag twice."}`
+  })
+}
+
+test "a try is made afresh each time, since not even its idempotency key is saved" {
+  with_server(() => {
+    team = Team.with_weights(six_weights[..2])
+    sita = team.sita.with_header("idempotency-key", "k")
+    body = `{"slip":` + skipped_a2 + "}"
+    expect sita.post("/harvests/1/preview", body).json_at("empty_plots") == `["A2","B3","B2","B1"]`
+    expect team.weigh("B3", 900).status() == 201
+    expect sita.post("/harvests/1/preview", body).json_at("empty_plots") == `["A2","B3","B1"]`
   })
 }

@@ -123,3 +123,9 @@ pub fn proposal_of_all(slips: [Text]) -> Text {
 pub fn Team.propose_all(self, slips: [Text]) -> Reply {
   @sita.post("/harvests/1/corrections", proposal_of_all(slips))
 }
+
+pub fn draft(slips: [Text]) -> Text { `{"slips":` + list_of(slips) + "}" }
+
+pub fn Team.try_out(self, slips: [Text]) -> Reply {
+  @sita.post("/harvests/1/preview", draft(slips))
+}

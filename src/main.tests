@@ -6,7 +6,8 @@ import server/request_search
 import server/scenarios { anonymous }
 import server/test_db
 import ./estate {
-  Team, admin, hire, north_slope, placing, proposal, skipped_a2, test_keys, with_server,
+  Team, admin, draft, hire, north_slope, placing, proposal, proposal_of_all, skipped_a2, test_keys,
+  with_server,
 }
 import ./season
 
@@ -88,10 +89,18 @@ fn set_up(name: Str) -> Customer {
   expect uma.post("/corrections/{proposed[0]}/reject", `{"reason":"No."}`).status() == 200
   expect sita.post("/corrections/{proposed[1]}/withdraw", "").status() == 200
 
+  // This leaves the placing out, so that it can be sent again after any approval.
+  several = [slips[3], slips[0]]
+  expect sita.post("{harvest}/corrections", proposal_of_all(several)).status() == 201
+  for body in slips.map(slip => `{"slip":` + slip + "}") + [draft(several)] {
+    expect sita.post("{harvest}/preview", body).status() == 200
+  }
+
   Customer {
     people: [uma, sita, ravi],
     staff: [admin()],
     staff_only: ["POST /accounts/*"],
+    refused: [(ravi, "POST /harvests/:harvest_id/preview")],
     never_changes: [
       ([uma, sita, ravi], "select account::text from account"),
       ([uma, sita, ravi], "select * from weighing where id <= {weighed[3]}"),
@@ -115,11 +124,19 @@ test "each kind of slip and route needs a scientist, and none moves a weight by 
   with_server(() => {
     team = Team.with_weights([100, 200])
     team.correct(`{"kind":"shift","from":"A1","by":-1}`)
-    requests: List<(Text, Text, Text)> = [
-      ("POST", "corrections", proposal(`{"kind":"shift","from":"A1","by":1}`)),
-      ("POST", "corrections", proposal(`{"kind":"reverse","from":"A1","to":"A3"}`)),
-      ("POST", "corrections", proposal(`{"kind":"swap","plots":["A1","A2"]}`)),
-      ("POST", "corrections", proposal(placing(1, "A2"))),
+    slips: List<Text> = [
+      `{"kind":"shift","from":"A1","by":1}`,
+      `{"kind":"reverse","from":"A1","to":"A3"}`,
+      `{"kind":"swap","plots":["A1","A2"]}`,
+      placing(1, "A2"),
+    ]
+    var requests = List<(Text, Text, Text)>()
+    for slip in slips {
+      requests.push(("POST", "preview", draft([slip])))
+      requests.push(("POST", "corrections", proposal(slip)))
+    }
+
+    requests += [
       ("PUT", "route", `{"kind":"listed","plots":["A2","A1"]}`),
       ("PUT", "route", `{"kind":"back_and_forth","start":"bottom_right"}`),
     ]
@@ -127,7 +144,8 @@ test "each kind of slip and route needs a scientist, and none moves a weight by 
       path = "/harvests/1/{part}"
       expect anonymous().call(method, path, body).status() == 401
       expect team.ravi.call(method, path, body).status() == 403
-      expect team.sita.call(method, path, body).status() == if method == "PUT" { 200 } else { 201 }
+      expect team.sita.call(method, path, body).status()
+        == if part == "corrections" { 201 } else { 200 }
       expect team.plots() == "- A1"
     }
   })

@@ -1,7 +1,7 @@
 // What a repair would do to a harvest, as the supervisor is shown it.
 import json { Json }
 import sql { Row }
-import ./sequence { are_allowed, one_by_one }
+import ./sequence { Step, are_allowed, one_by_one }
 import ./sheet { Sheet, Total, Totals, Weight }
 import ./slip { Slip }
 
@@ -16,7 +16,12 @@ pub data ChangedTotals { varieties: Map<Text, Change>, off_plots: Change }
 pub ChangedTotals is Json
 
 // The moves are in the order of the sheet's weights.
-pub data Preview { moves: List<Move>, totals: ChangedTotals }
+pub data Preview {
+  moves: List<Move>,
+  totals: ChangedTotals,
+  steps: List<Step>,
+  empty_plots: List<Text>,
+}
 
 pub fn Preview.of(slips: [Slip], before: Sheet) -> Preview {
   claim if slips.size == 1 or before.has_each_weighing_once() {
@@ -72,8 +77,13 @@ pub fn Preview.of(slips: [Slip], before: Sheet) -> Preview {
     result.totals.off_plots.is_for(none, slips, before)
   }
 
-  after = sequence.apply(slips, before)
-  Preview { moves: moves_between(before, after), totals: compare(before.totals(), after.totals()) }
+  sequence.Outcome { sheet: after, steps } = sequence.apply(slips, before)
+  Preview {
+    moves: moves_between(before, after),
+    totals: compare(before.totals(), after.totals()),
+    steps,
+    empty_plots: after.empty_plots(),
+  }
 }
 
 spec fn moves_each_once(moves: [Move]) -> Bool {

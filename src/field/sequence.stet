@@ -1,4 +1,5 @@
 // Several slips, each repaired on the sheet as the earlier ones leave it.
+import json { Json }
 import ./sheet { Sheet, Weight }
 import ./slip { Fault, Slip }
 
@@ -34,19 +35,44 @@ pub spec fn are_allowed(slips: [Slip], sheet: Sheet) -> Bool {
 
 // ## Repairing them
 
-pub fn apply(slips: [Slip], before: Sheet) -> Sheet {
+// What one slip does at its turn. `pushed_off` has weighings' ids, in the order of the sheet's
+// weights.
+pub data Step { moved: Int, pushed_off: List<Int> }
+pub Step is Json
+
+pub data Outcome { sheet: Sheet, steps: List<Step> }
+
+pub fn apply(slips: [Slip], before: Sheet) -> Outcome {
   claim if slips.size == 1 or before.has_each_weighing_once() {
     succeeds == are_allowed(slips, before)
   }
 
-  claim if succeeds and before.has_each_weighing_once() { result == one_by_one(slips, before) }
+  claim if succeeds and before.has_each_weighing_once() {
+    result.sheet == one_by_one(slips, before)
+  }
 
-  var current = copy before
+  var current = copy before, steps = List<Step>()
   for turn, slip in slips {
     next = slip.applied_to(current) catch fault { fail Refusal { turn, fault } }
-    if next.weights == current.weights { fail Refusal { turn, fault: :nothing_moves } }
+    step = Step.between(current, next)
+    if step.moved == 0 { fail Refusal { turn, fault: :nothing_moves } }
+    steps.push(step)
     current = next
   }
 
-  current
+  Outcome { sheet: current, steps }
+}
+
+fn Step.between(before: Sheet, after: Sheet) -> Step {
+  require before.weights.size == after.weights.size
+
+  var moved = 0, pushed_off = List<Int>()
+  for i, weight in before.weights {
+    stop = after.weights[i].stop
+    if stop == weight.stop { continue }
+    moved += 1
+    if stop is none { pushed_off.push(weight.id) }
+  }
+
+  Step { moved, pushed_off }
 }

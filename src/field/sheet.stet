@@ -80,6 +80,21 @@ pub fn Sheet.of(route: [Plot], saved: [SavedWeight]) -> Sheet {
   Sheet { stops, weights }
 }
 
+// Returns the labels of the stops that have no weight, in walking order.
+pub fn Sheet.empty_plots(self) -> List<Text> {
+  var is_weighed = List.filled(@stops.size, false)
+  for weight in @weights {
+    if weight.stop is some(stop) { is_weighed[stop] = true }
+  }
+
+  var labels = List<Text>()
+  for at, stop in @stops {
+    if not is_weighed[at] { labels.push(stop.label) }
+  }
+
+  labels
+}
+
 // The count is there because a correction can leave a variety with one plot fewer.
 pub data Total { weights: Int = 0, grams: Int = 0 }
 
