@@ -53,6 +53,39 @@ test "disputed weights match the paper sheets, whatever becomes of a dismissal" 
   for change in ["same", "new", "gone", "another"] { expect outcomes.has("dismissal: {change}") }
 }
 
+test "seasons with several slips to a correction match the paper sheets" {
+  set_time_limit(5m)
+  var outcomes = Set<Text>()
+  for seed, max_slips in [2, 4, 20] {
+    with_server(() => outcomes.add_all(season.play(u64(seed), steps: 200, max_slips: max_slips)))
+  }
+
+  for (step, endings) in [
+    ("later slip", "backward_stretch not_a_stop not_held nothing_moves plot_taken"),
+    ("approve", "done stale"),
+    ("approved", "shift reverse swap place"),
+    ("reject", "done"),
+    ("withdraw", "done"),
+  ] {
+    for ending in endings.words() { expect outcomes.has("{step}: {ending}") }
+  }
+}
+
+test "disputes of several slips match the paper sheets, and may keep a dismissal" {
+  set_time_limit(5m)
+  var outcomes = Set<Text>()
+  for seed in 1..=4 {
+    with_server(() => outcomes.add_all(season.play_disputes(u64(seed), steps: 200, max_slips: 3)))
+  }
+
+  for change in ["same", "new", "gone", "kept"] { expect outcomes.has("dismissal: {change}") }
+}
+
+test "any short season of several slips matches the paper sheets" (seed: u64) {
+  set_time_limit(5m)
+  with_server(() => _ = season.play(seed, steps: 40, max_slips: 5))
+}
+
 // ## Generated requests
 
 // A team with a trial of its own, in which weights are held and corrections are pending.

@@ -32,6 +32,14 @@ pub data Totals is Json { varieties: Map<Text, Total>, off_plots: Total }
 pub data Change is Json { before: Total, after: Total, change_grams: Int }
 pub data Changes is Json { varieties: Map<Text, Change>, off_plots: Change }
 pub data Preview is Json { moves: List<Move>, totals: Changes }
+pub data Turn is Json { moved: Int, pushed_off: List<Int> }
+
+pub data Tryout is Json {
+  moves: List<Move>,
+  totals: Changes,
+  steps: List<Turn>,
+  empty_plots: List<Text>,
+}
 
 pub type Slip =
   | shift(from: Text, to: Text?, by: Int)
@@ -41,8 +49,8 @@ pub type Slip =
 
 pub fn Slip.kind(self) -> Text { "{self}".cut('(').0 }
 
-// `code` is that of the service's error.
-pub data Refusal { code: Text }
+// `code` is that of the service's error, and `slip` is the number that its message gives, if any.
+pub data Refusal { code: Text, slip: Int? = none }
 
 pub fn refuse_if(is_refused: Bool, code: Str) {
   if is_refused { fail Refusal { code } }
@@ -96,11 +104,10 @@ pub fn Paper.reroute(edit self, route: List<Plot>) {
   @route = route
 }
 
-// Returns where in the margin the dismissal is that this slip would overturn, if there's one.
-pub fn Paper.dismissal_against(self, slip: Slip) -> Int? {
-  :place(id, _) = slip else return none
-  if not @bags.any(bag => bag.id == id and bag.status == "dismissed") { return none }
-  @margin.find_last_where(entry => entry == id)
+// Returns where in the margin the dismissals are that these moves would overturn.
+pub fn Paper.dismissals_against(self, preview: Preview) -> List<Int> {
+  overturning = preview.moves.filter(move => move.dismissed_by is not none)
+  overturning.filter_map(move => @margin.find_last_where(entry => entry == move.weighing_id))
 }
 
 // Returns the column of bags, one to a line, once it has been cut and pasted as the slip says.
@@ -134,7 +141,7 @@ fn Paper.cut_and_pasted(self, slip: Slip) -> List<Int?> {
   column
 }
 
-pub fn Paper.mended(self, slip: Slip) -> Paper {
+pub fn Paper.mended_once(self, slip: Slip) -> Paper {
   (lines, column) = (@lines(), @cut_and_pasted(slip))
   var mended = copy self
   for edit bag in mended.bags {
@@ -144,6 +151,23 @@ pub fn Paper.mended(self, slip: Slip) -> Paper {
     } else if bag.plot is not none {
       bag = Bag { ..bag, plot: none, variety: none, status: "held" }
     }
+  }
+
+  refuse_if(mended.bags == @bags, "nothing_moves")
+  mended
+}
+
+// The slips are done on a copy, and only the bags that end up elsewhere are written back.
+pub fn Paper.mended(self, slips: [Slip]) -> Paper {
+  var mended = copy self
+  for index, slip in slips {
+    mended = mended.mended_once(slip) catch refusal {
+      fail Refusal { code: refusal.code, slip: if slips.size > 1 { index + 1 } else { none } }
+    }
+  }
+
+  for index, edit bag in mended.bags {
+    if bag.plot == @bags[index].plot { bag = @bags[index] }
   }
 
   mended
@@ -168,8 +192,8 @@ fn Paper.change(self, mended: Paper, variety: Text?) -> Change {
   Change { before, after, change_grams: after.grams - before.grams }
 }
 
-pub fn Paper.preview(self, slip: Slip) -> Preview {
-  mended = @mended(slip)
+pub fn Paper.preview(self, slips: [Slip]) -> Preview {
+  mended = @mended(slips)
   var moves = List<Move>()
   for index, bag in @bags {
     move = Move {
@@ -188,19 +212,33 @@ pub fn Paper.preview(self, slip: Slip) -> Preview {
   Preview { moves, totals: Changes { varieties, off_plots: @change(mended, none) } }
 }
 
+pub fn Paper.tryout(self, slips: [Slip]) -> Tryout {
+  Preview { moves, totals } = @preview(slips)
+  var steps = List<Turn>(), rough = copy self
+  for slip in slips {
+    alone = rough.preview([slip]).moves
+    pushed_off = alone.filter(move => move.to_plot is none).map(move => move.weighing_id)
+    steps.push(Turn { moved: alone.size, pushed_off: pushed_off.sorted() })
+    rough = rough.mended_once(slip)
+  }
+
+  labels = rough.lines().map(plot => plot.label)
+  Tryout { moves, totals, steps, empty_plots: labels.filter(label => rough.bag_on(label) is none) }
+}
+
 // `preview` is as it was proposed, or as it was approved.
 pub data Proposal {
   harvest: Int,
-  slip: Slip,
+  slips: List<Slip>,
   by: Int,
   preview: Preview,
-  dismissal: Int?,  // that stood against it when it was proposed
+  dismissals: List<Int>,  // that stood against it when it was proposed
   status: Text = "pending",
 }
 
 // Returns none if the proposal is stale.
 pub fn Proposal.afresh(self, paper: Paper) -> Preview? {
-  if paper.dismissal_against(@slip) != @dismissal { return none }
-  now = paper.preview(@slip) catch _ { return none }
+  now = paper.preview(@slips) catch _ { return none }
+  if paper.dismissals_against(now) != @dismissals { return none }
   if now.moves == @preview.moves { now } else { none }
 }

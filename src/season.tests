@@ -2,8 +2,8 @@
 import json { Json }
 import random { Rng }
 import server/scenarios { Reply, TestClient }
-import ./estate { hire, placing, proposal, pushing_off }
-import ./paper { Bag, Paper, Plot, Preview, Proposal, Refusal, Slip, Totals, refuse_if }
+import ./estate { draft, hire, placing, proposal, proposal_of_all, pushing_off }
+import ./paper { Bag, Paper, Plot, Preview, Proposal, Refusal, Slip, Totals, Tryout, refuse_if }
 
 // The ids of harvests and corrections are their positions here, plus one.
 type Season {
@@ -11,6 +11,7 @@ type Season {
   recorder: TestClient,
   scientist: TestClient,
   supervisors: List<TestClient>,  // whose accounts are 4 and 5
+  max_slips: Int,                 // in one proposal
   papers: List<Paper> = [],
   proposals: List<Proposal> = [],
   reply: Reply? = none,  // to the step that's being taken
@@ -30,18 +31,19 @@ table Step | share: Size {
   withdraw | 1
 }
 
-fn Season.new(seed: u64) -> Season {
+fn Season.new(seed: u64, max_slips: Int) -> Season {
   Season {
     rng: random.new(seed),
     recorder: hire("Ravi", :recorder),
     scientist: hire("Sita", :scientist),
     supervisors: [hire("Uma", :supervisor), hire("Vik", :supervisor)],
+    max_slips,
   }
 }
 
 // Returns each way that a step ended, such as "approve: stale".
-pub fn play(seed: u64, steps: Int) -> Set<Text> {
-  var season = Season(seed)
+pub fn play(seed: u64, steps: Int, max_slips: Int = 1) -> Set<Text> {
+  var season = Season(seed, max_slips)
   season.open_trial(1, harvests: 2)
   season.open_trial(2, harvests: 1)
   for _ in 0..8 { season.take_step(:weigh, harvest: 0) }
@@ -60,8 +62,8 @@ pub fn play(seed: u64, steps: Int) -> Set<Text> {
 
 // Two weights are pushed off, dismissed and placed, over and over, while old placings wait. A whole
 // season seldom comes back to the same weight so often.
-pub fn play_disputes(seed: u64, steps: Int) -> Set<Text> {
-  var season = Season(seed)
+pub fn play_disputes(seed: u64, steps: Int, max_slips: Int = 1) -> Set<Text> {
+  var season = Season(seed, max_slips)
   season.open_trial(1, harvests: 1)
   while season.bags().size < min(2, season.papers[0].lines().size) {
     season.take_step(:weigh, harvest: 0)
@@ -160,13 +162,32 @@ fn Season.draw_dispute(edit self, sheet: Paper) -> (Slip, Text) {
   (:place(bag.id, plot), placing(bag.id, plot))
 }
 
+// Each slip is drawn for the sheet that the earlier ones leave. One of several that would be
+// refused is usually drawn again, or few lists would be accepted.
+fn Season.draw_slips(edit self, sheet: Paper) -> (List<Slip>, List<Text>) {
+  count = if @max_slips == 1 { 1 } else { 1 + @rng.below(@max_slips) }
+  var slips = List<Slip>(), asked = List<Text>(), rough = copy sheet
+  while slips.size < count {
+    (slip, text) = if @is_disputing { @draw_dispute(rough) } else { @draw_slip(rough) }
+    rough = rough.mended_once(slip) catch _ {
+      if count > 1 and not @one_in(8) { continue }
+      copy rough
+    }
+
+    slips.push(slip)
+    asked.push(text)
+  }
+
+  (slips, asked)
+}
+
 // It's one of the latest few, or in a dispute the latest or a placing that's been left waiting.
 fn Season.draw_proposal(edit self) -> Int? {
   if @proposals.is_empty() { return none }
   if not @is_disputing { return max(@proposals.size - 1 - @rng.below(4), 0) }
   waiting = List
     .filled_by(@proposals.size, i => i)
-    .filter(i => @proposals[i].status == "pending" and @proposals[i].slip is :place(_, _))
+    .filter(i => @proposals[i].status == "pending" and @proposals[i].slips[0] is :place(_, _))
   if waiting.is_empty() or @one_in(2) { @proposals.size - 1 } else { @pick(waiting) }
 }
 
@@ -199,6 +220,11 @@ fn Season.take_step(edit self, step: Step, harvest: Int) {
 
     "done"
   } catch refusal {
+    if refusal.slip is some(number) {
+      expect @reply is some(refused) and refused.contains("(slip {number})")
+      if number > 1 { @outcomes.add("later slip: {refusal.code}") }
+    }
+
     refusal.code
   }
 
@@ -259,13 +285,24 @@ fn Season.reroute(edit self, harvest: Int) {
   @expect_harvest_to_match(harvest)
 }
 
+// The slips are tried out first.
 fn Season.propose(edit self, harvest: Int) {
   sheet = @papers[harvest]
-  (slip, asked) = if @is_disputing { @draw_dispute(sheet) } else { @draw_slip(sheet) }
+  (slips, asked) = @draw_slips(sheet)
   by = @rng.below(2)
-  @reply = @supervisors[by].post("/harvests/{harvest + 1}/corrections", proposal(asked))
-  (preview, dismissal) = (sheet.preview(slip), sheet.dismissal_against(slip))
-  @proposals.push(Proposal { harvest, slip, by, preview, dismissal })
+  tried = @scientist.post("/harvests/{harvest + 1}/preview", draft(asked))
+  body = if @max_slips == 1 { proposal(asked[0]) } else { proposal_of_all(asked) }
+  reply = @supervisors[by].post("/harvests/{harvest + 1}/corrections", body)
+  @reply = reply
+  if reply.status() != 201 {
+    expect tried.status() == reply.status() and tried.body == reply.body
+  }
+
+  preview = sheet.preview(slips)
+  expect json.try_decode<Tryout>(tried.body) == sheet.tryout(slips)
+  expect tried.json_at("moves") == reply.json_at("moves")
+  dismissals = sheet.dismissals_against(preview)
+  @proposals.push(Proposal { harvest, slips, by, preview, dismissals })
   @expect_correction_to_match(@proposals.size - 1)
 }
 
@@ -286,8 +323,8 @@ fn Season.decide(edit self, decision: Step) {
     @note_dismissal(decided)
     decided.preview = decided.afresh(@papers[decided.harvest]) else fail Refusal { code: "stale" }
     decided.status = "approved"
-    @papers[decided.harvest] = @papers[decided.harvest].mended(decided.slip)
-    @outcomes.add("approved: {decided.slip.kind()}")
+    @papers[decided.harvest] = @papers[decided.harvest].mended(decided.slips)
+    @note_approval(decided)
   } else if decision == :withdraw {
     refuse_if(not is_own, "not_yours")
     decided.status = "withdrawn"
@@ -300,17 +337,26 @@ fn Season.decide(edit self, decision: Step) {
   @expect_harvest_to_match(decided.harvest)
 }
 
-// Records what has become of the dismissal, for a placing that nothing else would stop.
+// Records what has become of the dismissals, for placings that nothing else would stop.
 fn Season.note_dismissal(edit self, proposed: Proposal) {
   sheet = @papers[proposed.harvest]
-  _ = sheet.preview(proposed.slip) catch _ { return }
-  now = sheet.dismissal_against(proposed.slip)
-  @outcomes.add(match (proposed.dismissal, now) {
-    (none, none) => return
-    (none, some(_)) => "dismissal: new"
-    (some(_), none) => "dismissal: gone"
-    else => if now == proposed.dismissal { "dismissal: same" } else { "dismissal: another" }
+  preview = sheet.preview(proposed.slips) catch _ { return }
+  now = sheet.dismissals_against(preview)
+  @outcomes.add(match (proposed.dismissals.is_empty(), now.is_empty()) {
+    (true, true) => return
+    (true, false) => "dismissal: new"
+    (false, true) => "dismissal: gone"
+    else => if now == proposed.dismissals { "dismissal: same" } else { "dismissal: another" }
   })
+}
+
+fn Season.note_approval(edit self, approved: Proposal) {
+  for slip in approved.slips {
+    @outcomes.add("approved: {slip.kind()}")
+    if slip is :place(id, _) and @bags().any(bag => bag.id == id and bag.status == "dismissed") {
+      @outcomes.add("dismissal: kept")
+    }
+  }
 }
 
 // ## Comparing
