@@ -1,7 +1,7 @@
 import keys
 import tasks
 import server/scenarios { Reply }
-import ./estate { Team, admin, placing, proposal, skipped_a2, test_keys, with_server }
+import ./estate { Team, admin, placing, proposal, reversing, skipped_a2, test_keys, with_server }
 
 with scenarios
 with Keys, keys.KeyChecks = test_keys()
@@ -220,5 +220,50 @@ test "when a placing races a dismissal, the weight is placed or dismissed, and n
       race(i => if i == 0 { team.approve(2) } else { admin().post("/weighings/1/dismiss", why) })
     outcome = (statuses, team.plots(), team.uma.get("/weighings/1").json_at("dismissed_by"))
     expect outcome == ([200, 409], "A2", "null") or outcome == ([409, 200], "-", "1")
+  })
+}
+
+// ## Several slips
+
+const as_recorded: Str = "A1 A2 A3 B3 B2 B1"
+const as_repaired: Str = "A1 A3 B1 B2 B3 A2"
+
+fn with_whole_repair_pending() -> Team {
+  team = Team.with_weights([1200, 700, 1300, 900, 500, 1100])
+  expect team.propose_all([skipped_a2, reversing("B3", "B1"), placing(6, "A2")]).status() == 201
+  team
+}
+
+test "whatever fails, an approval repairs all of its slips or none" {
+  set_time_limit(5m)
+  with_server(() => {
+    team = with_whole_repair_pending()
+    _ = simulate(() => team.approve(1))
+    is_approved = team.uma.get("/corrections/1").text_at("status") == "approved"
+    expect team.plots() == if is_approved { as_repaired } else { as_recorded }
+  })
+}
+
+fn look(team: Team, way: Int) -> Reply {
+  match way {
+    0 => team.ravi.get("/harvests/1")
+    1 => team.ravi.get("/weighings")
+    else => team.try_out([swapped])
+  }
+}
+
+test "whoever looks during an approval sees the sheet as it was, or wholly repaired" {
+  set_time_limit(5m)
+  with_server(() => {
+    team = with_whole_repair_pending()
+    before = List.filled_by(3, way => look(team, way).body)
+    during = simulate(only: [], () => {
+      tasks.map_index(4, i => if i == 3 { team.approve(1) } else { look(team, i) })
+    })
+
+    expect during[3].status() == 200 and team.plots() == as_repaired
+    for way in 0..3 {
+      expect during[way].body == before[way] or during[way].body == look(team, way).body
+    }
   })
 }

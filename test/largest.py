@@ -143,6 +143,34 @@ def check():
     [move] = timed(supervisor, "POST", f"/corrections/{placing['id']}/approve")["moves"]
     assert move["dismissal_reason"] == LONGEST_REMARK
 
+    # Every plot has a weight again, and the last one weighed is on the first.
+    ids = [weighing["id"] for weighing in weighings]
+    check_twenty_slips(scientist, supervisor, labels, ids[-1:] + ids[:-1])
+
+
+def check_twenty_slips(scientist, supervisor, labels, ids):
+    """`ids` are those of the weighings on the plots in `labels`."""
+    # This is the longest body, and its plots take the longest to find.
+    swaps = [{"kind": "swap", "plots": [labels[-1], labels[-2 - n]]} for n in range(20)]
+    proposal = {"reason": LONGEST_REMARK, "slips": swaps}
+    assert len(timed(scientist, "POST", "/harvests/1/corrections", proposal)["moves"]) == 21
+
+    shifts = [{"kind": "shift", "from": labels[0], "by": 1}] * 20
+    tried = timed(scientist, "POST", "/harvests/1/preview", {"slips": shifts})
+    assert tried["steps"] == [{"moved": 5000 - n, "pushed_off": [ids[-1 - n]]} for n in range(20)]
+    assert tried["empty_plots"] == labels[:20]
+    moves = [(move["weighing_id"], move["from_plot"], move["to_plot"]) for move in tried["moves"]]
+    assert moves == sorted(zip(ids, labels, labels[20:] + [None] * 20))
+
+    proposed = timed(scientist, "POST", "/harvests/1/corrections", {**proposal, "slips": shifts})
+    approved = timed(supervisor, "POST", f"/corrections/{proposed['id']}/approve")
+    for part in ["moves", "totals"]:
+        assert tried[part] == proposed[part] == approved[part]
+    held = call(supervisor, "GET", "/weighings?status=held")["items"]
+    assert [weighing["id"] for weighing in held] == sorted(ids[-20:])
+    totals = call(supervisor, "GET", "/harvests/1")["totals"]["varieties"]
+    assert [total["weights"] for total in totals.values()] == [0] * 20 + [1] * 4980
+
 
 servers = []
 try:
