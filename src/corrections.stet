@@ -148,11 +148,9 @@ fn propose(
 }
 
 fn one_or_several(slip: Slip?, slips: Slips?) -> List<Slip> {
-  match (slip, slips) {
-    (some(only), none) => [only]
-    (none, some(all)) => all
-    else => fail error.bad_request("Send either `slip` or `slips`.")
-  }
+  several = slips else return [error.check_field("slip", slip, "is needed")]
+  error.check(slip is none, "Send `slip` or `slips`, but not both.")
+  several
 }
 
 // Previews the slips on the harvest as it is now, or fails with the refusal for the caller.

@@ -182,6 +182,7 @@ test "a request has either `slip`, or 1 to 20 `slips`" {
       [`"slip":` + skipped_a2, `"slips":` + list_of([skipped_a2])],
     ]
     for fields in requests { expect refusal(team, fields).status() == 400 }
+    expect refusal(team, []).body == `{"error":"slip: is needed","field":"slip"}`
 
     unread = refusal(team, [`"slips":` + list_of([skipped_a2, `{"kind":"shift","from":"A1"}`])])
     expect unread.status() == 400 and unread.text_at("field") == "slips[1].by"
