@@ -12,7 +12,7 @@ import server/row_ids { Id }
 import server/verbs { Verbs }
 import ./access { Bearer, Corrections, Harvests, Person, Scientist, Weighings }
 import ./field/preview { ChangedTotals, Move, Preview }
-import ./field/sequence { Step, are_allowed }
+import ./field/sequence { Step }
 import ./field/sheet { Grams }
 import ./field/slip { Slip }
 import ./harvests
@@ -94,15 +94,12 @@ pub fn current_preview(edit tx: Tx, correction: Correction) -> Preview? {
       and asked == correction.id
       and last harvests.sheet_of(id: loaded) returned sheet
       and loaded == correction.harvest_id
-      and if are_allowed(correction.slips.value, sheet) {
-        Preview.of(correction.slips.value, sheet).moves != proposed
-      }
+      and Preview.unless_stale(correction.slips.value, sheet, proposed) is none
   }
 
   proposed = proposed_moves(edit tx, correction.id)
   sheet = harvests.sheet_of(edit tx, correction.harvest_id)
-  current = Preview.of(correction.slips.value, sheet) catch _ { return none }
-  if current.moves == proposed { current } else { none }
+  Preview.unless_stale(correction.slips.value, sheet, proposed)
 }
 
 fn proposed_moves(edit tx: Tx, id: Id<Corrections>) -> List<Move> {

@@ -1,7 +1,7 @@
 // What a repair would do to a harvest, as the supervisor is shown it.
 import json { Json }
 import sql { Row }
-import ./sequence { Step, are_allowed, one_by_one }
+import ./sequence { Step, are_allowed, is_covered, one_by_one }
 import ./sheet { Sheet, Total, Totals, Weight }
 import ./slip { Slip }
 
@@ -86,6 +86,21 @@ pub fn Preview.of(slips: [Slip], before: Sheet) -> Preview {
   }
 }
 
+// Returns none if the slips would now be refused, or would make other moves than were proposed.
+pub fn Preview.unless_stale(slips: [Slip], sheet: Sheet, proposed: [Move]) -> Preview? {
+  claim if result is some(fresh) {
+    identical(fresh, Preview.of(slips, sheet)) and fresh.moves == proposed
+  }
+
+  claim if slips.size == 1 or sheet.has_each_weighing_once() {
+    (result is not none)
+      == (are_allowed(slips, sheet) and Preview.of(slips, sheet).moves == proposed)
+  }
+
+  current = Preview.of(slips, sheet) catch _ { return none }
+  if current.moves == proposed { current } else { none }
+}
+
 spec fn moves_each_once(moves: [Move]) -> Bool {
   every i, one in moves {
     every j, other in moves { i == j or one.weighing_id != other.weighing_id }
@@ -93,9 +108,8 @@ spec fn moves_each_once(moves: [Move]) -> Bool {
 }
 
 spec fn is_marked(plot: Text?, slips: [Slip], sheet: Sheet) -> Bool {
-  plot is none or any at, stop in sheet.stops {
-    plot == stop.label and any slip in slips { slip.covers(sheet, at) }
-  }
+  plot is none
+    or any at, stop in sheet.stops { plot == stop.label and is_covered(at, slips, sheet) }
 }
 
 spec fn Change.is_for(self, variety: Text?, slips: [Slip], sheet: Sheet) -> Bool {

@@ -32,7 +32,7 @@ spec fn Repair.marks(self, stop: Int) -> Bool {
   }
 }
 
-spec fn has_one_weight_per_stop(weights: [Weight]) -> Bool {
+pub spec fn has_one_weight_per_stop(weights: [Weight]) -> Bool {
   every i, one in weights {
     every j, other in weights { i == j or one.stop is none or one.stop != other.stop }
   }

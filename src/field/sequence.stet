@@ -1,5 +1,6 @@
 // Several slips, each repaired on the sheet as the earlier ones leave it.
 import json { Json }
+import ./repair { has_one_weight_per_stop }
 import ./sheet { Sheet, Weight }
 import ./slip { Fault, Slip }
 
@@ -18,10 +19,20 @@ spec fn left_by(slip: Slip, sheet: Sheet) -> Sheet {
 
 // The sheet that the slips would leave if each were a correction of its own.
 pub spec fn one_by_one(slips: [Slip], sheet: Sheet) -> Sheet {
-  claim result.stops == sheet.stops and result.weights.size == sheet.weights.size
+  claim has_same_values(sheet, result)
+  claim every i, weight in sheet.weights {
+    result.weights[i].stop == weight.stop
+      or (is_covered(weight.stop, slips, sheet)
+        and is_covered(result.weights[i].stop, slips, sheet))
+  }
 
   latest = slips.last() else return sheet
   left_by(latest, one_by_one(slips[..slips.size - 1], sheet))
+}
+
+pub spec fn is_covered(stop: Int?, slips: [Slip], sheet: Sheet) -> Bool {
+  at = stop else return true
+  any slip in slips { slip.covers(sheet, at) }
 }
 
 spec fn is_allowed(slip: Slip, sheet: Sheet) -> Bool {
@@ -31,6 +42,14 @@ spec fn is_allowed(slip: Slip, sheet: Sheet) -> Bool {
 
 pub spec fn are_allowed(slips: [Slip], sheet: Sheet) -> Bool {
   every turn, slip in slips { is_allowed(slip, one_by_one(slips[..turn], sheet)) }
+}
+
+spec fn has_same_values(before: Sheet, after: Sheet) -> Bool {
+  after.stops == before.stops
+    and after.weights.size == before.weights.size
+    and every i, weight in before.weights {
+      after.weights[i].id == weight.id and after.weights[i].grams == weight.grams
+    }
 }
 
 // ## Repairing them
@@ -51,8 +70,33 @@ pub fn apply(slips: [Slip], before: Sheet) -> Outcome {
     result.sheet == one_by_one(slips, before)
   }
 
+  // It's the first slip to break a rule that's refused.
+  claim if fails Refusal { turn, .. } and before.has_each_weighing_once() {
+    turn < slips.size
+      and are_allowed(slips[..turn], before)
+      and not is_allowed(slips[turn], one_by_one(slips[..turn], before))
+  }
+
+  // Whatever the slips mean, no measured value is changed or lost, and no plot gets a second
+  // weight.
+  claim if succeeds { has_same_values(before, result.sheet) }
+  claim if succeeds and has_one_weight_per_stop(before.weights) {
+    has_one_weight_per_stop(result.sheet.weights)
+  }
+
   var current = copy before, steps = List<Step>()
   for turn, slip in slips {
+    invariant has_same_values(before, current)
+    invariant if has_one_weight_per_stop(before.weights) {
+      has_one_weight_per_stop(current.weights)
+    }
+
+    invariant if turn == 0 or before.has_each_weighing_once() {
+      current == one_by_one(slips[..turn], before)
+    }
+
+    invariant if turn <= 1 or before.has_each_weighing_once() { are_allowed(slips[..turn], before) }
+
     next = slip.applied_to(current) catch fault { fail Refusal { turn, fault } }
     step = Step.between(current, next)
     if step.moved == 0 { fail Refusal { turn, fault: :nothing_moves } }
@@ -65,6 +109,8 @@ pub fn apply(slips: [Slip], before: Sheet) -> Outcome {
 
 fn Step.between(before: Sheet, after: Sheet) -> Step {
   require before.weights.size == after.weights.size
+  claim (result.moved == 0)
+    == every i, weight in before.weights { after.weights[i].stop == weight.stop }
 
   var moved = 0, pushed_off = List<Int>()
   for i, weight in before.weights {
