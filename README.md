@@ -1,6 +1,6 @@
 # One Plot Out of Step
 
-An HTTP service on Postgres that repairs field trial weights recorded against the wrong plots. A scientist marks the faulty stretch and describes the slip. The service shifts, reverses or swaps the weights along that day's walking route, with their samples and notes, passing over border plots. It previews each variety's changed total, and nothing moves until a supervisor approves.
+An HTTP service on Postgres that repairs field trial weights recorded against the wrong plots. A scientist marks each faulty stretch and describes its slip. The service shifts, reverses or swaps the weights along that day's walking route, with their samples and notes, passing over border plots. It previews each variety's changed total, and nothing moves until a supervisor approves.
 
 ## Running it
 
@@ -11,7 +11,7 @@ Postgres 14 or later has to be installed.
 
 `stet release` builds it for production, where `DATABASE_URL` names the database. `HOST`, `PORT` and `HOSTS` set its address and the names that it answers to. Several copies can share a database.
 
-Before it serves, it gives any samples from earlier releases the keys that codes are compared by. From then on, a copy of an earlier release gets 500 if it adds a sample, or overturns a dismissal unseen.
+Before it serves, it gives any samples from earlier releases the keys that codes are compared by. From then on, a copy of an earlier release gets 500 if it adds a sample, or overturns a dismissal unseen. A release from before `slips` also gets 500 wherever it meets a correction that has several, even in a list.
 
 Back it up with `pg_dump -Fc`, and restore the whole dump into an empty database. A data-only restore into tables that the server has made is refused. A restore brings back any tokens that were replaced since, so replace them again.
 
@@ -52,6 +52,27 @@ The preview lists each move, and each variety's total before and after:
     {"weighing_id":3,"grams":1300,"from_plot":"A3","to_plot":"B3","samples":["L-7"],"note_count":0,"dismissed_by":null,"dismissal_reason":null}
     "Assam":{"before":{"weights":1,"grams":1200},"after":{"weights":2,"grams":2500},"change_grams":1300}
 
+## A skipped plot that was weighed last
+
+A week later the recorder skips A2 again, and comes back to it at the end. One correction repairs the whole sheet:
+
+```sh
+post $SITA /trials/1/harvests '{"day": "2027-01-14", "route": {"kind": "back_and_forth", "start": "top_left"}}'
+for line in A1:1200 A2:700 A3:1300 B3:900 B2:500 B1:1100; do
+  post $SITA /harvests/2/weighings "{\"plot\": \"${line%:*}\", \"grams\": ${line#*:}}"
+done
+
+# Trying the shift out saves nothing. The reply ends with:
+#   "steps":[{"moved":5,"pushed_off":[9]}],"empty_plots":["A2"]
+post $SITA /harvests/2/preview '{"slip": {"kind": "shift", "from": "A2", "by": 1}}'
+
+# So weighing 9 is A2's. Both slips are approved together, and nothing is left held.
+post $SITA /harvests/2/corrections '{"reason": "A2 was weighed last.", "slips": [
+  {"kind": "shift", "from": "A2", "by": 1},
+  {"kind": "place", "weighing_id": 9, "plot": "A2"}]}'
+post $UMA /corrections/2/approve ''
+```
+
 ## The API
 
 The roles are `recorder`, `scientist`, `supervisor` and `admin`, and each may do all that the ones before it may. Everyone with a token reads everything.
@@ -66,7 +87,7 @@ The roles are `recorder`, `scientist`, `supervisor` and `admin`, and each may do
 | `POST /harvests/:id/weighings` | recorder | `plot`, `grams` |
 | `POST /weighings/:id/samples` | recorder | `code` |
 | `POST /weighings/:id/notes` | recorder | `text` |
-| `POST /harvests/:id/corrections` | scientist | `slip`, `reason` |
+| `POST /harvests/:id/corrections` | scientist | `reason`, and either one `slip` or a list of 1 to 20 `slips` |
 | `POST /corrections/:id/approve` | supervisor | None |
 | `POST /corrections/:id/reject` | supervisor | `reason` |
 | `POST /corrections/:id/withdraw` | its proposer | None |
@@ -80,6 +101,7 @@ The roles are `recorder`, `scientist`, `supervisor` and `admin`, and each may do
 | `GET /weighings/:id`, `/weighings?harvest_id=&plot=&sample=&status=` | The weight, its samples and notes, and its plot now and as recorded. The status is `attached`, `held` (for review) or `dismissed` |
 | `GET /corrections?harvest_id=&weighing_id=&status=` | The history. The status is `pending`, `approved`, `rejected` or `withdrawn` |
 | `GET /corrections/:id` | The preview: `moves`, `totals` and `is_stale` |
+| `POST /harvests/:id/preview` | What a `slip` or `slips` would do. It needs a scientist, and saves nothing |
 | `GET /healthz` | Whether the server is up. It needs no token |
 
 A **route** is `{"kind": "back_and_forth", "start": "top_left"}`, from any of the four corners, or `{"kind": "listed", "plots": ["A1", "B1"]}`.
@@ -91,7 +113,11 @@ A **route** is `{"kind": "back_and_forth", "start": "top_left"}`, from any of th
 | `{"kind": "swap", "plots": ["A1", "A3"]}` | Each plot has the other's weight |
 | `{"kind": "place", "weighing_id": 6, "plot": "A2"}` | A held weight belongs on this empty plot |
 
-A move's `dismissed_by` and `dismissal_reason` are those of the **dismissal** that stood when it was proposed, or null if none did. They never change, so the history shows whose decision was overturned. A dismissal that comes after a placing was proposed makes it stale, so propose it again.
+**Several slips** apply in order, each to the sheet as the earlier ones leave it, and each has to move a weight. The first that's refused refuses them all, and its message says which, as in `(slip 2)`. A weight has one move, from its first place to its last. One that ends where it began has none and is left untouched, and if that's so of them all, the reply is 409 `nothing_moves`. Every correction shows its `slips`, and its `slip` is null if it has several.
+
+**Trying slips out** gets the refusal, or the `moves` and `totals`, that proposing them would. Its `steps` say how many weights each slip `moved` at its turn, and the ids of those that it `pushed_off`. Its `empty_plots` are those that would be left with no weight, in walking order and without borders.
+
+A move's `dismissed_by` and `dismissal_reason` are those of the **dismissal** that stood when it was proposed, or null if none did. They never change, so the history shows whose decision was overturned. A dismissal that comes after a placing was proposed makes it stale, unless the same correction pushes that weight off again. Propose it afresh to overturn the dismissal.
 
 A **sample's code** is kept as it was sent. Case, the kind or width of a gap, and characters that can't be seen don't count, so `?sample=l-7` finds `L-7`, and adding `l-7` beside it gets 409 `code_taken`.
 
@@ -107,20 +133,21 @@ A list has up to 100 `items`, and its `next` goes in `?after=`. An error has an 
 **Proved,** of the code that works out a correction (src/field):
 - A back-and-forth route takes the rows in turn from its corner, and changes direction at each. A listed route has just the plots that were listed, in that order, and none twice. It's only refused if it repeats a plot, names an unknown one or has none to weigh.
 - Weights are laid along the route in walking order, each on its own plot, passing over the borders.
-- A slip gets a preview just when the plots that it names are on the route and aren't borders, a shift's ends are in order, and a placing is of a weight that's off the plots, onto an empty one.
-- The preview's moves take each weight from its plot to where the slip says, counting from the plots that the scientist named. None is left out or listed twice, there are no others, and none touches a plot that wasn't marked.
+- Slips get a preview just when each, on the sheet as the earlier ones leave it, names only plots that are on the route and aren't borders, and moves a weight. A shift's ends also have to be in order, and a placing has to be of a weight that's off the plots, onto an empty one. Otherwise it's the first to break a rule that's refused.
+- The preview's moves take each weight from its plot to where the slips would leave it one by one, counting from the plots that the scientist named. None is left out or listed twice, there are no others, and none touches a plot that wasn't marked.
 - A move names the dismissal that its weight was loaded with, or none if it had none.
-- A weight is held just when a shift pushes it off the end of the stretch, and no other correction than placing it brings it back.
+- A slip takes a weight off the plots just when it's a shift that pushes it off the end of the stretch, and no other slip than placing it brings it back.
 - Every weight is still there afterward, with the same value. If no plot had two weights, none has now.
 - A variety's total is the sum of the weights on its plots, and the preview shows it as it is and as those moves would leave it. Those totals and what's off the plots add up to all that was weighed.
 
 These proofs start from the rows that were loaded. They rely on the tables' keys for no weighing or plot being there twice, and say nothing of a call that panics.
 
 **Proved,** of proposing and approving (src/corrections.stet, src/decisions.stet):
-- The function that proposes only saves a slip with its preview of that harvest as just loaded, and never if that would move nothing.
-- The check for staleness fails a correction just when its slip no longer gives the proposal's saved moves, each with the same dismissal or lack of one.
+- The function that proposes only saves the caller's slips with their preview of that harvest as just loaded, and never if that would move nothing.
+- The function that tries slips out can't write to the database.
+- The check for staleness fails a correction just when its slips would now be refused, or no longer give the proposal's saved moves, each with the same dismissal or lack of one.
 - Only the function that approves calls the code that moves weights. It does so once, for a pending correction that someone else proposed.
-- The moves that it makes are the slip's preview of that harvest as just loaded, and are the same as the proposal's saved moves.
+- The moves that it makes are the slips' preview of that harvest as just loaded, and are the same as the proposal's saved moves.
 - It marks the correction as approved, with that preview's totals, only after making them, and never succeeds without doing both.
 
 These proofs say which functions are called, and with what. They stop short of what the SQL does, and of which route leads to which function.
@@ -131,11 +158,11 @@ These proofs say which functions are called, and with what. They stop short of w
 - A plot has at most one weight per harvest. A border has none, and nor does a plot that's off the route.
 - A weight starts on the plot that it was recorded for, and is always where its approved moves leave it. So an approval comes with all of its moves, and nothing else lifts, places or moves one.
 - A dismissed weight is on no plot, and its dismissal is only undone by an approved move that names it. A dismissal is never otherwise changed, or deleted.
-- A correction starts as pending and is never deleted. Its slip, reason and moves never change, and its saved totals change only as it's approved.
+- A correction starts as pending and is never deleted. Its slips, reason and moves never change, and its saved totals change only as it's approved.
 - Only a supervisor or an admin is recorded as approving or rejecting, and only the proposer as withdrawing. Nobody approves their own correction, and a decision is final.
 
 The database doesn't know what a slip means, so it doesn't check that the moves or the totals fit it. Nor does it notice false moves that cancel out, if one transaction approves several corrections, which no route does. It can't tell whether a sample's key is the right one for its code.
 
-**Only tested:** loading and saving rows, and turning them into replies; checking a new layout; that a valid request is accepted; dismissing a weight, and finding the dismissal that stands; which sample codes match, and making the keys of old ones; signing in and roles; that every write refuses a token that was replaced while it was being sent; that no reply gives away someone else's token; and races, retries and crashes.
+**Only tested:** loading and saving rows, and turning them into replies; checking a new layout; that a valid request is accepted; the wording of refusals; what trying slips out shows, and that it matches a proposal; that nobody sees a half-repaired sheet; dismissing a weight, and finding the dismissal that stands; which sample codes match, and making the keys of old ones; signing in and roles; that every write refuses a token that was replaced while it was being sent; that no reply gives away someone else's token; and races, retries and crashes.
 
-Random seasons of work are compared with a paper-and-scissors model (src/paper.tests), including each preview's moves and totals. They have several layouts, routes and harvests, and corrections that wait and go stale. Others dismiss and place the same two weights over and over. test/largest.py takes 5,000 plots through two copies of the built server. It prints its timings, but no test limits them.
+Random seasons of work are compared with a paper-and-scissors model (src/paper.tests), including each preview's moves and totals. They have several layouts, routes and harvests, and corrections of up to 20 slips, which are tried out first, and wait and go stale. Others dismiss and place the same two weights over and over. test/largest.py takes 5,000 plots and 20 slips through two copies of the built server. It prints its timings, but no test limits them.
