@@ -2,7 +2,7 @@ import keys
 import tasks
 import server/scenarios { Reply, TestClient, anonymous, fill_in_path, served_routes, wait }
 import server/two_worlds
-import ./estate { admin, hire, proposal, skipped_a2, test_keys, with_server }
+import ./estate { admin, draft, hire, proposal, skipped_a2, test_keys, with_server }
 
 with scenarios
 with Keys, keys.KeyChecks = test_keys()
@@ -71,7 +71,8 @@ test "no reply to anyone else depends on a person's token" {
     (sita, uma) = (hire("Sita", :scientist), hire("Uma", :supervisor))
     _ = worlds.secretly(owner: sita, outsiders: [uma], () => admin().post("/accounts/2/token", ""))
 
-    // The search can't make up these two bodies.
+    // The search can't make up these bodies.
+    expect uma.post("/harvests/1/preview", draft([skipped_a2])).status() == 404
     expect uma.post("/harvests/1/corrections", proposal(skipped_a2)).status() == 404
     expect uma.post("/weighings/1/dismiss", `{"reason":"Weighed twice."}`).status() == 404
   })
