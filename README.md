@@ -165,4 +165,4 @@ The database doesn't know what a slip means, so it doesn't check that the moves 
 
 **Only tested:** loading and saving rows, and turning them into replies; checking a new layout; that a valid request is accepted; the wording of refusals; what trying slips out shows, and that it matches a proposal; that nobody sees a half-repaired sheet; dismissing a weight, and finding the dismissal that stands; which sample codes match, and making the keys of old ones; signing in and roles; that every write refuses a token that was replaced while it was being sent; that no reply gives away someone else's token; and races, retries and crashes.
 
-Random seasons of work are compared with a paper-and-scissors model (src/paper.tests), including each preview's moves and totals. They have several layouts, routes and harvests, and corrections of up to 20 slips, which are tried out first, and wait and go stale. Others dismiss and place the same two weights over and over. test/largest.py takes 5,000 plots and 20 slips through two copies of the built server. It prints its timings, but no test limits them.
+Random seasons of work are compared with a paper-and-scissors model (src/paper.tests), including each preview's moves and totals. They have several layouts, routes and harvests, and corrections of up to 20 slips, which are tried out first, and wait and go stale. Others dismiss and place the same two weights over and over. test/largest.py takes 5,000 plots and 20 slips through two copies of the built server. It prints its timings, but no test limits them. slow/largest-page.sh, which is run by hand, also gives a whole page of weighings all the samples and notes that they can have.

@@ -12,6 +12,7 @@ from concurrent.futures import ThreadPoolExecutor
 ADMIN = "the admin's token for this script"
 PORTS = [int(os.environ["PORT"]) + i for i in range(2)]
 ROWS, COLUMNS = 50, 100
+ANNOTATED = int(os.environ.get("ANNOTATED", 5))  # slow/largest-page.sh fills a page of 100.
 LONGEST_REMARK = "🍃" * 1000
 opener = urllib.request.build_opener(urllib.request.ProxyHandler({}))
 
@@ -91,8 +92,8 @@ def check():
         weighings = list(pool.map(weigh, range(len(route))))
     print(f"{time.monotonic() - began:6.2f} s  {len(route)} weighings")
 
-    # One page of weighings has all the samples and notes that it can.
-    for weighing in call(recorder, "GET", "/weighings")["items"]:
+    # These weighings have all the samples and notes that they can.
+    for weighing in call(recorder, "GET", "/weighings")["items"][:ANNOTATED]:
         path = f"/weighings/{weighing['id']}"
         for n in range(20):
             call(recorder, "POST", f"{path}/samples", {"code": longest(f"L{weighing['id']}.{n}")})
