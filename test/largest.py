@@ -93,15 +93,17 @@ def check():
     print(f"{time.monotonic() - began:6.2f} s  {len(route)} weighings")
 
     # These weighings have all the samples and notes that they can.
-    for weighing in call(recorder, "GET", "/weighings")["items"][:ANNOTATED]:
+    annotated = call(recorder, "GET", "/weighings")["items"][:ANNOTATED]
+    for weighing in annotated:
         path = f"/weighings/{weighing['id']}"
         for n in range(20):
             call(recorder, "POST", f"{path}/samples", {"code": longest(f"L{weighing['id']}.{n}")})
             call(recorder, "POST", f"{path}/notes", {"text": LONGEST_REMARK})
     assert len(timed(recorder, "GET", "/weighings?harvest_id=1")["items"]) == 100
-    retyped = longest("l1.0")
+    code = longest(f"L{annotated[0]['id']}.0")
+    retyped = code.lower()
     found = call(recorder, "GET", "/weighings?sample=" + urllib.parse.quote(retyped))["items"]
-    assert [longest("L1.0") in weighing["samples"] for weighing in found] == [True]
+    assert [code in weighing["samples"] for weighing in found] == [True]
 
     # The copies race to add one code in two spellings.
     def add_sample(copy):
