@@ -1,13 +1,13 @@
 # Notes
 
 ## Open questions
-None.
+- What should an undo do if a plot that it would put a weight back on has since been given another weight, or been left off the route? The ticket doesn't say. Rules 2, 3 and 12 leave no way to carry it out, so it's refused as a placing is, with 409 `plot_taken` or 400 `not_a_stop`.
 
 ## What must always hold
 1. A correction never changes a measured value, and never loses one.
 2. Each plot has at most one weight per harvest.
-3. Weights move along that day's route just as each slip says, passing over border plots. Nothing outside the marked stretches moves.
-4. A weight that a correction takes off the plots, by pushing it off the end, is held for review.
+3. Weights move along that day's route just as each slip says, passing over border plots. Nothing outside the marked stretches moves. An undo marks the plots in the named correction's moves.
+4. A weight that a correction takes off the plots, by pushing it off the end or by undoing its placing, is held for review.
 5. Laboratory samples and notes stay with the weighing that they came from.
 6. Nothing moves until a supervisor approves, and then just what was previewed moves, once. An approval makes all of its moves or none, and nobody ever sees a half-repaired sheet.
 7. A variety's total is the sum of the weights on its plots, and every gram is in one total or is shown as off the plots.
@@ -15,6 +15,8 @@ None.
 9. No sample is accepted whose code reads the same as another's, and no saved sample is lost or changed.
 10. A correction leaves each weight on just the plot, or off the plots, where its slips would if they were approved one by one.
 11. Trying slips out changes nothing.
+12. At its turn, an undo puts back all of the weights that the named correction moved, and moves no other.
+13. The history keeps both a mistake and its undoing.
 
 ## Other rules
 - A weight is held when it's pushed past either end of the marked stretch, even if the next plot is empty.
@@ -31,7 +33,9 @@ None.
 - A slip can't name a border plot, and has to move at least one weight at its turn. A shift's `from` can't come after its `to` on the route, but a reversal's ends can come in either order.
 - A `slip` or `slips` that's null counts as left out. A slip that can't be read, such as one of an unknown kind, gets 400 before any is tried. It's named by its path in the JSON, which counts from 0, as in `slips[1].by`.
 - Trying slips out ignores an `Idempotency-Key`, and refuses a `reason` as it does any unknown field.
-- There's no undo. A wrong correction is repaired by more corrections, and the history keeps them all.
+- An undo goes by plots' labels, even if the route has been replaced. It only asks where each weight is at its turn, so one that has moved away and come back hasn't `moved_since`, and nor has one that has been dismissed.
+- An undo that breaks several rules gets the first of `not_approved`, `moved_since`, `not_a_stop` and `plot_taken`.
+- An undo that puts a dismissed weight back shows and ends its dismissal, as a placing does. Undoing that, or a placing, leaves the weight held, and doesn't bring the dismissal back.
 - A mistyped weight can't be edited. Shift it off its plot, with the same `from` and `to`, and record the right one.
 - A dismissed weight is kept, counts as off the plots, and can still be placed by a proposal that's made after the dismissal. That ends the dismissal, so the weight is held if a later correction pushes it off. If the same correction pushes it off again, it stays dismissed, by the same dismissal.
 - Two of a layout's labels, or two of its varieties, have to differ by more than case, the kind or width of a gap, or characters that can't be seen.
