@@ -68,5 +68,11 @@ pub fn of_slips(refusal: sequence.Refusal, slip_count: Int) -> Error {
       error.conflict("That weighing isn't held in this harvest{which}.", code: "not_held")
     :plot_taken(label) => plot_taken(label, which)
     :nothing_moves => nothing_moves(which)
+    :not_approved => error.conflict(
+      "That isn't an approved correction of this harvest{which}.",
+      code: "not_approved",
+    )
+    :moved_since =>
+      error.conflict("A weight isn't where that correction left it{which}.", code: "moved_since")
   }
 }

@@ -158,16 +158,14 @@ fn moves_between(before: Sheet, after: Sheet) -> List<Move> {
     if moved.stop == weight.stop { continue }
     moves.push(Move {
       weighing_id: weight.id,
-      from_plot: plot_of(before, weight),
-      to_plot: plot_of(after, moved),
+      from_plot: before.plot_of(weight),
+      to_plot: after.plot_of(moved),
       dismissal_id: weight.dismissal_id,
     })
   }
 
   moves
 }
-
-fn plot_of(sheet: Sheet, weight: Weight) -> Text? { sheet.stops[try weight.stop].label }
 
 spec fn Change.shows(self, before: Total, after: Total) -> Bool {
   @before == before and @after == after and before.grams + @change_grams == after.grams

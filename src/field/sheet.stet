@@ -80,6 +80,8 @@ pub fn Sheet.of(route: [Plot], saved: [SavedWeight]) -> Sheet {
   Sheet { stops, weights }
 }
 
+pub fn Sheet.plot_of(self, weight: Weight) -> Text? { @stops[try weight.stop].label }
+
 // Returns the labels of the stops that have no weight, in walking order.
 pub fn Sheet.empty_plots(self) -> List<Text> {
   var is_weighed = List.filled(@stops.size, false)

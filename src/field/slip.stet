@@ -20,7 +20,14 @@ pub data Swap { plots: [Name; 2] }
 // A weight that's off the plots belongs on this empty one.
 pub data Placing { weighing_id: Int, plot: Name }
 
-pub type Fault = not_a_stop(Text) | backward_stretch | not_held | plot_taken(Text) | nothing_moves
+pub type Fault =
+  | not_a_stop(Text)
+  | backward_stretch
+  | not_held
+  | plot_taken(Text)
+  | nothing_moves
+  | not_approved
+  | moved_since
 
 // ## What a slip means
 // These are for claims. They start from the labels, and share no code with the repair.
