@@ -15,6 +15,7 @@ import ./field/preview { ChangedTotals, Move, Preview }
 import ./field/sequence { Step }
 import ./field/sheet { Grams }
 import ./field/slip { Slip }
+import ./field/undo { History, PastMove }
 import ./harvests
 import ./refusals
 import ./words { Remark }
@@ -85,7 +86,10 @@ pub fn current_preview(edit tx: Tx, correction: Correction) -> Preview? {
   claim if succeeds and result is some(fresh) {
     last harvests.sheet_of(id: loaded) returned sheet
       and loaded == correction.harvest_id
-      and identical(fresh, Preview.of(correction.slips.value, sheet))
+      and last history_for(harvest_id: searched, slips: named) returned history
+      and searched == correction.harvest_id
+      and named == correction.slips.value
+      and identical(fresh, Preview.of(correction.slips.value, sheet, history))
   }
 
   // A preview that's still right is never called stale.
@@ -94,12 +98,16 @@ pub fn current_preview(edit tx: Tx, correction: Correction) -> Preview? {
       and asked == correction.id
       and last harvests.sheet_of(id: loaded) returned sheet
       and loaded == correction.harvest_id
-      and Preview.unless_stale(correction.slips.value, sheet, proposed) is none
+      and last history_for(harvest_id: searched, slips: named) returned history
+      and searched == correction.harvest_id
+      and named == correction.slips.value
+      and Preview.unless_stale(correction.slips.value, sheet, history, proposed) is none
   }
 
+  history = history_for(edit tx, correction.harvest_id, correction.slips.value)
   proposed = proposed_moves(edit tx, correction.id)
   sheet = harvests.sheet_of(edit tx, correction.harvest_id)
-  Preview.unless_stale(correction.slips.value, sheet, proposed)
+  Preview.unless_stale(correction.slips.value, sheet, history, proposed)
 }
 
 fn proposed_moves(edit tx: Tx, id: Id<Corrections>) -> List<Move> {
@@ -108,6 +116,28 @@ fn proposed_moves(edit tx: Tx, id: Id<Corrections>) -> List<Move> {
 
 fn saved_moves(id: Id<Corrections>) -> sql.Rows<Move> {
   "select * from {access.moves()} where correction_id = {id}"
+}
+
+// Loads the moves of each correction that these slips undo, if it's an approved one of this
+// harvest.
+fn history_for(edit tx: Tx, harvest_id: Id<Harvests>, slips: [Slip]) -> History {
+  var history = History()
+  for slip in slips {
+    :undo(undoing) = slip else continue
+    if history.has(undoing.correction_id) { continue }
+    id = tx.one<Id<Corrections>>("""
+      select id from {access.corrections()}
+      where id = {undoing.correction_id} and harvest_id = {harvest_id} and status = {Status.approved}
+      """)
+      else continue
+
+    history[undoing.correction_id] = Map.of(
+      proposed_moves(edit tx, id),
+      move => (move.weighing_id, PastMove { from_plot: move.from_plot, to_plot: move.to_plot }),
+    )
+  }
+
+  history
 }
 
 // ## Proposing
@@ -134,7 +164,10 @@ fn propose(
       and why == new.reason
       and last harvests.sheet_of(id: loaded) returned sheet
       and loaded == harvest_id
-      and identical(saved, Preview.of(sent, sheet))
+      and last history_for(harvest_id: searched, slips: named) returned history
+      and searched == harvest_id
+      and named == sent
+      and identical(saved, Preview.of(sent, sheet, history))
       and not saved.moves.is_empty()
   }
 
@@ -154,7 +187,11 @@ fn one_or_several(slip: Slip?, slips: Slips?) -> List<Slip> {
 fn plan(edit tx: Tx, harvest_id: Id<Harvests>, slips: [Slip]) -> Preview {
   _ = harvests.find(edit tx, harvest_id)
   sheet = harvests.sheet_of(edit tx, harvest_id)
-  planned = Preview.of(slips, sheet) catch refusal { fail refusals.of_slips(refusal, slips.size) }
+  history = history_for(edit tx, harvest_id, slips)
+  planned = Preview.of(slips, sheet, history) catch refusal {
+    fail refusals.of_slips(refusal, slips.size)
+  }
+
   if planned.moves.is_empty() { fail refusals.nothing_moves() }
   planned
 }

@@ -114,6 +114,10 @@ pub fn swapping(one: Str, other: Str) -> Text {
   json.object().put("kind", "swap").put("plots", [one, other]).finish()
 }
 
+pub fn undoing(correction_id: Int) -> Text {
+  json.object().put("kind", "undo").put("correction_id", correction_id).finish()
+}
+
 pub fn list_of(slips: [Text]) -> Text { "[{slips.join(",")}]" }
 
 pub fn proposal_of_all(slips: [Text]) -> Text {

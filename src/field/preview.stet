@@ -4,6 +4,7 @@ import sql { Row }
 import ./sequence { Step, are_allowed, is_covered, one_by_one }
 import ./sheet { Sheet, Total, Totals, Weight }
 import ./slip { Slip }
+import ./undo { History }
 
 // A plot that's none means that the weight is off the plots. Moving a dismissed weight overturns
 // that dismissal, so it's another move if the dismissal is another.
@@ -23,24 +24,26 @@ pub data Preview {
   empty_plots: List<Text>,
 }
 
-pub fn Preview.of(slips: [Slip], before: Sheet) -> Preview {
+pub fn Preview.of(slips: [Slip], before: Sheet, history: History) -> Preview {
   claim if slips.size == 1 or before.has_each_weighing_once() {
-    succeeds == are_allowed(slips, before)
+    succeeds == are_allowed(slips, before, history)
   }
 
   // Each weight that the slips say is on the wrong plot has a move, and there are no others.
   claim if succeeds and before.has_each_weighing_once() {
     every i, weight in before.weights {
-      weight.stop == one_by_one(slips, before).weights[i].stop
-        or any move in result.moves { move.describes(before, one_by_one(slips, before), i) }
+      weight.stop == one_by_one(slips, before, history).weights[i].stop
+        or any move in result.moves {
+          move.describes(before, one_by_one(slips, before, history), i)
+        }
     }
   }
 
   claim if succeeds and before.has_each_weighing_once() {
     every move in result.moves {
       any i, weight in before.weights {
-        weight.stop != one_by_one(slips, before).weights[i].stop
-          and move.describes(before, one_by_one(slips, before), i)
+        weight.stop != one_by_one(slips, before, history).weights[i].stop
+          and move.describes(before, one_by_one(slips, before, history), i)
       }
     }
   }
@@ -48,7 +51,8 @@ pub fn Preview.of(slips: [Slip], before: Sheet) -> Preview {
   // Whatever the slips mean, no plot that the scientist didn't mark loses or gains a weight.
   claim if succeeds and before.has_each_weighing_once() {
     every move in result.moves {
-      is_marked(move.from_plot, slips, before) and is_marked(move.to_plot, slips, before)
+      is_marked(move.from_plot, slips, before, history)
+        and is_marked(move.to_plot, slips, before, history)
     }
   }
 
@@ -70,14 +74,16 @@ pub fn Preview.of(slips: [Slip], before: Sheet) -> Preview {
   }
 
   claim if succeeds and before.has_each_weighing_once() {
-    every variety, change in result.totals.varieties { change.is_for(variety, slips, before) }
+    every variety, change in result.totals.varieties {
+      change.is_for(variety, slips, before, history)
+    }
   }
 
   claim if succeeds and before.has_each_weighing_once() {
-    result.totals.off_plots.is_for(none, slips, before)
+    result.totals.off_plots.is_for(none, slips, before, history)
   }
 
-  sequence.Outcome { sheet: after, steps } = sequence.apply(slips, before)
+  sequence.Outcome { sheet: after, steps } = sequence.apply(slips, before, history)
   Preview {
     moves: moves_between(before, after),
     totals: compare(before.totals(), after.totals()),
@@ -87,17 +93,23 @@ pub fn Preview.of(slips: [Slip], before: Sheet) -> Preview {
 }
 
 // Returns none if the slips would now be refused, or would make other moves than were proposed.
-pub fn Preview.unless_stale(slips: [Slip], sheet: Sheet, proposed: [Move]) -> Preview? {
+pub fn Preview.unless_stale(
+  slips: [Slip],
+  sheet: Sheet,
+  history: History,
+  proposed: [Move],
+) -> Preview? {
   claim if result is some(fresh) {
-    identical(fresh, Preview.of(slips, sheet)) and fresh.moves == proposed
+    identical(fresh, Preview.of(slips, sheet, history)) and fresh.moves == proposed
   }
 
   claim if slips.size == 1 or sheet.has_each_weighing_once() {
     (result is not none)
-      == (are_allowed(slips, sheet) and Preview.of(slips, sheet).moves == proposed)
+      == (are_allowed(slips, sheet, history)
+        and Preview.of(slips, sheet, history).moves == proposed)
   }
 
-  current = Preview.of(slips, sheet) catch _ { return none }
+  current = Preview.of(slips, sheet, history) catch _ { return none }
   if current.moves == proposed { current } else { none }
 }
 
@@ -107,14 +119,14 @@ spec fn moves_each_once(moves: [Move]) -> Bool {
   }
 }
 
-spec fn is_marked(plot: Text?, slips: [Slip], sheet: Sheet) -> Bool {
+spec fn is_marked(plot: Text?, slips: [Slip], sheet: Sheet, history: History) -> Bool {
   plot is none
-    or any at, stop in sheet.stops { plot == stop.label and is_covered(at, slips, sheet) }
+    or any at, stop in sheet.stops { plot == stop.label and is_covered(at, slips, sheet, history) }
 }
 
-spec fn Change.is_for(self, variety: Text?, slips: [Slip], sheet: Sheet) -> Bool {
+spec fn Change.is_for(self, variety: Text?, slips: [Slip], sheet: Sheet, history: History) -> Bool {
   sheet.has_total(variety, @before)
-    and one_by_one(slips, sheet).has_total(variety, @after)
+    and one_by_one(slips, sheet, history).has_total(variety, @after)
     and @change_grams == @after.grams - @before.grams
 }
 

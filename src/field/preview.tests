@@ -14,7 +14,7 @@ fn weighed() -> Sheet {
 }
 
 test "a preview has each move, and each variety's total before and after" {
-  preview = Preview.of([:shift(Shift { from: "b", to: none, by: 1 })], weighed())
+  preview = Preview.of([:shift(Shift { from: "b", to: none, by: 1 })], weighed(), History())
   expect preview.moves == [
     Move { weighing_id: 8, from_plot: "b", to_plot: "c", dismissal_id: none },
     Move { weighing_id: 9, from_plot: "c", to_plot: none, dismissal_id: none },
@@ -30,7 +30,7 @@ test "a preview has each move, and each variety's total before and after" {
 }
 
 test "a weight that stays put isn't listed" {
-  preview = Preview.of([:reverse(Reversal { from: "a", to: "c" })], weighed())
+  preview = Preview.of([:reverse(Reversal { from: "a", to: "c" })], weighed(), History())
   expect preview.moves.map(move => move.weighing_id) == [7, 9]
 }
 
@@ -39,7 +39,7 @@ test "several slips give each weight one move, from its first place to its last,
     :shift(Shift { from: "a", to: none, by: 1 }),
     :reverse(Reversal { from: "b", to: "c" }),
   ]
-  preview = Preview.of(slips, weighed())
+  preview = Preview.of(slips, weighed(), History())
   expect preview.moves == [
     Move { weighing_id: 7, from_plot: "a", to_plot: "c", dismissal_id: none },
     Move { weighing_id: 9, from_plot: "c", to_plot: none, dismissal_id: none },

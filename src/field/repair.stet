@@ -9,17 +9,24 @@ pub data Stretch { first: Size, last: Size } where first <= last
 pub type Distance = Int where -max_plots <= it <= max_plots
 
 // `place` puts a held weight, given by its position among the sheet's weights, on an empty stop.
+// `restore` has a stop, or none, for each of the sheet's weights.
 pub type Repair =
   | shift(Stretch, Distance)
   | reverse(Stretch)
   | swap(Size, Size)
   | place(held: Size, stop: Size)
+  | restore(List<Size?>)
 
 pub spec fn Repair.fits(self, sheet: Sheet) -> Bool {
   match self {
     :shift(stretch, _) | :reverse(stretch) => stretch.last < sheet.stops.size
     :swap(one, other) => one < sheet.stops.size and other < sheet.stops.size
     :place(_, stop) => stop < sheet.stops.size and sheet.weights.all(weight => weight.stop != stop)
+    :restore(stops) => stops.size == sheet.weights.size
+      and are_unshared(stops)
+      and every stop in stops {
+        if stop is some(at) { at < sheet.stops.size }
+      }
   }
 }
 
@@ -29,6 +36,13 @@ spec fn Repair.marks(self, stop: Int) -> Bool {
     :shift(stretch, _) | :reverse(stretch) => stretch.first <= stop <= stretch.last
     :swap(one, other) => stop == one or stop == other
     :place(_, _) => false
+    :restore(_) => true  // An undo's marks are in the history, so `Slip.covers` has them.
+  }
+}
+
+pub spec fn are_unshared(stops: [Size?]) -> Bool {
+  every i, one in stops {
+    every j, other in stops { i == j or one is none or one != other }
   }
 }
 
@@ -64,15 +78,23 @@ fn Repair.destination(self, index: Size, weight: Weight) -> Size? {
   claim if weight.stop is some(from) and not @marks(from) { result == weight.stop }
   claim if weight.stop is some(from) and result is some(to) { to == from or @marks(to) }
 
-  // A weight leaves the plots just when a shift pushes it off the end of the stretch.
+  // A weight leaves the plots just when a shift pushes it off the end of the stretch, or an undo
+  // takes it off.
   claim if weight.stop is some(from) {
     (result is none)
-      == (self is :shift(_, distance) and @marks(from) and not @marks(from + distance))
+      == ((self is :shift(_, distance) and @marks(from) and not @marks(from + distance))
+        or (self is :restore(stops) and stops[index] is none))
   }
 
-  // It then stays held until it's placed.
+  // It then stays held until it's placed, or an undo puts it back.
   claim if weight.stop is none {
-    if self is :place(held, stop) and held == index { result == stop } else { result is none }
+    if self is :place(held, stop) and held == index {
+      result == stop
+    } else if self is :restore(stops) {
+      result == stops[index]
+    } else {
+      result is none
+    }
   }
 
   // The others go where the slip says.
@@ -82,9 +104,11 @@ fn Repair.destination(self, index: Size, weight: Weight) -> Size? {
       :reverse(stretch) => to - stretch.first == stretch.last - from
       :swap(one, other) => from + to == one + other
       :place(_, _) => to == from
+      :restore(stops) => stops[index] == to
     }
   }
 
+  if self is :restore(stops) { return stops[index] }
   stop = weight.stop else {
     return if self is :place(held, empty) and held == index { empty } else { none }
   }

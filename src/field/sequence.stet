@@ -3,6 +3,7 @@ import json { Json }
 import ./repair { has_one_weight_per_stop }
 import ./sheet { Sheet, Weight }
 import ./slip { Fault, Slip }
+import ./undo { History }
 
 // `turn` is the slip's position in its list, from 0.
 pub data Refusal { turn: Size, fault: Fault }
@@ -10,38 +11,43 @@ pub data Refusal { turn: Size, fault: Fault }
 // ## What several slips mean
 // These are for claims, and share no code with the repair.
 
-spec fn left_by(slip: Slip, sheet: Sheet) -> Sheet {
-  if not slip.makes_sense_on(sheet) { return sheet }
-  weights =
-    sheet.weights.map(weight => Weight { ..weight, stop: slip.rightful_stop(sheet, weight) })
+spec fn left_by(slip: Slip, sheet: Sheet, history: History) -> Sheet {
+  if not slip.makes_sense_on(sheet, history) { return sheet }
+  weights = sheet.weights.map(weight => Weight {
+    ..weight,
+    stop: slip.rightful_stop(sheet, weight, history),
+  })
+
   Sheet { stops: sheet.stops, weights }
 }
 
 // The sheet that the slips would leave if each were a correction of its own.
-pub spec fn one_by_one(slips: [Slip], sheet: Sheet) -> Sheet {
+pub spec fn one_by_one(slips: [Slip], sheet: Sheet, history: History) -> Sheet {
   claim has_same_values(sheet, result)
   claim every i, weight in sheet.weights {
     result.weights[i].stop == weight.stop
-      or (is_covered(weight.stop, slips, sheet)
-        and is_covered(result.weights[i].stop, slips, sheet))
+      or (is_covered(weight.stop, slips, sheet, history)
+        and is_covered(result.weights[i].stop, slips, sheet, history))
   }
 
   latest = slips.last() else return sheet
-  left_by(latest, one_by_one(slips[..slips.size - 1], sheet))
+  left_by(latest, one_by_one(slips[..slips.size - 1], sheet, history), history)
 }
 
-pub spec fn is_covered(stop: Int?, slips: [Slip], sheet: Sheet) -> Bool {
+pub spec fn is_covered(stop: Int?, slips: [Slip], sheet: Sheet, history: History) -> Bool {
   at = stop else return true
-  any slip in slips { slip.covers(sheet, at) }
+  any slip in slips { slip.covers(sheet, at, history) }
 }
 
-spec fn is_allowed(slip: Slip, sheet: Sheet) -> Bool {
-  slip.makes_sense_on(sheet)
-    and any weight in sheet.weights { slip.rightful_stop(sheet, weight) != weight.stop }
+spec fn is_allowed(slip: Slip, sheet: Sheet, history: History) -> Bool {
+  slip.makes_sense_on(sheet, history)
+    and any weight in sheet.weights { slip.rightful_stop(sheet, weight, history) != weight.stop }
 }
 
-pub spec fn are_allowed(slips: [Slip], sheet: Sheet) -> Bool {
-  every turn, slip in slips { is_allowed(slip, one_by_one(slips[..turn], sheet)) }
+pub spec fn are_allowed(slips: [Slip], sheet: Sheet, history: History) -> Bool {
+  every turn, slip in slips {
+    is_allowed(slip, one_by_one(slips[..turn], sheet, history), history)
+  }
 }
 
 spec fn has_same_values(before: Sheet, after: Sheet) -> Bool {
@@ -61,20 +67,20 @@ pub Step is Json
 
 pub data Outcome { sheet: Sheet, steps: List<Step> }
 
-pub fn apply(slips: [Slip], before: Sheet) -> Outcome {
+pub fn apply(slips: [Slip], before: Sheet, history: History) -> Outcome {
   claim if slips.size == 1 or before.has_each_weighing_once() {
-    succeeds == are_allowed(slips, before)
+    succeeds == are_allowed(slips, before, history)
   }
 
   claim if succeeds and before.has_each_weighing_once() {
-    result.sheet == one_by_one(slips, before)
+    result.sheet == one_by_one(slips, before, history)
   }
 
   // It's the first slip to break a rule that's refused.
   claim if fails Refusal { turn, .. } and before.has_each_weighing_once() {
     turn < slips.size
-      and are_allowed(slips[..turn], before)
-      and not is_allowed(slips[turn], one_by_one(slips[..turn], before))
+      and are_allowed(slips[..turn], before, history)
+      and not is_allowed(slips[turn], one_by_one(slips[..turn], before, history), history)
   }
 
   // Whatever the slips mean, no measured value is changed or lost, and no plot gets a second
@@ -92,12 +98,14 @@ pub fn apply(slips: [Slip], before: Sheet) -> Outcome {
     }
 
     invariant if turn == 0 or before.has_each_weighing_once() {
-      current == one_by_one(slips[..turn], before)
+      current == one_by_one(slips[..turn], before, history)
     }
 
-    invariant if turn <= 1 or before.has_each_weighing_once() { are_allowed(slips[..turn], before) }
+    invariant if turn <= 1 or before.has_each_weighing_once() {
+      are_allowed(slips[..turn], before, history)
+    }
 
-    next = slip.applied_to(current) catch fault { fail Refusal { turn, fault } }
+    next = slip.applied_to(current, history) catch fault { fail Refusal { turn, fault } }
     step = Step.between(current, next)
     if step.moved == 0 { fail Refusal { turn, fault: :nothing_moves } }
     steps.push(step)

@@ -5,7 +5,7 @@ import ./slip { Placing, Shift, Swap }
 fn plots_after(slips: [Slip]) -> Text {
   stops = ["a", "b", "c"].map(label => Stop { label, variety: "TV1" })
   weights = List.filled_by(3, stop => Weight { id: stop + 1, grams: 100, stop })
-  after = apply(slips, Sheet { stops, weights }).sheet
+  after = apply(slips, Sheet { stops, weights }, History()).sheet
   after.weights.map(weight => weight.stop.map(stop => stops[stop].label) else "-").join(" ")
 }
 

@@ -3,8 +3,9 @@ import json { Json }
 import ../words { Name }
 import ./repair { Distance, Repair, Stretch }
 import ./sheet { Sheet, Weight }
+import ./undo { History, Undo }
 
-pub type Slip = shift(Shift) | reverse(Reversal) | swap(Swap) | place(Placing)
+pub type Slip = shift(Shift) | reverse(Reversal) | swap(Swap) | place(Placing) | undo(Undo)
 pub Slip is Json { tag = :member("kind") }
 
 // The weights recorded for a stretch belong `by` stops further on. With no `to`, the stretch runs
@@ -41,7 +42,7 @@ spec fn Shift.end(self, sheet: Sheet) -> Int {
   if @to is some(to) { reached(sheet, to) } else { sheet.stops.size - 1 }
 }
 
-pub spec fn Slip.makes_sense_on(self, sheet: Sheet) -> Bool {
+pub spec fn Slip.makes_sense_on(self, sheet: Sheet, history: History) -> Bool {
   match self {
     :shift(shift) => 0 <= reached(sheet, shift.from) <= shift.end(sheet)
     :reverse(reversal) => reached(sheet, reversal.from) >= 0 and reached(sheet, reversal.to) >= 0
@@ -49,11 +50,13 @@ pub spec fn Slip.makes_sense_on(self, sheet: Sheet) -> Bool {
     :place(placing) => reached(sheet, placing.plot) >= 0
       and (any weight in sheet.weights { weight.id == placing.weighing_id and weight.stop is none })
       and every weight in sheet.weights { weight.stop != reached(sheet, placing.plot) }
+    :undo(undoing) => undoing.makes_sense_on(sheet, history)
   }
 }
 
-// Whether the scientist named this stop, or a stretch that it's in.
-pub spec fn Slip.covers(self, sheet: Sheet, stop: Int) -> Bool {
+// Whether the scientist named this stop, a stretch that it's in, or a correction that moved a
+// weight to or from it.
+pub spec fn Slip.covers(self, sheet: Sheet, stop: Int, history: History) -> Bool {
   match self {
     :shift(shift) => reached(sheet, shift.from) <= stop <= shift.end(sheet)
     :reverse(reversal) => {
@@ -62,50 +65,52 @@ pub spec fn Slip.covers(self, sheet: Sheet, stop: Int) -> Bool {
     }
     :swap(pair) => stop == reached(sheet, pair.plots[0]) or stop == reached(sheet, pair.plots[1])
     :place(placing) => stop == reached(sheet, placing.plot)
+    :undo(undoing) => undoing.covers(sheet, stop, history)
   }
 }
 
 // The stop that the slip says this weight belongs on, or none if it's to be held for review.
-pub spec fn Slip.rightful_stop(self, sheet: Sheet, weight: Weight) -> Int? {
+pub spec fn Slip.rightful_stop(self, sheet: Sheet, weight: Weight, history: History) -> Int? {
+  if self is :undo(undoing) { return undoing.rightful_stop(sheet, weight, history) }
   at = weight.stop else {
     :place(placing) = self else return none
     return if weight.id == placing.weighing_id { reached(sheet, placing.plot) } else { none }
   }
 
-  if not @covers(sheet, at) { return at }
+  if not @covers(sheet, at, history) { return at }
   match self {
-    :shift(shift) => if @covers(sheet, at + shift.by) { at + shift.by } else { none }
+    :shift(shift) => if @covers(sheet, at + shift.by, history) { at + shift.by } else { none }
     :reverse(reversal) => reached(sheet, reversal.to) - (at - reached(sheet, reversal.from))
     :swap(pair) =>
       reached(sheet, pair.plots[if at == reached(sheet, pair.plots[0]) { 1 } else { 0 }])
-    :place(_) => at
+    :place(_) | :undo(_) => at
   }
 }
 
-pub spec fn Slip.is_carried_out(self, before: Sheet, after: Sheet) -> Bool {
+pub spec fn Slip.is_carried_out(self, before: Sheet, after: Sheet, history: History) -> Bool {
   after.stops == before.stops
     and after.weights.size == before.weights.size
     and every i, weight in before.weights {
       after.weights[i].id == weight.id
         and after.weights[i].grams == weight.grams
-        and after.weights[i].stop == @rightful_stop(before, weight)
+        and after.weights[i].stop == @rightful_stop(before, weight, history)
     }
 }
 
 // ## Repairing it
 
-pub fn Slip.applied_to(self, sheet: Sheet) -> Sheet {
-  claim succeeds == @makes_sense_on(sheet)
+pub fn Slip.applied_to(self, sheet: Sheet, history: History) -> Sheet {
+  claim succeeds == @makes_sense_on(sheet, history)
   claim if succeeds {
     result.stops == sheet.stops and result.weights.size == sheet.weights.size
   }
 
-  claim if succeeds and sheet.has_each_weighing_once() { @is_carried_out(sheet, result) }
+  claim if succeeds and sheet.has_each_weighing_once() { @is_carried_out(sheet, result, history) }
 
-  @repair(sheet).applied_to(sheet)
+  @repair(sheet, history).applied_to(sheet)
 }
 
-fn Slip.repair(self, sheet: Sheet) -> Repair {
+fn Slip.repair(self, sheet: Sheet, history: History) -> Repair {
   claim if succeeds { result.fits(sheet) }
 
   match self {
@@ -130,6 +135,7 @@ fn Slip.repair(self, sheet: Sheet) -> Repair {
       if sheet.weights.any(weight => weight.stop == stop) { fail Fault.plot_taken(placing.plot) }
       :place(held, stop)
     }
+    :undo(undoing) => :restore(undoing.restored_stops(sheet, history))
   }
 }
 

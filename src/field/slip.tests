@@ -2,7 +2,7 @@ import ./sheet { Stop }
 
 fn repair_for(slip: Str) -> Repair {
   stops = ["a", "b", "c", "d"].map(label => Stop { label, variety: "TV1" })
-  json.decode<Slip>(slip).repair(Sheet { stops, weights: [] })
+  json.decode<Slip>(slip).repair(Sheet { stops, weights: [] }, History())
 }
 
 fn between(first: Size, last: Size) -> Stretch { Stretch { first, last } }
