@@ -29,8 +29,9 @@ test "long seasons match the paper sheets, through every kind of step and slip" 
     ("dismiss", "done not_held"),
     ("reroute", "done plot_left_out"),
     ("propose", "done backward_stretch not_a_stop not_held nothing_moves plot_taken"),
+    ("propose", "not_approved moved_since"),
     ("approve", "done already_decided own_correction stale"),
-    ("approved", "shift reverse swap place"),
+    ("approved", "shift reverse swap place undo"),
     ("reject", "done already_decided"),
     ("withdraw", "done already_decided not_yours"),
   ] {
@@ -62,8 +63,9 @@ test "seasons with several slips to a correction match the paper sheets" {
 
   for (step, endings) in [
     ("later slip", "backward_stretch not_a_stop not_held nothing_moves plot_taken"),
+    ("later slip", "not_approved moved_since"),
     ("approve", "done stale"),
-    ("approved", "shift reverse swap place"),
+    ("approved", "shift reverse swap place undo"),
     ("reject", "done"),
     ("withdraw", "done"),
   ] {

@@ -46,6 +46,7 @@ pub type Slip =
   | reverse(from: Text, to: Text)
   | swap(one: Text, other: Text)
   | place(weighing_id: Int, plot: Text)
+  | undo(correction_id: Int)
 
 pub fn Slip.kind(self) -> Text { "{self}".cut('(').0 }
 
@@ -74,6 +75,7 @@ pub data Paper {
   route: List<Plot>,
   bags: List<Bag> = [],
   margin: List<Int> = [],
+  approved: Map<Int, List<Move>> = Map(),  // by the corrections' ids
 }
 
 // The sheet has a line for each plot of the route that isn't a border.
@@ -135,6 +137,22 @@ fn Paper.cut_and_pasted(self, slip: Slip) -> List<Int?> {
       refuse_if(not @bags.any(bag => bag.id == id and bag.plot is none), "not_held")
       refuse_if(column[line] is not none, "plot_taken")
       column[line] = id
+    }
+    :undo(id) => {
+      moves = @approved.get(id) else fail Refusal { code: "not_approved" }
+
+      // Cut all of its bags out, and then paste each one back where it came from.
+      for move in moves {
+        line = column.find(move.weighing_id)
+        refuse_if(line.map(at => @lines()[at].label) != move.to_plot, "moved_since")
+        if line is some(at) { column[at] = none }
+      }
+
+      homes = moves.filter_map(move => (@line_of(try move.from_plot), move.weighing_id))
+      for (line, bag) in homes {
+        refuse_if(column[line] is not none, "plot_taken")
+        column[line] = bag
+      }
     }
   }
 

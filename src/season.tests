@@ -2,7 +2,7 @@
 import json { Json }
 import random { Rng }
 import server/scenarios { Reply, TestClient }
-import ./estate { draft, hire, placing, proposal, proposal_of_all, pushing_off }
+import ./estate { draft, hire, placing, proposal, proposal_of_all, pushing_off, undoing }
 import ./paper { Bag, Paper, Plot, Preview, Proposal, Refusal, Slip, Totals, Tryout, refuse_if }
 
 // The ids of harvests and corrections are their positions here, plus one.
@@ -135,7 +135,7 @@ fn Season.draw_bag(edit self, sheet: Paper) -> Bag? {
 
 fn Season.draw_slip(edit self, sheet: Paper) -> (Slip, Text) {
   (from, to) = (@draw_label(sheet), @draw_label(sheet))
-  match @rng.below(5) {
+  match @rng.below(6) {
     0 => (:swap(from, to), json.object().put("kind", "swap").put("plots", [from, to]).finish())
     1 => (
       :reverse(from, to),
@@ -145,6 +145,7 @@ fn Season.draw_slip(edit self, sheet: Paper) -> (Slip, Text) {
       id = @draw_bag(sheet)?.id else 1
       (:place(id, from), placing(id, from))
     }
+    3 => @draw_undo(sheet)
     else => {
       end: Text? = if @one_in(3) { none } else { to }
       by = @pick([-9, -2, -1, -1, 0, 1, 1, 2])
@@ -154,8 +155,21 @@ fn Season.draw_slip(edit self, sheet: Paper) -> (Slip, Text) {
   }
 }
 
-// It pushes a weight off its plot, or places one that's off the plots.
+// It usually names an approved correction of this harvest, but may name any, or the next to be
+// made.
+fn Season.draw_undo(edit self, sheet: Paper) -> (Slip, Text) {
+  id = if sheet.approved.is_empty() or @one_in(5) {
+    1 + @rng.below(@proposals.size + 1)
+  } else {
+    @pick(sheet.approved.keys().last_items(4))
+  }
+
+  (:undo(id), undoing(id))
+}
+
+// It pushes a weight off its plot, places one that's off the plots, or undoes one of those.
 fn Season.draw_dispute(edit self, sheet: Paper) -> (Slip, Text) {
+  if @one_in(5) { return @draw_undo(sheet) }
   bag = @pick(sheet.bags)
   if bag.plot is some(plot) { return (:shift(plot, plot, 1), pushing_off(plot)) }
   plot = @draw_label(sheet)
@@ -324,6 +338,7 @@ fn Season.decide(edit self, decision: Step) {
     decided.preview = decided.afresh(@papers[decided.harvest]) else fail Refusal { code: "stale" }
     decided.status = "approved"
     @papers[decided.harvest] = @papers[decided.harvest].mended(decided.slips)
+    @papers[decided.harvest].approved[index + 1] = decided.preview.moves
     @note_approval(decided)
   } else if decision == :withdraw {
     refuse_if(not is_own, "not_yours")
