@@ -1,7 +1,9 @@
 import keys
 import tasks
 import server/scenarios { Reply }
-import ./estate { Team, admin, placing, proposal, reversing, skipped_a2, test_keys, with_server }
+import ./estate {
+  Team, admin, placing, proposal, reversing, skipped_a2, test_keys, undoing, with_server,
+}
 
 with scenarios
 with Keys, keys.KeyChecks = test_keys()
@@ -265,5 +267,31 @@ test "whoever looks during an approval sees the sheet as it was, or wholly repai
     for way in 0..3 {
       expect during[way].body == before[way] or during[way].body == look(team, way).body
     }
+  })
+}
+
+// ## Undoing
+
+test "when an undo races another, a weighing or a dismissal, just one of them is done" {
+  rival = each("undo", "weighing", "dismissal")
+  with_server(() => {
+    team = Team.with_weights([100, 200])
+    team.correct(`{"kind":"shift","from":"A1","to":"A2","by":1}`)
+    for _ in 0..2 { expect team.propose(undoing(1)).status() == 201 }
+    statuses = race(i => match (i, rival) {
+      (0, _) => team.approve(2)
+      (_, "undo") => team.approve(3)
+      (_, "weighing") => team.weigh("A1", 300)
+      else => admin().post("/weighings/2/dismiss", `{"reason":"Weighed twice."}`)
+    })
+
+    if_beaten: (List<Int>, Text) = match rival {
+      "undo" => ([409, 200], "A1 A2")
+      "weighing" => ([409, 201], "A2 - A1")
+      else => ([409, 200], "A2 -")
+    }
+
+    outcome = (statuses, team.plots())
+    expect outcome == ([200, 409], "A1 A2") or outcome == if_beaten
   })
 }

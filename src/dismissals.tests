@@ -1,6 +1,6 @@
 import keys
 import server/scenarios
-import ./estate { Team, admin, placing, pushing_off, test_keys, with_server }
+import ./estate { Team, admin, placing, pushing_off, test_keys, undoing, with_server }
 
 with scenarios
 with Keys, keys.KeyChecks = test_keys()
@@ -141,5 +141,21 @@ test "a placing that a dismissal has stopped can still be rejected or withdrawn"
     expect team.uma.post("/corrections/2/reject", why).text_at("status") == "rejected"
     expect team.sita.post("/corrections/3/withdraw", "").text_at("status") == "withdrawn"
     expect team.uma.get("/weighings/3").text_at("status") == "dismissed"
+  })
+}
+
+test "an undo only overturns a dismissal that it showed, and undoing that leaves the weight held" {
+  with_server(() => {
+    team = with_a3_held()
+    expect team.propose(undoing(1)).status() == 201
+    dismiss_as_duplicate(3)
+    expect_stale(team, 2)
+
+    team.correct(undoing(1))
+    expect dismissal_shown(team, 3) == ("1", `"Same bag twice."`)
+    expect team.plots() == "A1 A2 A3"
+
+    team.correct(undoing(3))
+    expect team.uma.get("/weighings/3").text_at("status") == "held"
   })
 }

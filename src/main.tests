@@ -7,7 +7,7 @@ import server/scenarios { anonymous }
 import server/test_db
 import ./estate {
   Team, admin, draft, hire, north_slope, placing, proposal, proposal_of_all, skipped_a2, test_keys,
-  with_server,
+  undoing, with_server,
 }
 import ./season
 
@@ -164,6 +164,7 @@ test "each kind of slip and route needs a scientist, and none moves a weight by 
       `{"kind":"reverse","from":"A1","to":"A3"}`,
       `{"kind":"swap","plots":["A1","A2"]}`,
       placing(1, "A2"),
+      undoing(1),
     ]
     var requests = List<(Text, Text, Text)>()
     for slip in slips {
