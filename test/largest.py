@@ -13,6 +13,7 @@ ADMIN = "the admin's token for this script"
 PORTS = [int(os.environ["PORT"]) + i for i in range(2)]
 ROWS, COLUMNS = 50, 100
 ANNOTATED = int(os.environ.get("ANNOTATED", 5))  # slow/largest-page.sh fills a page of 100.
+UNDONE = int(os.environ.get("UNDONE", 1))  # It also undoes 20 corrections at once.
 LONGEST_REMARK = "🍃" * 1000
 opener = urllib.request.build_opener(urllib.request.ProxyHandler({}))
 
@@ -115,6 +116,7 @@ def check():
     assert statuses == [201, 409], statuses
 
     timed(scientist, "PUT", "/harvests/1/route", listed)
+    check_undoing(scientist, supervisor, labels, weighings)
 
     proposal = {"reason": LONGEST_REMARK, "slip": {"kind": "shift", "from": labels[0], "by": 1}}
     ids = [timed(scientist, "POST", "/harvests/1/corrections", proposal)["id"] for _ in PORTS]
@@ -149,6 +151,31 @@ def check():
     # Every plot has a weight again, and the last one weighed is on the first.
     ids = [weighing["id"] for weighing in weighings]
     check_twenty_slips(scientist, supervisor, labels, ids[-1:] + ids[:-1])
+
+
+def check_undoing(scientist, supervisor, labels, weighings):
+    """`weighings` are on the plots in `labels`, which they were recorded for, and end there."""
+    path = "/harvests/1/corrections"
+    reversal = {"kind": "reverse", "from": labels[0], "to": labels[-1]}
+    undos = []
+    for slip in [reversal] + [{"kind": "shift", "from": labels[0], "by": 2}] * (UNDONE - 1):
+        mistake = call(scientist, "POST", path, {"reason": "A mistake.", "slip": slip})
+        call(supervisor, "POST", f"/corrections/{mistake['id']}/approve")
+        undos.insert(0, {"kind": "undo", "correction_id": mistake["id"]})
+
+    tried = timed(scientist, "POST", "/harvests/1/preview", {"slips": undos})
+    proposed = timed(scientist, "POST", path, {"reason": LONGEST_REMARK, "slips": undos})
+    shown = timed(supervisor, "GET", f"/corrections/{proposed['id']}")
+    approved = timed(supervisor, "POST", f"/corrections/{proposed['id']}/approve")
+    for part in ["moves", "totals"]:
+        assert tried[part] == proposed[part] == shown[part] == approved[part]
+    ends = [(move["weighing_id"], move["to_plot"]) for move in approved["moves"]]
+    assert len(ends) == 5000
+    assert ends == sorted((weighing["id"], weighing["recorded_plot"]) for weighing in weighings)
+
+    # No two plots have the same variety or the same grams.
+    totals = call(supervisor, "GET", "/harvests/1")["totals"]["varieties"]
+    assert [total["grams"] for total in totals.values()] == [each["grams"] for each in weighings]
 
 
 def check_twenty_slips(scientist, supervisor, labels, ids):
