@@ -74,6 +74,8 @@ pub fn Repair.applied_to(self, sheet: Sheet) -> Sheet {
 
 // Returns the stop that the sheet's weight at `index` belongs on, or none if it's held for review.
 fn Repair.destination(self, index: Size, weight: Weight) -> Size? {
+  proved require if self is :restore(stops) { index < stops.size }
+
   // Nothing outside the marked stops is moved, or moved onto.
   claim if weight.stop is some(from) and not @marks(from) { result == weight.stop }
   claim if weight.stop is some(from) and result is some(to) { to == from or @marks(to) }
