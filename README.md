@@ -11,7 +11,7 @@ Postgres 14 or later has to be installed.
 
 `stet release` builds it for production, where `DATABASE_URL` names the database. `HOST`, `PORT` and `HOSTS` set its address and the names that it answers to. Several copies can share a database.
 
-Before it serves, it gives any samples from earlier releases the keys that codes are compared by. From then on, a copy of an earlier release gets 500 if it adds a sample, or overturns a dismissal unseen. A release from before `slips` also gets 500 wherever it meets a correction that has several, even in a list.
+Before it serves, it gives any samples from earlier releases the keys that codes are compared by. From then on, a copy of an earlier release gets 500 if it adds a sample, or overturns a dismissal unseen. A release from before `slips` also gets 500 wherever it meets a correction that has several, even in a list, and one from before `undo` does wherever it meets an undo.
 
 Back it up with `pg_dump -Fc`, and restore the whole dump into an empty database. A data-only restore into tables that the server has made is refused. A restore brings back any tokens that were replaced since, so replace them again.
 
@@ -73,6 +73,19 @@ post $SITA /harvests/2/corrections '{"reason": "A2 was weighed last.", "slips": 
 post $UMA /corrections/2/approve ''
 ```
 
+## A correction that was approved by mistake
+
+A2 turns out not to have been skipped on the first day, so correction 1 is taken back:
+
+```sh
+post $SITA /harvests/1/corrections '{"reason": "A2 was plucked after all.", "slip": {"kind": "undo", "correction_id": 1}}'
+post $UMA /corrections/3/approve ''
+
+# The sample is back on A3, and its history has corrections 1 and 3.
+get $SITA '/weighings?sample=L-7'
+get $SITA '/corrections?weighing_id=3'
+```
+
 ## The API
 
 The roles are `recorder`, `scientist`, `supervisor` and `admin`, and each may do all that the ones before it may. Everyone with a token reads everything.
@@ -112,6 +125,9 @@ A **route** is `{"kind": "back_and_forth", "start": "top_left"}`, from any of th
 | `{"kind": "reverse", "from": "B3", "to": "B1"}` | The stretch was walked the other way |
 | `{"kind": "swap", "plots": ["A1", "A3"]}` | Each plot has the other's weight |
 | `{"kind": "place", "weighing_id": 6, "plot": "A2"}` | A held weight belongs on this empty plot |
+| `{"kind": "undo", "correction_id": 1}` | Each weight that this correction moved belongs on that move's `from_plot`, or is held if that's null |
+
+An **undo** names any approved correction of this harvest, even another undo, and any other id gets 409 `not_approved`. If one of its weights isn't where that correction left it, the reply is 409 `moved_since`. If a plot that a weight would go back to now has a weight that isn't moving, it's 409 `plot_taken`, and if it has left the route, 400 `not_a_stop`. The correction that's taken back stays `approved`, and reads as before.
 
 **Several slips** apply in order, each to the sheet as the earlier ones leave it, and each has to move a weight. The first that's refused refuses them all, and its message says which, as in `(slip 2)`. A weight has one move, from its first place to its last. One that ends where it began has none and is left untouched, and if that's so of them all, the reply is 409 `nothing_moves`. Every correction shows its `slips`, and its `slip` is null if it has several.
 
@@ -133,10 +149,11 @@ A list has up to 100 `items`, and its `next` goes in `?after=`. An error has an 
 **Proved,** of the code that works out a correction (src/field):
 - A back-and-forth route takes the rows in turn from its corner, and changes direction at each. A listed route has just the plots that were listed, in that order, and none twice. It's only refused if it repeats a plot, names an unknown one or has none to weigh.
 - Weights are laid along the route in walking order, each on its own plot, passing over the borders.
-- Slips get a preview just when each, on the sheet as the earlier ones leave it, names only plots that are on the route and aren't borders, and moves a weight. A shift's ends also have to be in order, and a placing has to be of a weight that's off the plots, onto an empty one. Otherwise it's the first to break a rule that's refused.
-- The preview's moves take each weight from its plot to where the slips would leave it one by one, counting from the plots that the scientist named. None is left out or listed twice, there are no others, and none touches a plot that wasn't marked.
+- Slips get a preview just when each, on the sheet as the earlier ones leave it, names only plots that are on the route and aren't borders, and moves a weight. A shift's ends also have to be in order, and a placing has to be of a weight that's off the plots, onto an empty one. An undo has to name a correction that was loaded as approved, find its weights where it left them, and put each back on a free plot of the route, or off the plots. Otherwise it's the first to break a rule that's refused.
+- The preview's moves take each weight from its plot to where the slips would leave it one by one, counting from the plots that the scientist named. None is left out or listed twice, there are no others, and none touches a plot that wasn't marked, or in the moves of a correction that's undone.
 - A move names the dismissal that its weight was loaded with, or none if it had none.
-- A slip takes a weight off the plots just when it's a shift that pushes it off the end of the stretch, and no other slip than placing it brings it back.
+- At its turn, an undo puts back all of the weights that the named correction moved, and moves no other. If nothing has changed since that correction, it leaves every weight where it was before.
+- Apart from an undo, a slip takes a weight off the plots just when it's a shift that pushes it off the end of the stretch, and no other slip than placing it brings it back.
 - Every weight is still there afterward, with the same value. If no plot had two weights, none has now.
 - A variety's total is the sum of the weights on its plots, and the preview shows it as it is and as those moves would leave it. Those totals and what's off the plots add up to all that was weighed.
 
@@ -163,6 +180,6 @@ These proofs say which functions are called, and with what. They stop short of w
 
 The database doesn't know what a slip means, so it doesn't check that the moves or the totals fit it. Nor does it notice false moves that cancel out, if one transaction approves several corrections, which no route does. It can't tell whether a sample's key is the right one for its code.
 
-**Only tested:** loading and saving rows, and turning them into replies; checking a new layout; that a valid request is accepted; the wording of refusals; what trying slips out shows, and that it matches a proposal; that nobody sees a half-repaired sheet; dismissing a weight, and finding the dismissal that stands; which sample codes match, and making the keys of old ones; signing in and roles; that every write refuses a token that was replaced while it was being sent; that no reply gives away someone else's token; and races, retries and crashes.
+**Only tested:** loading and saving rows, and turning them into replies; that an undo is given just this harvest's approved corrections; checking a new layout; that a valid request is accepted; the wording of refusals; what trying slips out shows, and that it matches a proposal; that nobody sees a half-repaired sheet; dismissing a weight, and finding the dismissal that stands; which sample codes match, and making the keys of old ones; signing in and roles; that every write refuses a token that was replaced while it was being sent; that no reply gives away someone else's token; and races, retries and crashes.
 
-Random seasons of work are compared with a paper-and-scissors model (src/paper.tests), including each preview's moves and totals. They have several layouts, routes and harvests, and corrections of up to 20 slips, which are tried out first, and wait and go stale. Others dismiss and place the same two weights over and over. test/largest.py takes 5,000 plots and 20 slips through two copies of the built server. It prints its timings, but no test limits them. slow/largest-page.sh, which is run by hand, also gives a whole page of weighings all the samples and notes that they can have.
+Random seasons of work are compared with a paper-and-scissors model (src/paper.tests), including each preview's moves and totals. They have several layouts, routes and harvests, and corrections of up to 20 slips, undos among them, which are tried out first, and wait and go stale. Others dismiss and place the same two weights over and over. test/largest.py takes 5,000 plots, 20 slips and an undo of 5,000 moves through two copies of the built server. It prints its timings, but no test limits them. slow/largest-page.sh, which is run by hand, also gives a whole page of weighings all the samples and notes that they can have, and undoes 20 corrections at once.
