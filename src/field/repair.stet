@@ -58,7 +58,9 @@ pub fn Repair.applied_to(self, sheet: Sheet) -> Sheet {
   // No measured value is changed or lost.
   claim result.stops == sheet.stops and result.weights.size == sheet.weights.size
   claim every i, weight in sheet.weights {
-    result.weights[i].id == weight.id and result.weights[i].grams == weight.grams
+    result.weights[i].id == weight.id
+      and result.weights[i].grams == weight.grams
+      and result.weights[i].dismissal_id == weight.dismissal_id
   }
 
   claim every i, weight in sheet.weights { result.weights[i].stop == @destination(i, weight) }

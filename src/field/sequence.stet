@@ -58,6 +58,14 @@ spec fn has_same_values(before: Sheet, after: Sheet) -> Bool {
     }
 }
 
+// A slip is only known to be carried out on a sheet that has each weighing once.
+proof fn each_weighing_stays_once(before: Sheet, after: Sheet) {
+  require has_same_values(before, after)
+  claim if before.has_each_weighing_once() { after.has_each_weighing_once() }
+
+  prove every i, weight in after.weights { weight.id == before.weights[i].id }
+}
+
 // ## Repairing them
 
 // What one slip does at its turn. `pushed_off` has weighings' ids, in the order of the sheet's
@@ -105,6 +113,7 @@ pub fn apply(slips: [Slip], before: Sheet, history: History) -> Outcome {
       are_allowed(slips[..turn], before, history)
     }
 
+    proof each_weighing_stays_once(before, current)
     next = slip.applied_to(current, history) catch fault { fail Refusal { turn, fault } }
     step = Step.between(current, next)
     if step.moved == 0 { fail Refusal { turn, fault: :nothing_moves } }

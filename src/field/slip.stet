@@ -93,6 +93,7 @@ pub spec fn Slip.is_carried_out(self, before: Sheet, after: Sheet, history: Hist
     and every i, weight in before.weights {
       after.weights[i].id == weight.id
         and after.weights[i].grams == weight.grams
+        and after.weights[i].dismissal_id == weight.dismissal_id
         and after.weights[i].stop == @rightful_stop(before, weight, history)
     }
 }
@@ -106,6 +107,12 @@ pub fn Slip.applied_to(self, sheet: Sheet, history: History) -> Sheet {
   }
 
   claim if succeeds and sheet.has_each_weighing_once() { @is_carried_out(sheet, result, history) }
+
+  // Even if a weighing is there twice, something moves just when the slip says that it should.
+  claim if succeeds {
+    (every i, weight in sheet.weights { result.weights[i].stop == weight.stop })
+      == every weight in sheet.weights { @rightful_stop(sheet, weight, history) == weight.stop }
+  }
 
   @repair(sheet, history).applied_to(sheet)
 }
