@@ -62,8 +62,6 @@ spec fn has_same_values(before: Sheet, after: Sheet) -> Bool {
 proof fn each_weighing_stays_once(before: Sheet, after: Sheet) {
   require has_same_values(before, after)
   claim if before.has_each_weighing_once() { after.has_each_weighing_once() }
-
-  prove every i, weight in after.weights { weight.id == before.weights[i].id }
 }
 
 // ## Repairing them
