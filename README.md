@@ -147,27 +147,30 @@ A list has up to 100 `items`, and its `next` goes in `?after=`. An error has an 
 ## What's proved, and what isn't
 
 **Proved,** of the code that works out a correction (src/field):
-- A back-and-forth route takes the rows in turn from its corner, and changes direction at each. A listed route has just the plots that were listed, in that order, and none twice. It's only refused if it repeats a plot, names an unknown one or has none to weigh.
+- A back-and-forth route takes the rows in turn from its corner, and changes direction at each, even a row of borders. A listed route has just the plots that were listed, in that order, and none twice. It's only refused if it repeats a plot, names an unknown one or has none to weigh.
 - Weights are laid along the route in walking order, each on its own plot, passing over the borders.
-- Slips get a preview just when each, on the sheet as the earlier ones leave it, names only plots that are on the route and aren't borders, and moves a weight. A shift's ends also have to be in order, and a placing has to be of a weight that's off the plots, onto an empty one. An undo has to name a correction that was loaded as approved, find its weights where it left them, and put each back on a free plot of the route, or off the plots. Otherwise it's the first to break a rule that's refused.
-- The preview's moves take each weight from its plot to where the slips would leave it one by one, counting from the plots that the scientist named. None is left out or listed twice, there are no others, and none touches a plot that wasn't marked, or in the moves of a correction that's undone.
-- A move names the dismissal that its weight was loaded with, or none if it had none.
-- At its turn, an undo puts back all of the weights that the named correction moved, and moves no other. If nothing has changed since that correction, it leaves every weight where it was before.
-- Apart from an undo, a slip takes a weight off the plots just when it's a shift that pushes it off the end of the stretch, and no other slip than placing it brings it back.
+- Each slip is judged on the sheet as the earlier ones leave it. The first that breaks one of these rules is refused, and otherwise the moves are worked out:
+  - A slip moves a weight, and names only plots that are on the route and aren't borders.
+  - A shift's ends are in walking order.
+  - A placing puts a weight that's off the plots onto an empty one.
+  - An undo names an approved correction, and finds its weights where it left them. The plots that they go back to are on the route, and none would get two weights.
+- The moves take each weight from its plot to where the slips would leave it one by one. None is left out or listed twice, and there are no others.
+- Only marked plots gain or lose a weight. An undo marks the plots in the named correction's moves.
+- A move names its weight's dismissal, or none if it has none.
+- At its turn, an undo puts back all of the weights that the named correction moved, and moves no other. If nothing has changed since that correction, every weight is back on its old plot, or off the plots as before. A dismissal that the correction ended doesn't come back.
+- A weight only leaves the plots by an undo, or by a shift that pushes it out of the stretch. It only comes back by an undo or a placing.
 - Every weight is still there afterward, with the same value. If no plot had two weights, none has now.
-- A variety's total is the sum of the weights on its plots, and the preview shows it as it is and as those moves would leave it. Those totals and what's off the plots add up to all that was weighed.
-
-These proofs start from the rows that were loaded. They rely on the tables' keys for no weighing or plot being there twice, and say nothing of a call that panics.
+- A variety's total is the sum of the weights on its plots, both before and after the moves. Those totals and what's off the plots add up to all that was weighed.
 
 **Proved,** of proposing and approving (src/corrections.stet, src/decisions.stet):
-- The function that proposes only saves the caller's slips with their preview of that harvest as just loaded, and never if that would move nothing.
+- A proposal has just the caller's slips, with their moves and totals on the harvest as it is then. Slips that cancel out, and so move nothing, are never saved.
 - The function that tries slips out can't write to the database.
-- The check for staleness fails a correction just when its slips would now be refused, or no longer give the proposal's saved moves, each with the same dismissal or lack of one.
-- Only the function that approves calls the code that moves weights. It does so once, for a pending correction that someone else proposed.
-- The moves that it makes are the slips' preview of that harvest as just loaded, and are the same as the proposal's saved moves.
-- It marks the correction as approved, with that preview's totals, only after making them, and never succeeds without doing both.
+- A correction is found stale just when its slips would now be refused, or would make other moves than were proposed. A move counts as another if its dismissal has changed.
+- Only an approval calls the code that moves weights. It does so once, for a pending correction that another account proposed.
+- It gives that code just the moves that were proposed, and only if the slips would still make them.
+- It marks the correction as approved after that, with the totals as they are then, and never succeeds without doing both.
 
-These proofs say which functions are called, and with what. They stop short of what the SQL does, and of which route leads to which function.
+**Where the proofs stop.** They start from what was loaded, and end at what's handed over to be saved or shown. So it isn't proved that the right weights, dismissals and past corrections are loaded, that the weights are saved where the moves say, or that a reply shows what was worked out. Nor is it proved which URL leads to which function. The proofs rely on the tables' keys for no weighing or plot being there twice, and say nothing of a call that panics.
 
 **Checked by the database at every commit,** whichever program writes (src/database.stet):
 - A weighing, a sample, a note or a trial's plot is never changed or deleted. No plot is added to a trial later, and a harvest keeps its trial and its day.
@@ -180,6 +183,15 @@ These proofs say which functions are called, and with what. They stop short of w
 
 The database doesn't know what a slip means, so it doesn't check that the moves or the totals fit it. Nor does it notice false moves that cancel out, if one transaction approves several corrections, which no route does. It can't tell whether a sample's key is the right one for its code.
 
-**Only tested:** loading and saving rows, and turning them into replies; that an undo is given just this harvest's approved corrections; checking a new layout; that a valid request is accepted; the wording of refusals; what trying slips out shows, and that it matches a proposal; that nobody sees a half-repaired sheet; dismissing a weight, and finding the dismissal that stands; which sample codes match, and making the keys of old ones; signing in and roles; that every write refuses a token that was replaced while it was being sent; that no reply gives away someone else's token; and races, retries and crashes.
+**Only tested:**
+- Loading and saving rows, and turning them into replies, including the preview that a supervisor reads.
+- That samples and notes are shown with their weighing on its new plot.
+- Finding the correction that an undo names, and that it's an approved one of this harvest.
+- Checking a new layout, that a valid request is accepted, and a refusal's code and wording.
+- What trying slips out shows, and that it matches a proposal.
+- Dismissing a weight, and finding the dismissal that stands.
+- Which sample codes match, and making the keys of old ones.
+- Signing in and roles, that every write refuses a token that was replaced while it was being sent, and that no reply gives away someone else's token.
+- Races, retries and crashes, and that nobody sees a half-repaired sheet.
 
 Random seasons of work are compared with a paper-and-scissors model (src/paper.tests), including each preview's moves and totals. They have several layouts, routes and harvests, and corrections of up to 20 slips, undos among them, which are tried out first, and wait and go stale. Others dismiss and place the same two weights over and over. test/largest.py takes 5,000 plots, 20 slips and an undo of 5,000 moves through two copies of the built server. It prints its timings, but no test limits them. slow/largest-page.sh, which is run by hand, also gives a whole page of weighings all the samples and notes that they can have, and undoes 20 corrections at once.
