@@ -26,3 +26,23 @@ Each of these is as README.md or NOTES.md has it, but could hurt someone. I saw 
 ### Slow, but it finished
 - On a database that had only had small trials, replacing the route of a new 5,000-plot trial took 9.5 s, or 16 s with the longest names. Minutes later, it took under 0.5 s.
 - While four recorders were weighing, proposing or approving 5,000 moves took up to 11 s, against 1 to 3 s alone, and a weighing waited up to 3.3 s.
+
+## 2027-01-08, second review, at 15fd370
+
+**No bug found.** Item 9 comes closest.
+
+### What I tried
+I ran the built server on Postgres, and looked where the first review hadn't.
+- A failing database: its connection was cut over 450 times, 200 of them just after a commit, during 600 writes. The 500 that had an `Idempotency-Key` were retried until they worked, and each was done once. Of the rest, every one that failed but had been saved said that it may have been. The server came back by itself after an outage.
+- Upgrades from 7168223 and 7545287, with the old copy still serving: old replies, retries across the upgrade, matching and invisible sample codes, a pending placing of a dismissed weight, and undoing three old corrections at once. All was as README.md says.
+- A long history: 60 shifts of nearly 5,000 weights each, undone 20 at a time. Every weight came back, and the last proposals and approvals took under 5 s each.
+- 5,000 moves while up to ten recorders worked on other trials. No request failed, and the slowest took 9 s.
+- Reading lists in pages while they change, odd filters, forms of numbers and dates, wrong methods, and one `Idempotency-Key` with another account, body or token.
+
+### For the owner to decide
+I saw them all. The numbers go on from the first review's.
+
+9. **A sheet that's read in pages can look half repaired.** Weigh 120 plots in walking order, and read the first page of `/weighings?harvest_id=`. Approve a reversal of the 97th to the 108th, and read the next page. Together the pages show four plots with two weights and four with none, with no warning. Each page was right when it was read, and nothing wrong is saved, so I don't count it as a bug. But rule 6 in NOTES.md says that nobody ever sees a half-repaired sheet, and pages are the only way to list over 100 weights. Is that rule meant for one reply, or for a whole export?
+10. **An empty or misspelled filter is ignored.** `/weighings?sample=` and `?sample_code=L-7` both get 200 with every weighing. A laboratory's script that takes the first item gets weighing 1, though L-7 is on weighing 3. A misspelled field in a body gets 400.
+11. **An approval ignores its body.** `POST /corrections/1/approve` with `{"approve": false}`, or with a rejection's `{"reason": "Wrong stretch."}`, approves it. It then takes an undo to put the weights back.
+12. **A variety can be invisible.** A variety of just a zero-width space (U+200B) is accepted, though an empty one is refused, and so is an invisible sample code. The plot looks like a border, but a shift puts a weight on it, and the layout can't be changed.
