@@ -486,3 +486,28 @@ test "the third release's corrections each have a list of one slip, and can stil
     expect proposed.json_at("slip") == placing(6, "A2")
   })
 }
+
+test "a route that the third release took along rows of borders stays, until it's replaced" {
+  saved = "X0 X1 X2 X3 X4 A4 A3 A2 A1 A0 B0 B1 B2 B3 B4 Y4 Y3 Y2 Y1 Y0"
+  inserts: List<Sql> = [
+    "insert into trial values (1, 'Ringed slope')",
+    """
+      insert into plot
+      select 1, substr('XABY', r + 1, 1) || c, r, c,
+        case when r in (1, 2) and c in (1, 2, 3) then 'Assam' end
+      from generate_series(0, 3) as r, generate_series(0, 4) as c
+      """,
+    "insert into harvest values (1, 1, '2027-02-01')",
+    """
+      insert into visit select 1, 1, place - 1, label
+      from unnest(string_to_array({saved}, ' ')) with ordinality as route (label, place)
+      """,
+  ]
+  test_db.run(main.main, Migrations.steps[..third_release], inserts: inserts, () => {
+    team = Team { ravi: admin(), sita: admin(), uma: admin() }
+    expect team.route(1) == saved
+    afresh = `{"kind":"back_and_forth","start":"top_left"}`
+    expect team.sita.put("/harvests/1/route", afresh).status() == 200
+    expect team.route(1) == "A0 A1 A2 A3 A4 B4 B3 B2 B1 B0"
+  })
+}

@@ -38,15 +38,15 @@ pub const north_slope: Str = embed "../examples/north-slope.json"
 // A recorder, a scientist and a supervisor, whose accounts are 2, 3 and 4.
 pub data Team { ravi: TestClient, sita: TestClient, uma: TestClient }
 
-// Opens harvest 1 of the north slope, whose plots are weighed in the order A1 A2 A3 B3 B2 B1.
-pub fn Team.with_harvest() -> Team {
+// Opens harvest 1 of the trial. The north slope's plots are weighed in the order A1 A2 A3 B3 B2 B1.
+pub fn Team.with_harvest(trial: Str = north_slope) -> Team {
   team = Team {
     ravi: hire("Ravi", :recorder),
     sita: hire("Sita", :scientist),
     uma: hire("Uma", :supervisor),
   }
 
-  expect team.sita.post("/trials", north_slope).status() == 201
+  expect team.sita.post("/trials", trial).status() == 201
   harvest = `{"day":"2027-03-01","route":{"kind":"back_and_forth","start":"top_left"}}`
   expect team.ravi.post("/trials/1/harvests", harvest).status() == 201
   team

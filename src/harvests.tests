@@ -1,6 +1,8 @@
+import json
 import keys
 import server/scenarios
-import ./estate { Team, test_keys, with_server }
+import ./estate { Team, north_slope, skipped_a2, test_keys, walking_order, with_server }
+import ./field/layout { Layout, Plot }
 
 with scenarios
 with Keys, keys.KeyChecks = test_keys()
@@ -68,5 +70,55 @@ test "a scientist mends a route, and corrections then follow the new one" {
     expect team.approve(1).text_at("code") == "stale"
     team.correct(slip)
     expect team.plots() == "B1 A3"
+  })
+}
+
+// ## Rows of borders
+
+// Returns a trial with these rows. A and B are the north slope's, and any other is five borders.
+fn slope_with_rows(letters: Str) -> Text {
+  slope = json.parse(north_slope).at("rows").decode<Layout>()
+  rows: Layout = letters.words().map(letter => match letter {
+    "A" => slope[0]
+    "B" => slope[1]
+    else => List.filled_by(5, column => Plot { label: "{letter}{column}", variety: none })
+  })
+
+  json.object().put("name", "Ringed slope").put("rows", rows).finish()
+}
+
+test "a skip is repaired the same way with a row of borders above and below" {
+  with_server(() => {
+    team = Team.with_harvest(slope_with_rows("X A B Y"))
+    expect team.route(1) == "A0 A1 A2 A3 A4 B4 B3 B2 B1 B0"
+    for stop, grams in [1200, 700, 1300, 900, 500, 1100] {
+      expect team.weigh(walking_order[stop], grams).status() == 201
+    }
+
+    team.correct(skipped_a2)
+    expect team.plots() == "A1 A3 B3 B2 B1 -"
+    harvest = team.uma.get("/harvests/1")
+    for (variety, grams) in [("Assam", 2500), ("Cambod", 500), ("China", 1600)] {
+      expect harvest.int_at("totals.varieties.{variety}.grams") == grams
+    }
+
+    refused = team.weigh("X1", 100)
+    expect refused.status() == 400 and refused.text_at("code") == "not_on_route"
+    expect team.uma.get("/trials/1").int_at("rows.size") == 4
+  })
+}
+
+test "a row of borders is left out wherever it lies, unless the route lists it" {
+  rows = each("X A B Y", "A X B")
+  with_server(() => {
+    team = Team.with_harvest(slope_with_rows(rows))
+    expect team.route(1) == "A0 A1 A2 A3 A4 B4 B3 B2 B1 B0"
+    for (walk, route) in [
+      (`{"kind":"back_and_forth","start":"bottom_right"}`, "B4 B3 B2 B1 B0 A0 A1 A2 A3 A4"),
+      (`{"kind":"listed","plots":["X0","X1","A1"]}`, "X0 X1 A1"),
+    ] {
+      expect team.sita.put("/harvests/1/route", walk).status() == 200
+      expect team.route(1) == route
+    }
   })
 }
