@@ -57,9 +57,10 @@ pub fn refuse_if(is_refused: Bool, code: Str) {
   if is_refused { fail Refusal { code } }
 }
 
-// Turns the field so that the corner is at the top left, and walks it from there.
+// Cuts out the rows that have only borders, turns the field so that the corner is at the top left,
+// and walks it from there.
 pub fn back_and_forth(field: List<List<Plot>>, corner: Str) -> List<Plot> {
-  var rows = copy field
+  var rows = field.filter(row => row.count(plot => plot.variety is none) < row.size)
   if corner.starts_with("bottom") { rows.reverse() }
   for index, edit row in rows {
     if corner.ends_with("right") { row.reverse() }

@@ -85,7 +85,8 @@ pub fn play_disputes(seed: u64, steps: Int, max_slips: Int = 1) -> Set<Text> {
 fn Season.pick<T: Copy>(edit self, choices: [T]) -> T { choices[@rng.below(choices.size)] }
 fn Season.one_in(edit self, n: Int) -> Bool { @rng.below(n) == 0 }
 
-// The rows differ in length, and borders can be anywhere. The trials share their labels.
+// The rows differ in length, and borders can be anywhere, even in a row of their own. The trials
+// share their labels.
 fn Season.draw_field(edit self) -> List<List<Plot>> {
   var field = List<List<Plot>>()
   for row in 0..1 + @rng.below(3) {
@@ -98,6 +99,10 @@ fn Season.draw_field(edit self) -> List<List<Plot>> {
         variety: if is_border { none } else { variety },
       })
     }
+  }
+
+  if @one_in(2) {
+    field.insert(@rng.below(field.size + 1), [Plot { label: "X", variety: none }])
   }
 
   field

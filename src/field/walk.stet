@@ -37,6 +37,10 @@ spec fn is_back_and_forth(route: [Plot], rows: Layout, start: Corner) -> Bool {
   }
 }
 
+spec fn has_only_borders(plots: [Plot]) -> Bool {
+  every plot in plots { plot.variety is none }
+}
+
 spec fn is_as_listed(route: [Plot], rows: Layout, labels: [Name]) -> Bool {
   route.size == labels.size and every at, plot in route {
     plot.label == labels[at] and any plots in rows { plots.has(plot) }
@@ -62,7 +66,8 @@ spec fn has_plot_to_weigh(rows: Layout, labels: [Name]) -> Bool {
 // Returns the plots in walking order, border plots included.
 pub fn Walk.route(self, rows: Layout) -> List<Plot> {
   claim if self is :back_and_forth(walk) {
-    succeeds and is_back_and_forth(result, rows, walk.start)
+    succeeds
+      and is_back_and_forth(result, rows.filter(plots => not has_only_borders(plots)), walk.start)
   }
 
   claim if self is :listed(walk) and succeeds {
@@ -77,6 +82,13 @@ pub fn Walk.route(self, rows: Layout) -> List<Plot> {
     :back_and_forth(walk) => back_and_forth(rows, walk.start)
     :listed(walk) => listed(rows, walk.plots)
   }
+}
+
+// Wherever a row of borders is added, the recorder reaches the same plots in the same order.
+pub proof fn borders_never_turn_a_route(walk: Walk, rows: Layout, ringed: Layout, at: Size) {
+  require walk is :back_and_forth(_) and at < ringed.size and has_only_borders(ringed[at])
+  require rows == ringed[..at] + ringed[at + 1..]
+  claim walk.route(ringed) == walk.route(rows)
 }
 
 fn back_and_forth(rows: Layout, start: Corner) -> List<Plot> {

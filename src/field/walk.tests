@@ -53,3 +53,23 @@ fn place_of(plot: Plot) -> (Int, Int) {
   [row, column] = plot.label.words().filter_map(word => word.to_int()) else panic("it has both")
   (row, column)
 }
+
+// Each row says which of its plots are borders.
+test "rows of borders never change a back-and-forth route" (
+  shape: List<List<Bool>>,
+  start: Corner,
+) {
+  var ringed = Layout(), bare = Layout()
+  for row, borders in shape {
+    plots = List.filled_by(borders.size, column => {
+      Plot { label: "{row} {column}", variety: if borders[column] { none } else { "TV1" } }
+    })
+
+    ringed.push(plots)
+    if borders.has(false) { bare.push(plots) }
+  }
+
+  walk = Walk.back_and_forth(BackAndForth { start })
+  expect walk.route(ringed) == walk.route(bare)
+  expect walk.route(ringed).size == layout.plots(bare).size
+}
