@@ -117,7 +117,7 @@ The roles are `recorder`, `scientist`, `supervisor` and `admin`, and each may do
 | `POST /harvests/:id/preview` | What a `slip` or `slips` would do. It needs a scientist, and saves nothing |
 | `GET /healthz` | Whether the server is up. It needs no token |
 
-A **route** is `{"kind": "back_and_forth", "start": "top_left"}`, from any of the four corners, or `{"kind": "listed", "plots": ["A1", "B1"]}`.
+A **route** is `{"kind": "back_and_forth", "start": "top_left"}`, from any of the four corners, or `{"kind": "listed", "plots": ["A1", "B1"]}`. A back-and-forth route leaves out every row that has only borders, wherever it lies, so list the route if such a row really was walked. A route that an earlier release saved keeps those rows until it's replaced.
 
 | A **slip** | Means |
 |-|-|
@@ -147,7 +147,7 @@ A list has up to 100 `items`, and its `next` goes in `?after=`. An error has an 
 ## What's proved, and what isn't
 
 **Proved,** of the code that works out a correction (src/field):
-- A back-and-forth route takes the rows in turn from its corner, and changes direction at each, even a row of borders. A listed route has just the plots that were listed, in that order, and none twice. It's only refused if it repeats a plot, names an unknown one or has none to weigh.
+- A back-and-forth route takes the rows that have a trial plot in turn from its corner, and changes direction at each. It leaves out the rows that have only borders, so adding one anywhere doesn't change it. A listed route has just the plots that were listed, in that order, and none twice. It's only refused if it repeats a plot, names an unknown one or has none to weigh.
 - Weights are laid along the route in walking order, each on its own plot, passing over the borders.
 - Each slip is judged on the sheet as the earlier ones leave it. The first that breaks one of these rules is refused, and otherwise the moves are worked out:
   - A slip moves a weight, and names only plots that are on the route and aren't borders.

@@ -6,7 +6,8 @@ import ./layout { Layout, Plot }
 pub type Walk = back_and_forth(BackAndForth) | listed(Listed)
 pub Walk is Json { tag = :member("kind") }
 
-// Along one row from a corner, back along the next, and so on through the whole trial.
+// Along one row from a corner, back along the next, and so on through the whole trial. Nobody walks
+// a row that has only borders.
 pub data BackAndForth { start: Corner }
 
 // Any other route. It may leave plots out.
@@ -63,7 +64,7 @@ spec fn has_plot_to_weigh(rows: Layout, labels: [Name]) -> Bool {
   }
 }
 
-// Returns the plots in walking order, border plots included.
+// Returns the plots in walking order, with any border plots that are passed on the way.
 pub fn Walk.route(self, rows: Layout) -> List<Plot> {
   claim if self is :back_and_forth(walk) {
     succeeds
@@ -79,7 +80,8 @@ pub fn Walk.route(self, rows: Layout) -> List<Plot> {
   }
 
   match self {
-    :back_and_forth(walk) => back_and_forth(rows, walk.start)
+    :back_and_forth(walk) =>
+      back_and_forth(rows.filter(plots => plots.any(plot => plot.variety is not none)), walk.start)
     :listed(walk) => listed(rows, walk.plots)
   }
 }
