@@ -144,6 +144,23 @@ test "a scientist withdraws their own correction, until it's decided" {
   })
 }
 
+test "saying no doesn't approve a correction, and a withdrawal takes no reason" {
+  with_server(() => {
+    team = Team.with_weights([1200, 700, 1300, 900, 500, 1100])
+    expect team.propose(skipped_a2).status() == 201
+    for body in [`{"approve": false}`, `{"reason": "Wrong stretch."}`, "no"] {
+      expect team.uma.post("/corrections/1/approve", body).status() == 400
+    }
+
+    expect team.sita.post("/corrections/1/withdraw", `{"reason": "Mine."}`).status() == 400
+    expect team.uma.get("/corrections/1").text_at("status") == "pending"
+    expect team.plots() == as_recorded
+
+    expect team.uma.post("/corrections/1/approve", `{}`).status() == 200
+    expect team.plots() == "A1 A3 B3 B2 B1 -"
+  })
+}
+
 test "a held weight is placed on an empty plot, once that's approved" {
   with_server(() => {
     team = Team.with_weights([100, 200, 300, 400, 500, 600])
