@@ -3,7 +3,7 @@ import json
 import keys
 import server/access_test { Customer }
 import server/request_search
-import server/scenarios { anonymous }
+import server/scenarios { anonymous, fill_in_path, served_routes }
 import server/test_db
 import ./estate {
   Team, admin, draft, hire, north_slope, placing, proposal, proposal_of_all, skipped_a2, test_keys,
@@ -86,6 +86,36 @@ test "disputes of several slips match the paper sheets, and may keep a dismissal
 test "any short season of several slips matches the paper sheets" (seed: u64) {
   set_time_limit(5m)
   with_server(() => _ = season.play(seed, steps: 40, max_slips: 5))
+}
+
+// ## Requests that aren't understood
+
+fn every_row() -> Text? {
+  test_db.rows("select schema_to_xml('public', true, false, '')")[0][0]
+}
+
+// Each route gets ids that it would act on, so one that ignored its body would save something.
+test "every write refuses a body that it doesn't understand, and changes nothing" {
+  bodies = [`{"approve":false}`, "approve=false", "false", "null", "[]", `""`, " ", `{`, `{}{}`]
+  with_server(() => {
+    team = Team.with_weights([100, 200])
+    expect team.propose(skipped_a2).status() == 201
+    expect admin().post("/harvests/1/corrections", proposal(skipped_a2)).status() == 201
+    before = every_row()
+
+    writes = served_routes().filter(((method, _)) => method != "GET")
+    expect writes.has(("POST", "/corrections/:id/approve"))
+    for (method, pattern) in writes {
+      for path in fill_in_path(pattern, ["1", "2"]) {
+        for body in bodies {
+          reply = admin().with_header("idempotency-key", "k").call(method, path, body)
+          expect (path, body, reply.status()) == (path, body, 400)
+        }
+      }
+    }
+
+    expect every_row() == before
+  })
 }
 
 // ## Generated requests
