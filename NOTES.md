@@ -18,6 +18,7 @@
 12. At its turn, an undo puts back all of the weights that the named correction moved, and moves no other.
 13. The history keeps both a mistake and its undoing.
 14. Rows that have only borders never change the order in which a back-and-forth route reaches the trial plots.
+15. A request that's refused for its body or its query changes nothing.
 
 ## Other rules
 - A weight is held when it's pushed past either end of the marked stretch, even if the next plot is empty.

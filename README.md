@@ -106,6 +106,8 @@ The roles are `recorder`, `scientist`, `supervisor` and `admin`, and each may do
 | `POST /corrections/:id/withdraw` | its proposer | None |
 | `POST /weighings/:id/dismiss` | supervisor | The `reason` that a held weight belongs on no plot |
 
+Where the body is None, send no body, an empty one or `{}`. Any other gets 400 `unexpected_body`, and nothing is done.
+
 | Read | Has |
 |-|-|
 | `GET /accounts`, `/trials`, `/harvests?trial_id=` | Lists |
@@ -191,6 +193,7 @@ The database doesn't know what a slip means, so it doesn't check that the moves 
 - What trying slips out shows, and that it matches a proposal.
 - Dismissing a weight, and finding the dismissal that stands.
 - Which sample codes match, and making the keys of old ones.
+- That every write refuses a body that it doesn't understand, and changes nothing.
 - Signing in and roles, that every write refuses a token that was replaced while it was being sent, and that no reply gives away someone else's token.
 - Races, retries and crashes, and that nobody sees a half-repaired sheet.
 

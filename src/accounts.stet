@@ -9,6 +9,7 @@ import server/owned { Wanted }
 import server/row
 import server/verbs { Verbs }
 import ./access { Admin, Bearer, Person, Role }
+import ./requests
 import ./words { Name }
 
 pub fn add_routes(edit router: http.Router<Bearer>) {
@@ -36,7 +37,9 @@ fn add_account(admin: Admin, edit tx: Tx, new: NewAccount) -> Created<Added> {
 }
 
 // The account's last token stops working, so this is also how to shut someone out.
-fn replace_token(admin: Admin, edit tx: Tx, id: Int) -> http.Response {
+fn replace_token(admin: Admin, edit tx: Tx, id: Int, body: http.Body) -> http.Response {
+  requests.check_no_body(body)
+
   // A stored token for this account would still work after ADMIN_TOKEN was changed.
   if id == access.first_admin_id {
     fail error.conflict(

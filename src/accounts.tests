@@ -83,5 +83,8 @@ test "no reply to anyone else depends on a person's token" {
     expect uma.post("/harvests/1/preview", draft([skipped_a2])).status() == 404
     expect uma.post("/harvests/1/corrections", proposal(skipped_a2)).status() == 404
     expect uma.post("/weighings/1/dismiss", `{"reason":"Weighed twice."}`).status() == 404
+    for decision in ["approve", "withdraw"] {
+      expect uma.post("/corrections/1/{decision}", "").status() == 404
+    }
   })
 }

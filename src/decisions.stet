@@ -11,6 +11,7 @@ import ./access { Bearer, Corrections, Harvests, Scientist, Supervisor }
 import ./corrections { Correction, Details, Status }
 import ./dismissals
 import ./field/preview { ChangedTotals, Move }
+import ./requests
 import ./words { Remark }
 
 pub fn add_routes(edit router: http.Router<Bearer>) {
@@ -19,7 +20,7 @@ pub fn add_routes(edit router: http.Router<Bearer>) {
   router.change("POST /corrections/:id/withdraw", withdraw)
 }
 
-fn approve(supervisor: Supervisor, edit tx: Tx, id: Id<Corrections>) -> Details {
+fn approve(supervisor: Supervisor, edit tx: Tx, id: Id<Corrections>, body: http.Body) -> Details {
   // Weights only move for someone else's pending correction, by a preview that isn't stale.
   claim before reattach(moves: made) {
     last corrections.current_preview returned some(fresh) and made == fresh.moves
@@ -44,6 +45,7 @@ fn approve(supervisor: Supervisor, edit tx: Tx, id: Id<Corrections>) -> Details 
       and identical(saved, fresh.totals)
   }
 
+  requests.check_no_body(body)
   correction = find_pending(edit tx, id)
   if correction.proposed_by == supervisor.id {
     fail error.forbidden("Someone else has to approve your correction.", code: "own_correction")
@@ -86,7 +88,8 @@ fn reject(
   corrections.details(edit tx, id)
 }
 
-fn withdraw(scientist: Scientist, edit tx: Tx, id: Id<Corrections>) -> Details {
+fn withdraw(scientist: Scientist, edit tx: Tx, id: Id<Corrections>, body: http.Body) -> Details {
+  requests.check_no_body(body)
   if find_pending(edit tx, id).proposed_by != scientist.id {
     fail error.forbidden("Only its proposer can withdraw a correction.", code: "not_yours")
   }

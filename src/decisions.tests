@@ -161,6 +161,17 @@ test "saying no doesn't approve a correction, and a withdrawal takes no reason" 
   })
 }
 
+test "approving, withdrawing and making a token take an empty body, or an empty object" {
+  body = each("", `{}`, " \{\n}\n")
+  with_server(() => {
+    team = Team.with_weights([100, 200])
+    for _ in 0..2 { expect team.propose(swapped).status() == 201 }
+    expect team.uma.post("/corrections/1/approve", body).text_at("status") == "approved"
+    expect team.sita.post("/corrections/2/withdraw", body).text_at("status") == "withdrawn"
+    expect admin().post("/accounts/2/token", body).status() == 201
+  })
+}
+
 test "a held weight is placed on an empty plot, once that's approved" {
   with_server(() => {
     team = Team.with_weights([100, 200, 300, 400, 500, 600])

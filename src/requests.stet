@@ -1,0 +1,15 @@
+// The library ignores any part of a request that a handler doesn't ask for. These refuse it
+// instead, since its sender meant something by it.
+import error
+import json { Json }
+import server/http
+
+data NoFields is Json {}
+
+// For a write that takes no body. Fails with 400 unless it's empty or `{}`.
+pub fn check_no_body(body: http.Body) {
+  if body.bytes.is_empty() { return }
+  _ = json.decode_strict<NoFields>(body.bytes) catch _ {
+    fail error.bad_request("This request takes no body.", code: "unexpected_body")
+  }
+}
