@@ -1,9 +1,12 @@
 import json
 import keys
+import random
 import tasks
 import server/scenarios { Reply }
 import server/test_db
-import ./estate { Team, proposal, reversing, swapping, test_keys, with_server }
+import ./estate {
+  Team, proposal, pushing_off, reversing, swapping, test_keys, walking_order, with_server,
+}
 import ./field/layout { Plot }
 
 with scenarios
@@ -117,5 +120,103 @@ test "one harvest's listing goes on through a note, a rejection and another harv
 
     expect plots_on(turn(team, "harvest_id=1", of_one)) == List.filled_by(20, i => "P{101 + i}")
     expect is_sheet_changed(turn(team, "", of_all))
+  })
+}
+
+// Someone who lists one harvest's weighings, or everyone's, and then starts again.
+data Reader {
+  harvest_id: Int?,
+  limit: Int,
+  after: Text = "",
+  plots: List<Text> = [],     // on the pages so far
+  is_outdated: Bool = false,  // by an approval since the first of them
+}
+
+fn Reader.read_on(edit self, team: Team) {
+  filter: Text = if @harvest_id is some(id) { "harvest_id={id}" } else { "" }
+  page = team.ravi.get("/weighings?{filter}&limit={@limit}&after={@after}")
+  expect is_sheet_changed(page) == @is_outdated
+  if not @is_outdated {
+    // The pages so far are the start of the sheet as it is now, and the last completes it.
+    @plots += plots_on(page)
+    sheet = plots_on(team.ravi.get("/weighings?{filter}"))
+    expect @plots == sheet.first_items(@plots.size)
+    if json.parse(page.body).at("next").opt_text() is some(next) {
+      @after = next
+      return
+    }
+
+    expect @plots == sheet
+  }
+
+  self = Reader { harvest_id: @harvest_id, limit: @limit }
+}
+
+// Corrections are decided in any order, and some of the work is refused.
+test "the pages of a listing show one sheet, and only an approval interrupts them" (seed: u64) {
+  set_time_limit(5m)
+  with_server(() => {
+    team = Team.with_weights([100, 200, 300, 400])
+    next_week = `{"day":"2027-03-08","route":{"kind":"back_and_forth","start":"top_left"}}`
+    expect team.ravi.post("/trials/1/harvests", next_week).status() == 201
+
+    var rng = random.new(seed), pending = List<(Int, Int)>()
+    harvest_ids: List<Int?> = [1, 2, none]
+    var readers = harvest_ids.map(harvest_id => Reader { harvest_id, limit: 1 + rng.below(2) })
+    for _ in 0..40 {
+      (harvest_id, plot) = (1 + rng.below(2), walking_order[rng.below(6)])
+      match rng.below(8) {
+        0 | 1 => {
+          weighing = json.object().put("plot", plot).put("grams", 100).finish()
+          _ = team.ravi.post("/harvests/{harvest_id}/weighings", weighing)
+        }
+        2 => _ = team.uma.post("/weighings/{1 + rng.below(4)}/dismiss", `{"reason":"No."}`)
+        3..=5 => {
+          slip = if rng.below(3) == 0 { pushing_off(plot) } else { reversing("A1", plot) }
+          proposed = team.sita.post("/harvests/{harvest_id}/corrections", proposal(slip))
+          if proposed.status() == 201 { pending.push((proposed.int_at("id"), harvest_id)) }
+        }
+        else => if not pending.is_empty() {
+          (id, corrected) = pending.remove(rng.below(pending.size))
+          if rng.below(4) == 0 {
+            expect team.sita.post("/corrections/{id}/withdraw", "").status() == 200
+          } else if team.approve(id).status() == 200 {
+            for edit reader in readers {
+              is_affected = reader.harvest_id is none or reader.harvest_id == corrected
+              reader.is_outdated = reader.is_outdated or (is_affected and reader.after != "")
+            }
+          }
+        }
+      }
+
+      readers[rng.below(3)].read_on(team)
+    }
+  })
+}
+
+test "pages that are read during an approval show one sheet, or the later one is refused" {
+  set_time_limit(5m)
+  racing_page = each(1, 2)
+  with_server(() => {
+    team = Team.with_weights([100, 200])
+    expect team.propose(swapping("A1", "A2")).status() == 201
+    early = team.ravi.get("/weighings?limit=1")
+    replies = simulate(only: [], () => tasks.map_index(2, i => match (i, racing_page) {
+      (0, _) => team.approve(1)
+      (_, 1) => team.ravi.get("/weighings?limit=1")
+      else => turn(team, "limit=1", early)
+    }))
+
+    expect replies[0].status() == 200
+    if racing_page == 1 {
+      second = turn(team, "limit=1", replies[1])
+      if plots_on(replies[1]) == ["A1"] {
+        expect is_sheet_changed(second)
+      } else {
+        expect plots_on(replies[1]) + plots_on(second) == ["A2", "A1"]
+      }
+    } else {
+      expect is_sheet_changed(replies[1]) or plots_on(replies[1]) == ["A2"]
+    }
   })
 }
