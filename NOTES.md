@@ -9,7 +9,7 @@
 3. Weights move along that day's route just as each slip says, passing over border plots. Nothing outside the marked stretches moves. An undo marks the plots in the named correction's moves.
 4. A weight that a correction takes off the plots, by pushing it off the end or by undoing its placing, is held for review.
 5. Laboratory samples and notes stay with the weighing that they came from.
-6. Nothing moves until a supervisor approves, and then just what was previewed moves, once. An approval makes all of its moves or none, and nobody ever sees a half-repaired sheet.
+6. Nothing moves until a supervisor approves, and then just what was previewed moves, once. An approval makes all of its moves or none, and nobody sees a half-repaired sheet, in one reply or across the pages of one listing.
 7. A variety's total is the sum of the weights on its plots, and every gram is in one total or is shown as off the plots.
 8. A dismissed weight only gets back onto a plot by a correction whose preview showed that very dismissal, even if a dismissal and an approval arrive together.
 9. No sample is accepted whose code reads the same as another's, and no saved sample is lost or changed.
@@ -45,5 +45,6 @@
 - A trial's name is unique across the estate, and is compared exactly, unseen characters included.
 - Sample codes are compared as a layout's labels are, across the estate, both in adding one and in a search. A code is kept and shown as it was sent, and one with nothing visible in it is refused as an empty one is.
 - Samples that were saved while codes were compared exactly all stay, even if they match or are invisible. A search finds every match, and a new code is checked against them too.
+- A `next` of `/weighings` can be sent with other filters. It's the `harvest_id` of the page that gave it, or the lack of one, that says which approvals outdate it.
 - There are no quotas.
 - Weights are whole grams, from 0 to ten tonnes. A trial has up to 5,000 plots, and a weighing up to 20 samples and 20 notes. A name has up to 80 characters, and a note or a reason up to 1,000.

@@ -139,7 +139,11 @@ A move's `dismissed_by` and `dismissal_reason` are those of the **dismissal** th
 
 A **sample's code** is kept as it was sent. Case, the kind or width of a gap, and characters that can't be seen don't count, so `?sample=l-7` finds `L-7`, and adding `l-7` beside it gets 409 `code_taken`.
 
-A list has up to 100 `items`, and its `next` goes in `?after=`. An error has an `error` message, and a `code` if one of the service's rules refused it. A write that's sent again within a day, with the same `Idempotency-Key` header, isn't done twice, apart from making a token.
+A **list** has up to 100 `items`, and its `next` goes in `?after=`.
+
+A later page of `/weighings` gets 409 `sheet_changed` if a correction has been approved since that listing's first page was read, so start again from the first. With `harvest_id`, only that harvest's approvals count, and without it they all do. Nothing else interrupts a listing, and any copy of the server can answer. A `next` of `/weighings` from an earlier release gets 400.
+
+An error has an `error` message, and a `code` if one of the service's rules refused it. A write that's sent again within a day, with the same `Idempotency-Key` header, isn't done twice, apart from making a token.
 
 ## Limits
 
@@ -195,6 +199,6 @@ The database doesn't know what a slip means, so it doesn't check that the moves 
 - Which sample codes match, and making the keys of old ones.
 - That every write refuses a body that it doesn't understand, and changes nothing.
 - Signing in and roles, that every write refuses a token that was replaced while it was being sent, and that no reply gives away someone else's token.
-- Races, retries and crashes, and that nobody sees a half-repaired sheet.
+- Races, retries and crashes, and that nobody sees a half-repaired sheet, in one reply or across pages.
 
 Random seasons of work are compared with a paper-and-scissors model (src/paper.tests), including each preview's moves and totals. They have several layouts, routes and harvests, and corrections of up to 20 slips, undos among them, which are tried out first, and wait and go stale. Others dismiss and place the same two weights over and over. test/largest.py takes 5,000 plots, 20 slips and an undo of 5,000 moves through two copies of the built server. It prints its timings, but no test limits them. slow/largest-page.sh, which is run by hand, also gives a whole page of weighings all the samples and notes that they can have, and undoes 20 corrections at once.

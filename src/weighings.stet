@@ -10,6 +10,7 @@ import server/row
 import server/row_ids { Id }
 import server/verbs { Verbs }
 import ./access { Bearer, Harvests, Person, Recorder, Weighings }
+import ./bookmarks
 import ./field/layout { Plot }
 import ./field/sheet { Grams }
 import ./harvests
@@ -96,7 +97,7 @@ fn list_weighings(_: Person, edit tx: Tx, filter: Filter, paging: Wanted<100>) -
     rows = rows.where("id = any({ids})")
   }
 
-  tx.page<Weighing>(rows, "id", paging.page())
+  bookmarks.page(edit tx, rows, filter.harvest_id.map(id => id.value), paging.page())
 }
 
 data NewWeighing is Json { plot: Name, grams: Grams }

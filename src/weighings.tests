@@ -123,6 +123,38 @@ test "one harvest's listing goes on through a note, a rejection and another harv
   })
 }
 
+test "a listing only goes on from a page's `next`, but may take that to other filters" {
+  with_server(() => {
+    team = Team.with_weights([100, 200, 300])
+    first = team.ravi.get("/weighings?harvest_id=1&limit=1")
+
+    // The first of these is in an earlier release's form.
+    next = first.text_at("next")
+    for after in [
+      team.ravi.get("/accounts?limit=1").text_at("next"),
+      "1.0.",
+      "x{next}",
+      "{next}x",
+    ] {
+      expect team.ravi.get("/weighings?harvest_id=1&after={after}").status() == 400
+    }
+
+    expect plots_on(turn(team, "", first)) == ["A2", "A3"]
+    team.correct(swapping("A1", "A2"))
+    expect is_sheet_changed(turn(team, "", first))
+  })
+}
+
+test "the other lists page on through an approval" {
+  with_server(() => {
+    team = Team.with_weights([100, 200])
+    for _ in 0..2 { expect team.propose(swapping("A1", "A2")).status() == 201 }
+    next = team.ravi.get("/corrections?limit=1").text_at("next")
+    expect team.approve(1).status() == 200
+    expect team.ravi.get("/corrections?after={next}").int_at("items.0.id") == 2
+  })
+}
+
 // Someone who lists one harvest's weighings, or everyone's, and then starts again.
 data Reader {
   harvest_id: Int?,

@@ -122,6 +122,8 @@ def check():
     ids = [timed(scientist, "POST", "/harvests/1/corrections", proposal)["id"] for _ in PORTS]
     assert len(timed(supervisor, "GET", f"/corrections/{ids[0]}")["moves"]) == len(route)
 
+    outdated = call(recorder, "GET", "/weighings?harvest_id=1")["next"]
+
     # The copies race to repair the same slip.
     def approve(copy):
         return send(supervisor, "POST", f"/corrections/{ids[copy]}/approve", copy=copy)[0]
@@ -131,6 +133,9 @@ def check():
         statuses = sorted(pool.map(approve, range(2)))
     print(f"{time.monotonic() - began:6.2f} s  two approvals")
     assert statuses == [200, 409], statuses
+
+    shifted = zip([weighing["id"] for weighing in weighings], labels[1:] + [None])
+    check_pages(recorder, outdated, sorted(shifted))
 
     grams = [weighing["grams"] for weighing in weighings]
     totals = timed(recorder, "GET", "/harvests/1")["totals"]
@@ -151,6 +156,22 @@ def check():
     # Every plot has a weight again, and the last one weighed is on the first.
     ids = [weighing["id"] for weighing in weighings]
     check_twenty_slips(scientist, supervisor, labels, ids[-1:] + ids[:-1])
+
+
+def check_pages(recorder, outdated, sheet):
+    """`outdated` is a `next` from before the last approval, and `sheet` has each id and plot."""
+    path = "/weighings?harvest_id=1&after="
+    for copy in range(2):
+        status, reply = send(recorder, "GET", path + outdated, copy=copy)
+        assert (status, json.loads(reply)["code"]) == (409, "sheet_changed")
+
+    # The copies take turns to answer.
+    began = time.monotonic()
+    pages = [call(recorder, "GET", path)]
+    while pages[-1].get("next"):
+        pages.append(call(recorder, "GET", path + pages[-1]["next"], copy=len(pages) % 2))
+    print(f"{time.monotonic() - began:6.2f} s  {len(pages)} pages")
+    assert [(each["id"], each["plot"]) for page in pages for each in page["items"]] == sheet
 
 
 def check_undoing(scientist, supervisor, labels, weighings):
