@@ -118,6 +118,28 @@ test "every write refuses a body that it doesn't understand, and changes nothing
   })
 }
 
+test "a mistaken filter is refused, and doesn't list everything" {
+  with_server(() => {
+    team = Team.with_weights([1200, 700, 1300])
+    expect team.ravi.post("/weighings/3/samples", `{"code":"L-7"}`).status() == 201
+    found = team.ravi.get("/weighings?sample=L-7&after=")
+    expect found.int_at("items.size") == 1 and found.int_at("items.0.id") == 3
+
+    for (path, name) in [
+      ("/weighings?sample=", "sample"),
+      ("/weighings?sample_code=L-7", "sample_code"),
+      ("/weighings?harvest=1", "harvest"),
+      ("/corrections?weighing_id=", "weighing_id"),
+      ("/harvests?trial=1", "trial"),
+      ("/trials?name=North", "name"),
+      ("/accounts?role=admin", "role"),
+    ] {
+      refused = team.ravi.get(path)
+      expect refused.status() == 400 and refused.text_at("error").starts_with("{name}: ")
+    }
+  })
+}
+
 // ## Generated requests
 
 // A team with a trial of its own, in which weights are held and corrections are pending.
