@@ -140,6 +140,49 @@ test "a mistaken filter is refused, and doesn't list everything" {
   })
 }
 
+// Each filter has a value that no row has.
+const filters: List<(Text, Text, Text)> = [
+  ("/harvests", "trial_id", "9"),
+  ("/weighings", "harvest_id", "9"),
+  ("/weighings", "status", "held"),
+  ("/weighings", "plot", "Z9"),
+  ("/weighings", "sample", "L-9"),
+  ("/corrections", "harvest_id", "9"),
+  ("/corrections", "weighing_id", "9"),
+  ("/corrections", "status", "rejected"),
+]
+
+test "each name in any list's query either narrows the list, or is refused by name" {
+  with_server(() => {
+    team = Team.with_weights([100, 200])
+    expect team.propose(skipped_a2).status() == 201
+    reads = served_routes().filter(((method, path)) => method == "GET" and not path.contains(":"))
+    lists = reads.map(((_, path)) => path).filter(path => path != "/healthz")
+    expect lists.size >= 5
+
+    for list in lists {
+      expect team.ravi.get("{list}?&after=&limit=1&").int_at("items.size") == 1
+      expect team.ravi.get("{list}?limit=").status() == 400
+      for (_, filter, value) in filters {
+        for name in [filter, filter.upper_ascii(), "{filter}s", "{filter}[]", "after_{filter}"] {
+          is_taken = filters.any(((path, taken, _)) => path == list and taken == name)
+
+          // An escape in a name doesn't make it another.
+          sent = "%{Int(name[0]).hex(2)}{name[1..].percent_encode()}"
+          for ending in ["={value}", "=", ""] {
+            reply = team.ravi.get("{list}?limit=5&{sent}{ending}")
+            if is_taken and ending.size > 1 {
+              expect reply.int_at("items.size") == 0
+            } else {
+              expect reply.status() == 400 and reply.text_at("error").starts_with("{name}: ")
+            }
+          }
+        }
+      }
+    }
+  })
+}
+
 // ## Generated requests
 
 // A team with a trial of its own, in which weights are held and corrections are pending.
