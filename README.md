@@ -139,7 +139,7 @@ A move's `dismissed_by` and `dismissal_reason` are those of the **dismissal** th
 
 A **sample's code** is kept as it was sent. Case, the kind or width of a gap, and characters that can't be seen don't count, so `?sample=l-7` finds `L-7`, and adding `l-7` beside it gets 409 `code_taken`.
 
-A **list** has up to 100 `items`, and its `next` goes in `?after=`.
+A **list** has up to 100 `items`, and its `next` goes in `?after=`. `?limit=` asks for fewer. An empty filter gets 400 `empty_filter`, and any other name in the query gets 400 `unknown_filter`. The message names it.
 
 A later page of `/weighings` gets 409 `sheet_changed` if a correction has been approved since that listing's first page was read, so start again from the first. With `harvest_id`, only that harvest's approvals count, and without it they all do. Nothing else interrupts a listing, and any copy of the server can answer. A `next` of `/weighings` from an earlier release gets 400.
 
@@ -197,7 +197,7 @@ The database doesn't know what a slip means, so it doesn't check that the moves 
 - What trying slips out shows, and that it matches a proposal.
 - Dismissing a weight, and finding the dismissal that stands.
 - Which sample codes match, and making the keys of old ones.
-- That every write refuses a body that it doesn't understand, and changes nothing.
+- That every write refuses a body that it doesn't understand, and changes nothing, and that no list ignores a name in its query.
 - Signing in and roles, that every write refuses a token that was replaced while it was being sent, and that no reply gives away someone else's token.
 - Races, retries and crashes, and that nobody sees a half-repaired sheet, in one reply or across pages.
 

@@ -22,7 +22,8 @@ pub fn add_routes(edit router: http.Router<Bearer>) {
 
 data Account is Json, Row { id: Int, name: Text, role: Role }
 
-fn list_accounts(_: Person, paging: Wanted<100>) -> Page<Account> {
+fn list_accounts(_: Person, paging: Wanted<100>, request: http.Request) -> Page<Account> {
+  requests.check_query<requests.NoFilter>(request)
   db.page<Account>(access.accounts(), "id", paging.page())
 }
 

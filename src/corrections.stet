@@ -18,6 +18,7 @@ import ./field/slip { Slip }
 import ./field/undo { History, PastMove }
 import ./harvests
 import ./refusals
+import ./requests
 import ./words { Remark }
 
 pub fn add_routes(edit router: http.Router<Bearer>) {
@@ -309,7 +310,13 @@ data Filter is http.Query {
   status: Status? = none,
 }
 
-fn list_corrections(_: Person, filter: Filter, paging: Wanted<100>) -> Page<Correction> {
+fn list_corrections(
+  _: Person,
+  filter: Filter,
+  paging: Wanted<100>,
+  request: http.Request,
+) -> Page<Correction> {
+  requests.check_query<Filter>(request)
   var rows = in_full()
   if filter.harvest_id is some(harvest_id) { rows = rows.where("harvest_id = {harvest_id}") }
   if filter.status is some(status) { rows = rows.where("status = {status}") }

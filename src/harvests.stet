@@ -13,6 +13,7 @@ import ./field/layout { Plot }
 import ./field/sheet { SavedWeight, Sheet, Totals }
 import ./field/walk { Walk }
 import ./refusals
+import ./requests
 import ./trials
 
 pub fn add_routes(edit router: http.Router<Bearer>) {
@@ -66,7 +67,13 @@ pub fn sheet_of(edit tx: Tx, id: Id<Harvests>) -> Sheet {
 
 data Filter is http.Query { trial_id: Id<Trials>? = none }
 
-fn list_harvests(_: Person, filter: Filter, paging: Wanted<100>) -> Page<Harvest> {
+fn list_harvests(
+  _: Person,
+  filter: Filter,
+  paging: Wanted<100>,
+  request: http.Request,
+) -> Page<Harvest> {
+  requests.check_query<Filter>(request)
   var rows = access.harvests()
   if filter.trial_id is some(trial_id) { rows = rows.where("trial_id = {trial_id}") }
   db.page<Harvest>(rows, "id", paging.page())

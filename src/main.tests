@@ -165,7 +165,7 @@ test "each name in any list's query either narrows the list, or is refused by na
       expect team.ravi.get("{list}?limit=").status() == 400
       for (_, filter, value) in filters {
         for name in [filter, filter.upper_ascii(), "{filter}s", "{filter}[]", "after_{filter}"] {
-          is_taken = filters.any(((path, taken, _)) => path == list and taken == name)
+          is_taken = filters.has((list, name, value))
 
           // An escape in a name doesn't make it another.
           sent = "%{Int(name[0]).hex(2)}{name[1..].percent_encode()}"

@@ -1,10 +1,10 @@
-// Turns the faults that src/field finds into errors for the caller.
+// Turns the faults that src/field finds, and those of a list's query, into errors for the caller.
 import error { Error, Sentence }
 import ./field/layout
 import ./field/sequence
 import ./field/walk
 
-// Names the plot or the variety at fault, in the reply's "field" and at the start of its message.
+// Names what's at fault, in the reply's "field" and at the start of its message.
 fn about(name: Str, take failure: Error) -> Error { error.with_field(failure, name) }
 
 pub fn of_layout(fault: layout.Fault) -> Error {
@@ -49,6 +49,14 @@ pub fn plot_taken(label: Str, which: Sentence = "") -> Error {
 
 pub fn nothing_moves(which: Sentence = "") -> Error {
   error.conflict("That wouldn't move any weight{which}.", code: "nothing_moves")
+}
+
+pub fn unknown_filter(name: Str) -> Error {
+  about(name, error.bad_request("isn't a filter of this list", code: "unknown_filter"))
+}
+
+pub fn empty_filter(name: Str) -> Error {
+  about(name, error.bad_request("can't be empty", code: "empty_filter"))
 }
 
 // If there are several slips, the message says which was refused.

@@ -10,6 +10,7 @@ import server/verbs { Verbs }
 import ./access { Bearer, Person, Scientist, Trials }
 import ./field/layout { Layout, Plot }
 import ./refusals
+import ./requests
 import ./words { Name }
 
 pub fn add_routes(edit router: http.Router<Bearer>) {
@@ -37,7 +38,8 @@ pub fn layout_of(edit tx: Tx, id: Id<Trials>) -> Layout {
   plots.chunks_by(saved => saved.row_index).map(row => row.map(saved => saved.plot))
 }
 
-fn list_trials(_: Person, paging: Wanted<100>) -> Page<Summary> {
+fn list_trials(_: Person, paging: Wanted<100>, request: http.Request) -> Page<Summary> {
+  requests.check_query<requests.NoFilter>(request)
   db.page<Summary>(access.trials(), "id", paging.page())
 }
 

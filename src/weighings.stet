@@ -15,6 +15,7 @@ import ./field/layout { Plot }
 import ./field/sheet { Grams }
 import ./harvests
 import ./refusals
+import ./requests
 import ./sample_keys
 import ./words { Name }
 
@@ -87,7 +88,14 @@ data Filter is http.Query {
   sample: Name? = none,
 }
 
-fn list_weighings(_: Person, edit tx: Tx, filter: Filter, paging: Wanted<100>) -> Page<Weighing> {
+fn list_weighings(
+  _: Person,
+  edit tx: Tx,
+  filter: Filter,
+  paging: Wanted<100>,
+  request: http.Request,
+) -> Page<Weighing> {
+  requests.check_query<Filter>(request)
   var rows = in_full()
   if filter.harvest_id is some(harvest_id) { rows = rows.where("harvest_id = {harvest_id}") }
   if filter.status is some(status) { rows = rows.where("status = {status}") }
