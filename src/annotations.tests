@@ -63,6 +63,21 @@ test "a sample is known however its code is typed" {
   })
 }
 
+test "a sample is known whichever dash its code has" {
+  with_server(() => {
+    team = Team.with_weights([1200, 700, 1300])
+    expect add_code(team, 3, "L-7").status() == 201
+    for code in ["L\u{2011}7", "L\u{2013}7", "L\u{2212}7"] {
+      refused = add_code(team, 1, code)
+      expect refused.status() == 409 and refused.text_at("code") == "code_taken"
+      found = team.sita.get("/weighings?sample={code.percent_encode()}")
+      expect found.int_at("items.size") == 1 and found.int_at("items.0.id") == 3
+    }
+
+    for code in ["L7", "L 7", "L--7"] { expect add_code(team, 1, code).status() == 201 }
+  })
+}
+
 test "a code with nothing visible in it is refused, as an empty one is" {
   with_server(() => {
     team = Team.with_weights([1200])

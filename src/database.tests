@@ -2,6 +2,7 @@
 import json
 import keys
 import sql
+import unicode
 import server/scenarios { wait }
 import server/test_db
 import ./estate {
@@ -509,5 +510,46 @@ test "a route that the third release took along rows of borders stays, until it'
     afresh = `{"kind":"back_and_forth","start":"top_left"}`
     expect team.sita.put("/harvests/1/route", afresh).status() == 200
     expect team.route(1) == "A0 A1 A2 A3 A4 B4 B3 B2 B1 B0"
+  })
+}
+
+// Saves a sample as the third release did, with its dashes in its key.
+fn old_sample(code: Str, weighing_id: Int) -> Sql {
+  """
+    with added as (insert into sample values ({code}, {weighing_id}))
+    insert into sample_key values ({code}, {unicode.name_key(code)})
+    """
+}
+
+test "the third release's samples stay as they were sent, and match whatever their dashes" {
+  codes = ["L-7", "L\u{2013}7", "M\u{2013}8"]
+  inserts = third_release_rows() + List.filled_by(3, i => old_sample(codes[i], i + 1))
+  test_db.run(main.main, Migrations.steps[..third_release], inserts: inserts, () => {
+    for i, code in codes {
+      expect admin().get("/weighings/{i + 1}").text_at("samples.0") == code
+    }
+
+    expect weighings_with("L-7") == [1, 2]
+    refused = admin().post("/weighings/4/samples", `{"code":"M-8"}`)
+    expect refused.status() == 409 and refused.text_at("code") == "code_taken"
+  })
+}
+
+test "an old trial that has a variety with two kinds of dash still works, and keeps both totals" {
+  (hyphened, dashed) = ("TRI-2025", "TRI\u{2013}2025")
+  inserts: List<Sql> = [
+    "insert into trial values (1, 'Old')",
+    "insert into plot values (1, 'A-1', 0, 0, {hyphened}), (1, {"A\u{2013}1"}, 0, 1, {dashed})",
+  ]
+  test_db.run(main.main, Migrations.steps[..third_release], inserts: inserts, () => {
+    team = Team { ravi: admin(), sita: hire("Sita", :scientist), uma: admin() }
+    harvest = `{"day":"2027-03-01","route":{"kind":"back_and_forth","start":"top_left"}}`
+    expect team.ravi.post("/trials/1/harvests", harvest).status() == 201
+    expect team.weigh("A-1", 100).status() == 201 and team.weigh("A\u{2013}1", 20).status() == 201
+    team.correct(swapping("A-1", "A\u{2013}1"))
+
+    totals = team.uma.get("/harvests/1")
+    expect totals.int_at("totals.varieties.{hyphened}.grams") == 20
+    expect totals.int_at("totals.varieties.{dashed}.grams") == 100
   })
 }

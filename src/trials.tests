@@ -38,3 +38,20 @@ test "a variety that was pasted with a no-break space doesn't get a total of its
     expect refused.status() == 400 and refused.text_at("code") == "variety_spelled_twice"
   })
 }
+
+test "the kind of dash doesn't make another variety or another plot, and is shown as it was sent" {
+  with_server(() => {
+    sita = hire("Sita", :scientist)
+    dashed = north_slope.replace("Assam", "TRI\u{2013}2025")
+    for (layout, code) in [
+      (dashed.replace("China", "TRI-2025"), "variety_spelled_twice"),
+      (north_slope.replace("A1", "A-1").replace("B1", "A\u{2013}1"), "repeated_plot"),
+    ] {
+      refused = sita.post("/trials", layout)
+      expect refused.status() == 400 and refused.text_at("code") == code
+    }
+
+    expect sita.post("/trials", dashed).status() == 201
+    expect sita.get("/trials/1").text_at("rows.0.1.variety") == "TRI\u{2013}2025"
+  })
+}
