@@ -3,7 +3,7 @@ import random { Rng }
 import tasks
 import unicode
 import server/scenarios { Reply }
-import ./estate { Team, test_keys, with_server }
+import ./estate { Team, dashes, test_keys, with_server }
 
 with scenarios
 with Keys, keys.KeyChecks = test_keys()
@@ -99,6 +99,7 @@ fn misspelled(edit rng: Rng, reading: Str) -> Text {
     if rng.below(6) == 0 { typed.push_char(unseen[rng.below(unseen.size)]) }
     letter: Text = match char {
       ' ' => gaps[rng.below(gaps.size)]
+      '-' => "{dashes.char_list()[rng.below(dashes.char_count())]}"
       'é' if rng.below(2) == 0 => "e\u{301}"
       else => "{char}"
     }
@@ -114,7 +115,9 @@ test "each code is on one weighing of the estate, as it was sent, and any spelli
   seed: u64,
 ) {
   set_time_limit(5m)
-  readings = ["l-7", "l7", "l 7", "l-07", "l_7", "l%", "thé 9", "the 9", "ж²", "ж2", "තේ", "ත"]
+  readings = [
+    "l-7", "l--7", "l7", "l 7", "l-07", "l_7", "l%", "thé 9", "the 9", "ж²", "ж2", "තේ", "ත",
+  ]
   with_server(() => {
     team = Team.with_weights([1200, 700])
     next_week = `{"day":"2027-03-08","route":{"kind":"listed","plots":["A1"]}}`

@@ -6,10 +6,11 @@ import unicode
 import server/scenarios { wait }
 import server/test_db
 import ./estate {
-  Team, admin, hire, placing, proposal, proposal_of_all, pushing_off, skipped_a2, swapping,
+  Team, admin, dashes, hire, placing, proposal, proposal_of_all, pushing_off, skipped_a2, swapping,
   test_keys, with_server,
 }
 import ./main
+import ./words
 
 with scenarios
 with Keys, keys.KeyChecks = test_keys()
@@ -532,6 +533,27 @@ test "the third release's samples stay as they were sent, and match whatever the
     expect weighings_with("L-7") == [1, 2]
     refused = admin().post("/weighings/4/samples", `{"code":"M-8"}`)
     expect refused.status() == 409 and refused.text_at("code") == "code_taken"
+  })
+}
+
+test "after an upgrade, every saved key is the one that its code would get today" {
+  codes = dashes.char_list().map(dash => "É{dash}7 {dash}{dash}ж")
+  inserts = third_release_rows() + codes.map(code => old_sample(code, 1))
+  test_db.run(main.main, Migrations.steps[..third_release], inserts: inserts, () => {
+    for code in codes {
+      expect test_db.rows("select key from sample_key where code = {code}")
+        == [[words.key_of(code)]]
+    }
+  })
+}
+
+test "the third release, if it's still serving, can't add a sample whose key would be missed" {
+  with_server(() => {
+    _ = Team.with_weights([100])
+    for dash in dashes.chars {
+      refused = refusal(old_sample("L{dash}7", 1))
+      expect if dash == '-' { refused == "allowed" } else { refused.contains("has_plain_hyphens") }
+    }
   })
 }
 

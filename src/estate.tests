@@ -35,6 +35,11 @@ pub fn hire(name: Str, role: Role) -> TestClient {
 //     B0   B1 Cambod   B2 China    B3 Assam   B4
 pub const north_slope: Str = embed "../examples/north-slope.json"
 
+// Unicode's dash punctuation, and the minus sign.
+pub const dashes: Text = "-\u{58a}\u{5be}\u{1400}\u{1806}\u{2010}\u{2011}\u{2012}\u{2013}"
+  + "\u{2014}\u{2015}\u{2e17}\u{2e1a}\u{2e3a}\u{2e3b}\u{2e40}\u{2e5d}\u{301c}\u{3030}"
+  + "\u{30a0}\u{fe31}\u{fe32}\u{fe58}\u{fe63}\u{ff0d}\u{10d6e}\u{10ead}\u{2212}"
+
 // A recorder, a scientist and a supervisor, whose accounts are 2, 3 and 4.
 pub data Team { ravi: TestClient, sita: TestClient, uma: TestClient }
 
