@@ -12,7 +12,7 @@
 6. Nothing moves until a supervisor approves, and then just what was previewed moves, once. An approval makes all of its moves or none, and nobody sees a half-repaired sheet, in one reply or across the pages of one listing.
 7. A variety's total is the sum of the weights on its plots, and every gram is in one total or is shown as off the plots.
 8. A dismissed weight only gets back onto a plot by a correction whose preview showed that very dismissal, even if a dismissal and an approval arrive together.
-9. No sample is accepted whose code reads the same as another's, and no saved sample is lost or changed.
+9. No sample is accepted whose code differs from another's only in case, how an accent was typed, the kind of dash, the kind or width of a gap, or characters that can't be seen. No saved sample is lost or changed.
 10. A correction leaves each weight on just the plot, or off the plots, where its slips would if they were approved one by one.
 11. Trying slips out changes nothing.
 12. At its turn, an undo puts back all of the weights that the named correction moved, and moves no other.
@@ -40,11 +40,11 @@
 - An undo that puts a dismissed weight back shows and ends its dismissal, as a placing does. Undoing that, or a placing, leaves the weight held, and doesn't bring the dismissal back.
 - A mistyped weight can't be edited. Shift it off its plot, with the same `from` and `to`, and record the right one.
 - A dismissed weight is kept, counts as off the plots, and can still be placed by a proposal that's made after the dismissal. That ends the dismissal, so the weight is held if a later correction pushes it off. If the same correction pushes it off again, it stays dismissed, by the same dismissal.
-- Two of a layout's labels, or two of its varieties, have to differ by more than case, the kind or width of a gap, or characters that can't be seen.
+- Two of a layout's labels, or two of its varieties, have to differ as sample codes do (rule 9). A layout that was saved before that was so stays as it is, with a total for each spelling.
 - A route visits a plot at most once. A replacement has to include every plot that has a weight.
-- A trial's name is unique across the estate, and is compared exactly, unseen characters included.
-- Sample codes are compared as a layout's labels are, across the estate, both in adding one and in a search. A code is kept and shown as it was sent, and one with nothing visible in it is refused as an empty one is.
-- Samples that were saved while codes were compared exactly all stay, even if they match or are invisible. A search finds every match, and a new code is checked against them too.
+- A trial's name is unique across the estate, and is compared exactly, dashes and unseen characters included. So is a plot's label in a route, a weighing, a slip or a filter.
+- Sample codes are compared across the estate, both in adding one and in a search. A code is kept and shown as it was sent, and one with nothing visible in it is refused as an empty one is.
+- Samples that earlier releases saved all stay, even if they match or are invisible. A search finds every match, and a new code is checked against them too.
 - A `next` of `/weighings` can be sent with other filters. It's the `harvest_id` of the page that gave it, or the lack of one, that says which approvals outdate it.
 - There are no quotas.
 - Weights are whole grams, from 0 to ten tonnes. A trial has up to 5,000 plots, and a weighing up to 20 samples and 20 notes. A name has up to 80 characters, and a note or a reason up to 1,000.

@@ -11,7 +11,7 @@ Postgres 14 or later has to be installed.
 
 `stet release` builds it for production, where `DATABASE_URL` names the database. `HOST`, `PORT` and `HOSTS` set its address and the names that it answers to. Several copies can share a database.
 
-Before it serves, it gives any samples from earlier releases the keys that codes are compared by. From then on, a copy of an earlier release gets 500 if it adds a sample, or overturns a dismissal unseen. A release from before `slips` also gets 500 wherever it meets a correction that has several, even in a list, and one from before `undo` does wherever it meets an undo.
+Before it serves, it gives any samples from earlier releases the keys that codes are compared by. From then on, a copy of a release from before those keys gets 500 if it adds a sample, or overturns a dismissal unseen. One from before dashes counted as hyphens gets 400 if it adds a code with any other dash, and finds nothing if it searches by one. A release from before `slips` also gets 500 wherever it meets a correction that has several, even in a list, and one from before `undo` does wherever it meets an undo.
 
 Back it up with `pg_dump -Fc`, and restore the whole dump into an empty database. A data-only restore into tables that the server has made is refused. A restore brings back any tokens that were replaced since, so replace them again.
 
@@ -137,7 +137,7 @@ An **undo** names any approved correction of this harvest, even another undo, an
 
 A move's `dismissed_by` and `dismissal_reason` are those of the **dismissal** that stood when it was proposed, or null if none did. They never change, so the history shows whose decision was overturned. A dismissal that comes after a placing was proposed makes it stale, unless the same correction pushes that weight off again. Propose it afresh to overturn the dismissal.
 
-A **sample's code** is kept as it was sent. Case, the kind or width of a gap, and characters that can't be seen don't count, so `?sample=l-7` finds `L-7`, and adding `l-7` beside it gets 409 `code_taken`.
+A **sample's code** is kept as it was sent. Case, the kind of dash, the kind or width of a gap, and characters that can't be seen don't count, so `?sample=l-7` finds `L-7`, and adding `l-7` or `L–7` beside it gets 409 `code_taken`. Any character that Unicode classes as dash punctuation counts as one hyphen, and so does the minus sign (U+2212). A new layout's labels, and its varieties, are compared in the same way.
 
 A **list** has up to 100 `items`, and its `next` goes in `?after=`. `?limit=` asks for fewer. An empty filter gets 400 `empty_filter`, and any other name in the query gets 400 `unknown_filter`. The message names it.
 
@@ -148,6 +148,7 @@ An error has an `error` message, and a `code` if one of the service's rules refu
 ## Limits
 
 - The rule against approving one's own correction goes by account. An admin is trusted: they can make a token for another account, and so approve their own correction under its name.
+- Letters of different alphabets stay different, even if they look alike. A Cyrillic `РС-1` and a Latin `PC-1` are two samples, two plots or two varieties.
 - A harvest's day, a sample and a layout can't be changed once they're entered, so check them first. Any day is accepted, even 2072 for 2027, and a sample that's put on the wrong weighing stays there and keeps its code.
 
 ## What's proved, and what isn't
@@ -180,7 +181,7 @@ An error has an `error` message, and a `code` if one of the service's rules refu
 
 **Checked by the database at every commit,** whichever program writes (src/database.stet):
 - A weighing, a sample, a note or a trial's plot is never changed or deleted. No plot is added to a trial later, and a harvest keeps its trial and its day.
-- A new sample comes with a key that no other sample has, and a key is never changed or deleted.
+- A new sample comes with a key that no other sample has, and that has no dash but the hyphen. A key is never changed or deleted, except by an upgrade.
 - A plot has at most one weight per harvest. A border has none, and nor does a plot that's off the route.
 - A weight starts on the plot that it was recorded for, and is always where its approved moves leave it. So an approval comes with all of its moves, and nothing else lifts, places or moves one.
 - A dismissed weight is on no plot, and its dismissal is only undone by an approved move that names it. A dismissal is never otherwise changed, or deleted.

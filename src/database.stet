@@ -1,4 +1,5 @@
 // The tables, and the rules that the database keeps whichever route writes to it.
+import sql
 import server/db
 import server/db_rules
 import server/idempotency_sql
@@ -295,5 +296,29 @@ pub Migrations is db.Schema {
     ),
     db_rules.on_update("sample_key_is_final", "sample_key", "false"),
     db_rules.on_delete("sample_key_is_kept", "sample_key", "false"),
+
+    // In a key, every dash is a hyphen. The check comes first, so that an older build that's still
+    // serving can't add a key that the update would miss.
+    db.step(
+      "require_plain_hyphens",
+      "alter table sample_key add constraint key_has_plain_hyphens check (key !~ {other_dash}) not valid",
+    ),
+    db_rules.drop("sample_key_is_final"),
+    db.step(
+      "give_sample_keys_plain_hyphens",
+      "update sample_key set key = regexp_replace(key, {other_dash}, '-', 'g') where key ~ {other_dash}",
+    ),
+    db_rules.on_update("sample_key_is_final_again", "sample_key", "false"),
+    db.step(
+      "validate_plain_hyphens",
+      "alter table sample_key validate constraint key_has_plain_hyphens",
+    ),
   ]
 }
+
+// A pattern for the dashes that aren't a hyphen. It's part of migrations, so never edit it.
+const other_dash: Sql = """
+  ('\u{58a}|\u{5be}|\u{1400}|\u{1806}|\u{2010}|\u{2011}|\u{2012}|\u{2013}|\u{2014}|'
+  || '\u{2015}|\u{2212}|\u{2e17}|\u{2e1a}|\u{2e3a}|\u{2e3b}|\u{2e40}|\u{2e5d}|\u{301c}|'
+  || '\u{3030}|\u{30a0}|\u{fe31}|\u{fe32}|\u{fe58}|\u{fe63}|\u{ff0d}|\u{10d6e}|\u{10ead}')
+  """

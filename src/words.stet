@@ -16,15 +16,23 @@ pub type Remark = Text
     "must have up to 1,000 characters, and can't be blank"
 
 // Two names have the same key if they differ only in case, in how an accent was typed, in the kind
-// or the width of a gap, or by characters that can't be seen. Samples' keys are saved, so a change
-// here needs a migration that has them made again.
+// of dash, in the kind or the width of a gap, or by characters that can't be seen. Samples' keys
+// are saved, so a change here needs a migration that has them made again.
 pub fn key_of(name: Str) -> Text {
   var seen = ""
   for char in name.chars {
-    if not is_unseen(char) { seen.push_char(char) }
+    if not is_unseen(char) {
+      seen.push_char(if is_dash(char) { '-' } else { char })
+    }
   }
 
   unicode.name_key(unicode.words(seen).join(" "))
+}
+
+const minus_sign: Char = '\u{2212}'
+
+fn is_dash(char: Char) -> Bool {
+  unicode.category(char) == :dash_punctuation or char == minus_sign
 }
 
 fn is_unseen(char: Char) -> Bool {
