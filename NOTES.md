@@ -1,7 +1,7 @@
 # Notes
 
 ## Open questions
-- What should an undo do if a plot that it would put a weight back on has since been given another weight, or been left off the route? The ticket doesn't say. Rules 2, 3 and 12 leave no way to carry it out, so it's refused as a placing is, with 409 `plot_taken` or 400 `not_a_stop`.
+None.
 
 ## What must always hold
 1. A correction never changes a measured value, and never loses one.
@@ -36,6 +36,7 @@
 - A `slip` or `slips` that's null counts as left out. A slip that can't be read, such as one of an unknown kind, gets 400 before any is tried. It's named by its path in the JSON, which counts from 0, as in `slips[1].by`.
 - Trying slips out ignores an `Idempotency-Key`, and refuses a `reason` as it does any unknown field.
 - An undo goes by plots' labels, even if the route has been replaced. It only asks where each weight is at its turn, so one that has moved away and come back hasn't `moved_since`, and nor has one that has been dismissed.
+- An undo onto a plot that has another weight gets 409 `plot_taken`, and onto one that has left the route 400 `not_a_stop`.
 - An undo that breaks several rules gets the first of `not_approved`, `moved_since`, `not_a_stop` and `plot_taken`.
 - An undo that puts a dismissed weight back shows and ends its dismissal, as a placing does. Undoing that, or a placing, leaves the weight held, and doesn't bring the dismissal back.
 - A mistyped weight can't be edited. Shift it off its plot, with the same `from` and `to`, and record the right one.
