@@ -226,6 +226,9 @@ fn set_up(name: Str) -> Customer {
     expect sita.post("{harvest}/preview", body).status() == 200
   }
 
+  next = ravi.get("/weighings?limit=1").text_at("next")
+  expect ravi.get("/weighings?after={next}").status() == 200
+
   Customer {
     people: [uma, sita, ravi],
     staff: [admin()],
