@@ -41,7 +41,7 @@ None.
 - An undo that puts a dismissed weight back shows and ends its dismissal, as a placing does. Undoing that, or a placing, leaves the weight held, and doesn't bring the dismissal back.
 - A mistyped weight can't be edited. Shift it off its plot, with the same `from` and `to`, and record the right one.
 - A dismissed weight is kept, counts as off the plots, and can still be placed by a proposal that's made after the dismissal. That ends the dismissal, so the weight is held if a later correction pushes it off. If the same correction pushes it off again, it stays dismissed, by the same dismissal.
-- Two of a layout's labels, or two of its varieties, have to differ as sample codes do (rule 9). A layout that was saved before that was so stays as it is, with a total for each spelling.
+- Two of a layout's labels, or two of its varieties, have to differ as sample codes do (rule 9). A layout that an earlier release saved stays as it is even if they don't, with a total for each spelling.
 - A route visits a plot at most once. A replacement has to include every plot that has a weight.
 - A trial's name is unique across the estate, and is compared exactly, dashes and unseen characters included. So is a plot's label in a route, a weighing, a slip or a filter.
 - Sample codes are compared across the estate, both in adding one and in a search. A code is kept and shown as it was sent, and one with nothing visible in it is refused as an empty one is.

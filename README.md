@@ -11,7 +11,7 @@ Postgres 14 or later has to be installed.
 
 `stet release` builds it for production, where `DATABASE_URL` names the database. `HOST`, `PORT` and `HOSTS` set its address and the names that it answers to. Several copies can share a database.
 
-Before it serves, it gives any samples from earlier releases the keys that codes are compared by. From then on, a copy of a release from before those keys gets 500 if it adds a sample, or overturns a dismissal unseen. One from before dashes counted as hyphens gets 400 if it adds a code with any other dash, and finds nothing if it searches by one. A release from before `slips` also gets 500 wherever it meets a correction that has several, even in a list, and one from before `undo` does wherever it meets an undo.
+Before it serves, it gives any samples from earlier releases the keys that codes are compared by. From then on, a copy of a release from before those keys gets 500 if it adds a sample, or overturns a dismissal unseen. One from before dashes counted as hyphens gets 400 if it adds a code with any other dash, and finds nothing if it searches by one. It also still has the old rules for routes, bodies, filters and pages, so stop it soon. A release from before `slips` also gets 500 wherever it meets a correction that has several, even in a list, and one from before `undo` does wherever it meets an undo.
 
 Back it up with `pg_dump -Fc`, and restore the whole dump into an empty database. A data-only restore into tables that the server has made is refused. A restore brings back any tokens that were replaced since, so replace them again.
 
@@ -106,7 +106,7 @@ The roles are `recorder`, `scientist`, `supervisor` and `admin`, and each may do
 | `POST /corrections/:id/withdraw` | its proposer | None |
 | `POST /weighings/:id/dismiss` | supervisor | The `reason` that a held weight belongs on no plot |
 
-Where the body is None, send no body, an empty one or `{}`. Any other gets 400 `unexpected_body`, and nothing is done.
+Where the table says None, send no body, an empty one or `{}`. Any other gets 400 `unexpected_body`, and nothing is done.
 
 | Read | Has |
 |-|-|
@@ -139,7 +139,7 @@ A move's `dismissed_by` and `dismissal_reason` are those of the **dismissal** th
 
 A **sample's code** is kept as it was sent. Case, the kind of dash, the kind or width of a gap, and characters that can't be seen don't count, so `?sample=l-7` finds `L-7`, and adding `l-7` or `L–7` beside it gets 409 `code_taken`. Any character that Unicode classes as dash punctuation counts as one hyphen, and so does the minus sign (U+2212). A new layout's labels, and its varieties, are compared in the same way.
 
-A **list** has up to 100 `items`, and its `next` goes in `?after=`. `?limit=` asks for fewer. An empty filter gets 400 `empty_filter`, and any other name in the query gets 400 `unknown_filter`. The message names it.
+A **list** has up to 100 `items`, and its `next` goes in `?after=`. `?limit=50` asks for fewer. An empty filter gets 400 `empty_filter`, and a name in the query that the list doesn't take gets 400 `unknown_filter`. The message names it.
 
 A later page of `/weighings` gets 409 `sheet_changed` if a correction has been approved since that listing's first page was read, so start again from the first. With `harvest_id`, only that harvest's approvals count, and without it they all do. Nothing else interrupts a listing, and any copy of the server can answer. A `next` of `/weighings` from an earlier release gets 400.
 
@@ -202,4 +202,4 @@ The database doesn't know what a slip means, so it doesn't check that the moves 
 - Signing in and roles, that every write refuses a token that was replaced while it was being sent, and that no reply gives away someone else's token.
 - Races, retries and crashes, and that nobody sees a half-repaired sheet, in one reply or across pages.
 
-Random seasons of work are compared with a paper-and-scissors model (src/paper.tests), including each preview's moves and totals. They have several layouts, routes and harvests, and corrections of up to 20 slips, undos among them, which are tried out first, and wait and go stale. Others dismiss and place the same two weights over and over. test/largest.py takes 5,000 plots, 20 slips and an undo of 5,000 moves through two copies of the built server. It prints its timings, but no test limits them. slow/largest-page.sh, which is run by hand, also gives a whole page of weighings all the samples and notes that they can have, and undoes 20 corrections at once.
+Random seasons of work are compared with a paper-and-scissors model (src/paper.tests), including each preview's moves and totals. They have several layouts, routes and harvests, and corrections of up to 20 slips, undos among them, which are tried out first, and wait and go stale. Others dismiss and place the same two weights over and over. test/largest.py takes 5,000 plots, 20 slips, an undo of 5,000 moves and a listing of 50 pages through two copies of the built server. It prints its timings, but no test limits them. slow/largest-page.sh, which is run by hand, also gives a whole page of weighings all the samples and notes that they can have, and undoes 20 corrections at once.
