@@ -88,7 +88,7 @@ get $SITA '/corrections?weighing_id=3'
 
 ## The API
 
-The roles are `recorder`, `scientist`, `supervisor` and `admin`, and each may do all that the ones before it may. Everyone with a token reads everything.
+The roles are `recorder`, `scientist`, `supervisor` and `admin`, and each may do all that the ones before it may. Everyone with a token reads everything. No account approves its own correction, whatever its role.
 
 | Write | Least role | Body |
 |-|-|-|
@@ -129,11 +129,15 @@ A **route** is `{"kind": "back_and_forth", "start": "top_left"}`, from any of th
 | `{"kind": "place", "weighing_id": 6, "plot": "A2"}` | A held weight belongs on this empty plot |
 | `{"kind": "undo", "correction_id": 1}` | Each weight that this correction moved belongs on that move's `from_plot`, or is held if that's null |
 
+A slip can only name plots that are on the route, and not border plots, which are never weighed.
+
 An **undo** names any approved correction of this harvest, even another undo, and any other id gets 409 `not_approved`. If one of its weights isn't where that correction left it, the reply is 409 `moved_since`. If a plot that a weight would go back to now has a weight that isn't moving, it's 409 `plot_taken`, and if it has left the route, 400 `not_a_stop`. The correction that's taken back stays `approved`, and reads as before.
 
 **Several slips** apply in order, each to the sheet as the earlier ones leave it, and each has to move a weight. The first that's refused refuses them all, and its message says which, as in `(slip 2)`. A weight has one move, from its first place to its last. One that ends where it began has none and is left untouched, and if that's so of them all, the reply is 409 `nothing_moves`. Every correction shows its `slips`, and its `slip` is null if it has several.
 
 **Trying slips out** gets the refusal, or the `moves` and `totals`, that proposing them would. Its `steps` say how many weights each slip `moved` at its turn, and the ids of those that it `pushed_off`. Its `empty_plots` are those that would be left with no weight, in walking order and without borders.
+
+A pending correction is **stale** while its slips would be refused, or would make other moves than they did when it was proposed. Approving it gets 409 `stale`, but it can still be rejected or withdrawn.
 
 A move's `dismissed_by` and `dismissal_reason` are those of the **dismissal** that stood when it was proposed, or null if none did. They never change, so the history shows whose decision was overturned. A dismissal that comes after a placing was proposed makes it stale, unless the same correction pushes that weight off again. Propose it afresh to overturn the dismissal.
 
