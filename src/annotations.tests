@@ -3,7 +3,7 @@ import random { Rng }
 import tasks
 import unicode
 import server/scenarios { Reply }
-import ./estate { Team, dashes, test_keys, with_server }
+import ./estate { Team, dashes, listed, test_keys, with_server }
 
 with scenarios
 with Keys, keys.KeyChecks = test_keys()
@@ -120,9 +120,7 @@ test "each code is on one weighing of the estate, as it was sent, and any spelli
   ]
   with_server(() => {
     team = Team.with_weights([1200, 700])
-    next_week = `{"day":"2027-03-08","route":{"kind":"listed","plots":["A1"]}}`
-    expect team.ravi.post("/trials/1/harvests", next_week).status() == 201
-    expect team.ravi.post("/harvests/2/weighings", `{"plot":"A1","grams":5}`).int_at("id") == 3
+    expect team.next_week(listed(["A1"])).weigh("A1", 5).int_at("id") == 3
 
     // For each reading, the weighing that got it first, and how it was typed then.
     var rng = random.new(seed), owners = Map<Text, (Int, Text)>()

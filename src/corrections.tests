@@ -1,8 +1,8 @@
 import keys
 import server/scenarios { Reply, anonymous }
 import ./estate {
-  Team, draft, list_of, placing, proposal, pushing_off, reversing, shifting, skipped_a2, swapping,
-  test_keys, undoing, with_server,
+  Team, back_and_forth, draft, list_of, listed, placing, pushing_off, reversing, shifting,
+  skipped_a2, swapping, test_keys, undoing, with_server,
 }
 
 with scenarios
@@ -90,7 +90,7 @@ fn grams_in(reply: Reply, field: Str = "after.grams") -> List<Int> {
   totals.map(total => reply.int_at("totals.{total}.{field}"))
 }
 
-fn harvested(team: Team) -> List<Int> { grams_in(team.uma.get("/harvests/1"), "grams") }
+fn harvested(team: Team) -> List<Int> { grams_in(team.harvest(), "grams") }
 
 test "a skip, a reversal and a placing are previewed and approved as one" {
   with_server(() => {
@@ -256,7 +256,7 @@ test "a correction is stale once a slip of it would move nothing, though its mov
 test "a scientist who tries slips out sees their steps, and the plots that they leave empty" {
   with_server(() => {
     team = Team.with_weights(six_weights)
-    harvest = team.uma.get("/harvests/1")
+    harvest = team.harvest()
     body = draft(whole_repair()[..2])
     tried = team.sita.post("/harvests/1/preview", body)
     expect tried.status() == 200
@@ -266,7 +266,7 @@ test "a scientist who tries slips out sees their steps, and the plots that they 
     expect tried.json_at("empty_plots") == `["A2"]`
 
     expect team.uma.get("/corrections").int_at("items.size") == 0
-    expect team.uma.get("/harvests/1").body == harvest.body
+    expect team.harvest().body == harvest.body
 
     expect team.uma.post("/harvests/1/preview", body).body == tried.body
     expect team.ravi.post("/harvests/1/preview", body).status() == 403
@@ -403,10 +403,9 @@ test "only an approved correction of this harvest can be undone" {
     expect team.uma.post("/corrections/2/reject", `{"reason":"No."}`).status() == 200
     expect team.sita.post("/corrections/3/withdraw", "").status() == 200
 
-    other = `{"day":"2027-03-08","route":{"kind":"back_and_forth","start":"top_left"}}`
-    expect team.ravi.post("/trials/1/harvests", other).status() == 201
-    expect team.ravi.post("/harvests/2/weighings", `{"plot":"A2","grams":5}`).status() == 201
-    expect team.sita.post("/harvests/2/corrections", proposal(skipped_a2)).status() == 201
+    other = team.next_week(back_and_forth())
+    expect other.weigh("A2", 5).status() == 201
+    expect other.propose(skipped_a2).status() == 201
     expect team.approve(4).status() == 200
 
     // 5 is the id that the proposal itself would get.
@@ -457,15 +456,13 @@ test "an undo goes by labels on a new route, which has to have the old plots" {
   with_server(() => {
     team = with_skip_approved()
     expect team.propose(undoing(1)).status() == 201
-    without_a2 = `{"kind":"listed","plots":["A1","A3","B3","B2","B1"]}`
-    expect team.sita.put("/harvests/1/route", without_a2).status() == 200
+    expect team.replace_route(listed(["A1", "A3", "B3", "B2", "B1"])).status() == 200
     expect team.approve(2).text_at("code") == "stale"
     refused = refusal(team, [`"slip":` + undoing(1)])
     expect refused.status() == 400 and refused.text_at("code") == "not_a_stop"
     expect refused.text_at("field") == "A2"
 
-    another = `{"kind":"back_and_forth","start":"bottom_right"}`
-    expect team.sita.put("/harvests/1/route", another).status() == 200
+    expect team.replace_route(back_and_forth("bottom_right")).status() == 200
     expect team.approve(2).status() == 200
     expect team.plots() == "A1 A2 A3 B3 B2 B1"
   })

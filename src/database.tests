@@ -6,8 +6,8 @@ import unicode
 import server/scenarios { wait }
 import server/test_db
 import ./estate {
-  Team, admin, dashes, hire, placing, proposal, proposal_of_all, pushing_off, skipped_a2, swapping,
-  test_keys, with_server,
+  Team, admin, back_and_forth, dashes, hire, listed, placing, proposal, proposal_of_all,
+  pushing_off, skipped_a2, swapping, test_keys, with_server,
 }
 import ./main
 import ./words
@@ -97,7 +97,7 @@ test "the database lets no weight leave its plot without an approval, which is f
 test "the database never lets a trial's layout change, or a harvest's trial or day" {
   with_server(() => {
     team = Team.with_harvest()
-    expect team.sita.put("/harvests/1/route", `{"kind":"listed","plots":["A1"]}`).status() == 200
+    expect team.replace_route(listed(["A1"])).status() == 200
     wait(1s)
 
     expect refusal("update plot set variety = 'China' where label = 'A1'").contains("plot_is_final")
@@ -159,9 +159,7 @@ fn new_correction(
 
 test "the database only takes a pending correction, for its own harvest's weights, and keeps it" {
   with_server(() => {
-    team = Team.with_weights([100])
-    next_week = `{"day":"2027-03-08","route":{"kind":"listed","plots":["A1","A2"]}}`
-    expect team.ravi.post("/trials/1/harvests", next_week).status() == 201
+    _ = Team.with_weights([100]).next_week(listed(["A1", "A2"]))
 
     expect refusal(new_correction(1, 1, "approved", 4)).contains("correction_starts_pending")
 
@@ -507,10 +505,9 @@ test "a route that the third release took along rows of borders stays, until it'
   ]
   test_db.run(main.main, Migrations.steps[..third_release], inserts: inserts, () => {
     team = Team { ravi: admin(), sita: admin(), uma: admin() }
-    expect team.route(1) == saved
-    afresh = `{"kind":"back_and_forth","start":"top_left"}`
-    expect team.sita.put("/harvests/1/route", afresh).status() == 200
-    expect team.route(1) == "A0 A1 A2 A3 A4 B4 B3 B2 B1 B0"
+    expect team.route() == saved
+    expect team.replace_route(back_and_forth()).status() == 200
+    expect team.route() == "A0 A1 A2 A3 A4 B4 B3 B2 B1 B0"
   })
 }
 
@@ -565,12 +562,11 @@ test "an old trial that has a variety with two kinds of dash still works, and ke
   ]
   test_db.run(main.main, Migrations.steps[..third_release], inserts: inserts, () => {
     team = Team { ravi: admin(), sita: hire("Sita", :scientist), uma: admin() }
-    harvest = `{"day":"2027-03-01","route":{"kind":"back_and_forth","start":"top_left"}}`
-    expect team.ravi.post("/trials/1/harvests", harvest).status() == 201
+    expect team.open_harvest(back_and_forth()).status() == 201
     expect team.weigh("A-1", 100).status() == 201 and team.weigh("A\u{2013}1", 20).status() == 201
     team.correct(swapping("A-1", "A\u{2013}1"))
 
-    totals = team.uma.get("/harvests/1")
+    totals = team.harvest()
     expect totals.int_at("totals.varieties.{hyphened}.grams") == 20
     expect totals.int_at("totals.varieties.{dashed}.grams") == 100
   })

@@ -2,7 +2,7 @@ import keys
 import tasks
 import server/scenarios { Reply }
 import ./estate {
-  Team, admin, placing, proposal, reversing, skipped_a2, test_keys, undoing, with_server,
+  Team, admin, listed, placing, proposal, reversing, skipped_a2, test_keys, undoing, with_server,
 }
 
 with scenarios
@@ -22,7 +22,7 @@ test "an approval moves the weights as previewed, with their samples and notes" 
     for part in ["moves", "totals"] { expect approved.json_at(part) == proposed.json_at(part) }
     expect team.plots() == "A1 A3 B3 B2 B1 -"
 
-    harvest = team.uma.get("/harvests/1")
+    harvest = team.harvest()
     for total in ["varieties.Assam", "varieties.Cambod", "varieties.China", "off_plots"] {
       expect harvest.json_at("totals.{total}") == proposed.json_at("totals.{total}.after")
     }
@@ -232,10 +232,9 @@ test "when an approval races a route that leaves out its plot, no weight ends up
   with_server(() => {
     team = Team.with_weights([100, 200])
     expect team.propose(skipped_a2).status() == 201
-    short = `{"kind":"listed","plots":["A1","A2"]}`
-    statuses =
-      race(i => if i == 0 { team.approve(1) } else { team.sita.put("/harvests/1/route", short) })
-    outcome = (statuses, team.plots(), team.route(1) == "A1 A2")
+    short = listed(["A1", "A2"])
+    statuses = race(i => if i == 0 { team.approve(1) } else { team.replace_route(short) })
+    outcome = (statuses, team.plots(), team.route() == "A1 A2")
     expect outcome == ([200, 409], "A1 A3", false) or outcome == ([409, 200], "A1 A2", true)
   })
 }

@@ -59,9 +59,7 @@ fn dismiss_as_duplicate(weighing_id: Int) {
   expect dismissed.status() == 200
 }
 
-fn grams(team: Team, total: Str) -> Int {
-  team.uma.get("/harvests/1").int_at("totals.{total}.grams")
-}
+fn grams(team: Team, total: Str) -> Int { team.harvest().int_at("totals.{total}.grams") }
 
 fn expect_stale(team: Team, id: Int) {
   expect team.uma.get("/corrections/{id}").json_at("is_stale") == "true"

@@ -40,37 +40,44 @@ pub const dashes: Text = "-\u{58a}\u{5be}\u{1400}\u{1806}\u{2010}\u{2011}\u{2012
   + "\u{2014}\u{2015}\u{2e17}\u{2e1a}\u{2e3a}\u{2e3b}\u{2e40}\u{2e5d}\u{301c}\u{3030}"
   + "\u{30a0}\u{fe31}\u{fe32}\u{fe58}\u{fe63}\u{ff0d}\u{10d6e}\u{10ead}\u{2212}"
 
-// A recorder, a scientist and a supervisor, whose accounts are 2, 3 and 4.
-pub data Team { ravi: TestClient, sita: TestClient, uma: TestClient }
+// ## Routes
 
-// Opens harvest 1 of the trial. The north slope's plots are weighed in the order A1 A2 A3 B3 B2 B1.
-pub fn Team.with_harvest(trial: Str = north_slope) -> Team {
-  team = Team {
-    ravi: hire("Ravi", :recorder),
-    sita: hire("Sita", :scientist),
-    uma: hire("Uma", :supervisor),
+pub fn back_and_forth(start: Str = "top_left") -> Text {
+  json.object().put("kind", "back_and_forth").put("start", start).finish()
+}
+
+pub fn listed(plots: [Str]) -> Text {
+  json.object().put("kind", "listed").put("plots", plots.map(plot => Text(plot))).finish()
+}
+
+// ## A team at work
+
+// A recorder, a scientist and a supervisor, and the harvest that they're working on.
+pub data Team { ravi: TestClient, sita: TestClient, uma: TestClient, harvest_id: Int = 1 }
+
+// On an empty database, their accounts are 2, 3 and 4.
+pub fn Team.hired(prefix: Str = "") -> Team {
+  Team {
+    ravi: hire("{prefix}Ravi", :recorder),
+    sita: hire("{prefix}Sita", :scientist),
+    uma: hire("{prefix}Uma", :supervisor),
   }
+}
 
+// Also lays out trial 1, and opens harvest 1 of it.
+pub fn Team.with_harvest(trial: Str = north_slope) -> Team {
+  team = Team.hired()
   expect team.sita.post("/trials", trial).status() == 201
-  harvest = `{"day":"2027-03-01","route":{"kind":"back_and_forth","start":"top_left"}}`
-  expect team.ravi.post("/trials/1/harvests", harvest).status() == 201
+  expect team.open_harvest(back_and_forth()).status() == 201
   team
 }
 
-pub fn Team.route(self, harvest_id: Int) -> Text {
-  reply = @ravi.get("/harvests/{harvest_id}")
-  List.filled_by(reply.int_at("route.size"), i => reply.text_at("route.{i}.label")).join(" ")
-}
-
-pub fn Team.weigh(self, plot: Str, grams: Int) -> Reply {
-  @ravi.post("/harvests/1/weighings", json.object().put("plot", plot).put("grams", grams).finish())
-}
-
+// The order in which that harvest reaches the north slope's plots.
 pub const walking_order: List<Text> = ["A1", "A2", "A3", "B3", "B2", "B1"]
 
 // Also records these weights from the start of the route, as weighings 1, 2 and so on.
-pub fn Team.with_weights(weights: [Int]) -> Team {
-  team = Team.with_harvest()
+pub fn Team.with_weights(weights: [Int], trial: Str = north_slope) -> Team {
+  team = Team.with_harvest(trial)
   for stop, grams in weights {
     expect team.weigh(walking_order[stop], grams).status() == 201
   }
@@ -78,18 +85,50 @@ pub fn Team.with_weights(weights: [Int]) -> Team {
   team
 }
 
+pub fn Team.open_harvest(self, route: Str, day: Str = "2027-03-01", trial_id: Int = 1) -> Reply {
+  @ravi.post("/trials/{trial_id}/harvests", `{"day":"` + day + `","route":` + route + "}")
+}
+
+// The same people, working on another harvest.
+pub fn Team.on(self, harvest_id: Int) -> Team { Team { ..copy self, harvest_id } }
+
+// Opens a second harvest of trial 1, and returns the same people working on that.
+pub fn Team.next_week(self, route: Str) -> Team {
+  opened = @open_harvest(route, day: "2027-03-08")
+  expect opened.status() == 201
+  @on(opened.int_at("id"))
+}
+
+pub fn Team.harvest(self) -> Reply { @uma.get("/harvests/{@harvest_id}") }
+
+pub fn Team.route(self) -> Text {
+  reply = @ravi.get("/harvests/{@harvest_id}")
+  List.filled_by(reply.int_at("route.size"), i => reply.text_at("route.{i}.label")).join(" ")
+}
+
+pub fn Team.replace_route(self, route: Str) -> Reply {
+  @sita.put("/harvests/{@harvest_id}/route", route)
+}
+
+pub fn Team.weigh(self, plot: Str, grams: Int) -> Reply {
+  weighing = json.object().put("plot", plot).put("grams", grams).finish()
+  @ravi.post("/harvests/{@harvest_id}/weighings", weighing)
+}
+
 // Returns the plot that each weighing is on now, oldest first, with "-" for none.
 pub fn Team.plots(self) -> Text {
-  page = json.parse(@ravi.get("/weighings?harvest_id=1").body)
+  page = json.parse(@ravi.get("/weighings?harvest_id={@harvest_id}").body)
   page.at("items").items().map(item => item.at("plot").opt_text() else "-").join(" ")
 }
+
+// ## Corrections
 
 pub const skipped_a2: Str = `{"kind":"shift","from":"A2","by":1}`
 
 pub fn proposal(slip: Str) -> Text { `{"reason":"The bag tags disagree.","slip":` + slip + "}" }
 
 pub fn Team.propose(self, slip: Str) -> Reply {
-  @sita.post("/harvests/1/corrections", proposal(slip))
+  @sita.post("/harvests/{@harvest_id}/corrections", proposal(slip))
 }
 
 pub fn Team.approve(self, id: Int) -> Reply { @uma.post("/corrections/{id}/approve", "") }
@@ -130,11 +169,11 @@ pub fn proposal_of_all(slips: [Text]) -> Text {
 }
 
 pub fn Team.propose_all(self, slips: [Text]) -> Reply {
-  @sita.post("/harvests/1/corrections", proposal_of_all(slips))
+  @sita.post("/harvests/{@harvest_id}/corrections", proposal_of_all(slips))
 }
 
 pub fn draft(slips: [Text]) -> Text { `{"slips":` + list_of(slips) + "}" }
 
 pub fn Team.try_out(self, slips: [Text]) -> Reply {
-  @sita.post("/harvests/1/preview", draft(slips))
+  @sita.post("/harvests/{@harvest_id}/preview", draft(slips))
 }

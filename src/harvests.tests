@@ -1,7 +1,7 @@
 import json
 import keys
 import server/scenarios
-import ./estate { Team, north_slope, skipped_a2, test_keys, walking_order, with_server }
+import ./estate { Team, back_and_forth, listed, north_slope, skipped_a2, test_keys, with_server }
 import ./field/layout { Layout, Plot }
 
 with scenarios
@@ -10,13 +10,10 @@ with Keys, keys.KeyChecks = test_keys()
 test "each day's harvest has its own route" {
   with_server(() => {
     team = Team.with_harvest()
-    opened = team.ravi.post(
-      "/trials/1/harvests",
-      `{"day":"2027-03-08","route":{"kind":"listed","plots":["B1","B0","A1"]}}`,
-    )
+    opened = team.open_harvest(listed(["B1", "B0", "A1"]), day: "2027-03-08")
     expect opened.status() == 201 and opened.text_at("day") == "2027-03-08"
-    expect team.route(1) == "A0 A1 A2 A3 A4 B4 B3 B2 B1 B0"
-    expect team.route(2) == "B1 B0 A1"
+    expect team.route() == "A0 A1 A2 A3 A4 B4 B3 B2 B1 B0"
+    expect team.on(2).route() == "B1 B0 A1"
     expect team.uma.get("/harvests?trial_id=1").int_at("items.size") == 2
     expect team.uma.get("/harvests?trial_id=2").int_at("items.size") == 0
     expect team.uma.get("/harvests/3").status() == 404
@@ -25,14 +22,11 @@ test "each day's harvest has its own route" {
 
 test "a harvest needs a trial, a free day and a route through the trial's plots" {
   with_server(() => {
-    ravi = Team.with_harvest().ravi
-    body = `{"day":"2027-03-01","route":{"kind":"listed","plots":["A1","A2"]}}`
-    expect ravi.post("/trials/2/harvests", body).status() == 404
-    expect ravi.post("/trials/1/harvests", body).text_at("code") == "day_taken"
-    expect ravi.post("/trials/1/harvests", body.replace("A2", "Z9")).text_at("code")
-      == "unknown_plot"
-    expect ravi.post("/trials/1/harvests", body.replace("A2", "A1")).text_at("code")
-      == "visited_twice"
+    team = Team.with_harvest()
+    expect team.open_harvest(listed(["A1", "A2"]), trial_id: 2).status() == 404
+    expect team.open_harvest(listed(["A1", "A2"])).text_at("code") == "day_taken"
+    expect team.open_harvest(listed(["A1", "Z9"])).text_at("code") == "unknown_plot"
+    expect team.open_harvest(listed(["A1", "A1"])).text_at("code") == "visited_twice"
   })
 }
 
@@ -43,11 +37,9 @@ test "a harvest's totals count its own weights, by variety" {
       expect team.weigh(plot, grams).status() == 201
     }
 
-    next_week = `{"day":"2027-03-08","route":{"kind":"listed","plots":["A1"]}}`
-    expect team.ravi.post("/trials/1/harvests", next_week).status() == 201
-    expect team.ravi.post("/harvests/2/weighings", `{"plot":"A1","grams":4000}`).status() == 201
+    expect team.next_week(listed(["A1"])).weigh("A1", 4000).status() == 201
 
-    harvest = team.uma.get("/harvests/1")
+    harvest = team.harvest()
     expect harvest.json_at("totals.varieties.Assam") == `{"weights":2,"grams":103}`
     expect harvest.json_at("totals.varieties.Cambod") == `{"weights":1,"grams":20}`
     expect harvest.json_at("totals.varieties.China") == `{"weights":0,"grams":0}`
@@ -60,12 +52,12 @@ test "a scientist mends a route, and corrections then follow the new one" {
     slip = `{"kind":"shift","from":"A1","by":1}`
     expect team.propose(slip).status() == 201
 
-    by_columns = `{"kind":"listed","plots":["A1","B1","B2","A2","A3"]}`
+    by_columns = listed(["A1", "B1", "B2", "A2", "A3"])
     expect team.ravi.put("/harvests/1/route", by_columns).status() == 403
-    refused = team.sita.put("/harvests/1/route", by_columns.replace("A2", "B3"))
+    refused = team.replace_route(by_columns.replace("A2", "B3"))
     expect refused.text_at("code") == "plot_left_out" and refused.text_at("field") == "A2"
-    expect team.sita.put("/harvests/1/route", by_columns).status() == 200
-    expect team.route(1) == "A1 B1 B2 A2 A3" and team.plots() == "A1 A2"
+    expect team.replace_route(by_columns).status() == 200
+    expect team.route() == "A1 B1 B2 A2 A3" and team.plots() == "A1 A2"
 
     expect team.approve(1).text_at("code") == "stale"
     team.correct(slip)
@@ -89,15 +81,12 @@ fn slope_with_rows(letters: Str) -> Text {
 
 test "a skip is repaired the same way with a row of borders above and below" {
   with_server(() => {
-    team = Team.with_harvest(slope_with_rows("X A B Y"))
-    expect team.route(1) == "A0 A1 A2 A3 A4 B4 B3 B2 B1 B0"
-    for stop, grams in [1200, 700, 1300, 900, 500, 1100] {
-      expect team.weigh(walking_order[stop], grams).status() == 201
-    }
+    team = Team.with_weights([1200, 700, 1300, 900, 500, 1100], slope_with_rows("X A B Y"))
+    expect team.route() == "A0 A1 A2 A3 A4 B4 B3 B2 B1 B0"
 
     team.correct(skipped_a2)
     expect team.plots() == "A1 A3 B3 B2 B1 -"
-    harvest = team.uma.get("/harvests/1")
+    harvest = team.harvest()
     for (variety, grams) in [("Assam", 2500), ("Cambod", 500), ("China", 1600)] {
       expect harvest.int_at("totals.varieties.{variety}.grams") == grams
     }
@@ -112,13 +101,13 @@ test "a row of borders is left out wherever it lies, unless the route lists it" 
   rows = each("X A B Y", "A X B")
   with_server(() => {
     team = Team.with_harvest(slope_with_rows(rows))
-    expect team.route(1) == "A0 A1 A2 A3 A4 B4 B3 B2 B1 B0"
+    expect team.route() == "A0 A1 A2 A3 A4 B4 B3 B2 B1 B0"
     for (walk, route) in [
-      (`{"kind":"back_and_forth","start":"bottom_right"}`, "B4 B3 B2 B1 B0 A0 A1 A2 A3 A4"),
-      (`{"kind":"listed","plots":["X0","X1","A1"]}`, "X0 X1 A1"),
+      (back_and_forth("bottom_right"), "B4 B3 B2 B1 B0 A0 A1 A2 A3 A4"),
+      (listed(["X0", "X1", "A1"]), "X0 X1 A1"),
     ] {
-      expect team.sita.put("/harvests/1/route", walk).status() == 200
-      expect team.route(1) == route
+      expect team.replace_route(walk).status() == 200
+      expect team.route() == route
     }
   })
 }

@@ -1,12 +1,11 @@
 // Tests of the service as a whole.
-import json
 import keys
 import server/access_test { Customer }
 import server/request_search
 import server/scenarios { anonymous, fill_in_path, served_routes }
 import server/test_db
 import ./estate {
-  Team, admin, draft, hire, north_slope, placing, proposal, proposal_of_all, skipped_a2, test_keys,
+  Team, admin, back_and_forth, draft, listed, north_slope, placing, proposal, skipped_a2, test_keys,
   undoing, with_server,
 }
 import ./season
@@ -187,25 +186,16 @@ test "each name in any list's query either narrows the list, or is refused by na
 
 // A team with a trial of its own, in which weights are held and corrections are pending.
 fn set_up(name: Str) -> Customer {
-  ravi = hire("{name} Ravi", :recorder)
-  sita = hire("{name} Sita", :scientist)
-  uma = hire("{name} Uma", :supervisor)
-
-  trial = sita.post("/trials", north_slope.replace("North", name)).int_at("id")
-  route = `{"kind":"back_and_forth","start":"top_left"}`
-  opened = ravi.post("/trials/{trial}/harvests", `{"day":"2027-03-01","route":` + route + "}")
-  harvest = "/harvests/{opened.int_at("id")}"
-  for walk in [`{"kind":"listed","plots":["A1"]}`, route] {
-    expect sita.put("{harvest}/route", walk).status() == 200
+  hired = Team.hired(prefix: "{name} ")
+  trial_id = hired.sita.post("/trials", north_slope.replace("North", name)).int_at("id")
+  team = hired.on(hired.open_harvest(back_and_forth(), trial_id: trial_id).int_at("id"))
+  Team { ravi, sita, uma, harvest_id } = team
+  for route in [listed(["A1"]), back_and_forth()] {
+    expect team.replace_route(route).status() == 200
   }
 
-  weighed = ["A1", "A2", "B2", "B1"].map(plot => {
-    body = json.object().put("plot", plot).put("grams", 100).finish()
-    ravi.post("{harvest}/weighings", body).int_at("id")
-  })
-
-  first = sita.post("{harvest}/corrections", proposal(skipped_a2.replace("1", "2"))).int_at("id")
-  expect uma.post("/corrections/{first}/approve", "").status() == 200
+  weighed = ["A1", "A2", "B2", "B1"].map(plot => team.weigh(plot, 100).int_at("id"))
+  team.correct(skipped_a2.replace("1", "2"))
   expect uma.post("/weighings/{weighed[3]}/dismiss", `{"reason":"Weighed twice."}`).status() == 200
 
   slips: List<Text> = [
@@ -215,15 +205,15 @@ fn set_up(name: Str) -> Customer {
     `{"kind":"swap","plots":["A1","A2"]}`,
     placing(weighed[2], "A2"),
   ]
-  proposed = slips.map(slip => sita.post("{harvest}/corrections", proposal(slip)).int_at("id"))
+  proposed = slips.map(slip => team.propose(slip).int_at("id"))
   expect uma.post("/corrections/{proposed[0]}/reject", `{"reason":"No."}`).status() == 200
   expect sita.post("/corrections/{proposed[1]}/withdraw", "").status() == 200
 
   // This leaves the placing out, so that it can be sent again after any approval.
   several = [slips[3], slips[0]]
-  expect sita.post("{harvest}/corrections", proposal_of_all(several)).status() == 201
+  expect team.propose_all(several).status() == 201
   for body in slips.map(slip => `{"slip":` + slip + "}") + [draft(several)] {
-    expect sita.post("{harvest}/preview", body).status() == 200
+    expect sita.post("/harvests/{harvest_id}/preview", body).status() == 200
   }
 
   next = ravi.get("/weighings?limit=1").text_at("next")
@@ -271,8 +261,8 @@ test "each kind of slip and route needs a scientist, and none moves a weight by 
     }
 
     requests += [
-      ("PUT", "route", `{"kind":"listed","plots":["A2","A1"]}`),
-      ("PUT", "route", `{"kind":"back_and_forth","start":"bottom_right"}`),
+      ("PUT", "route", listed(["A2", "A1"])),
+      ("PUT", "route", back_and_forth("bottom_right")),
     ]
     for (method, part, body) in requests {
       path = "/harvests/1/{part}"

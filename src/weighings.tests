@@ -5,7 +5,8 @@ import tasks
 import server/scenarios { Reply }
 import server/test_db
 import ./estate {
-  Team, proposal, pushing_off, reversing, swapping, test_keys, walking_order, with_server,
+  Team, back_and_forth, listed, pushing_off, reversing, swapping, test_keys, walking_order,
+  with_server,
 }
 import ./field/layout { Plot }
 
@@ -36,7 +37,7 @@ test "a weight needs a free plot on the route, and not a border" {
     expect team.weigh("A0", 200).text_at("code") == "border_plot"
     expect team.weigh("Z9", 200).text_at("code") == "not_on_route"
     expect team.weigh("A2", -1).status() == 400 and team.weigh("A2", 10_000_001).status() == 400
-    expect team.ravi.post("/harvests/2/weighings", `{"plot":"A2","grams":1}`).status() == 404
+    expect team.on(2).weigh("A2", 1).status() == 404
     expect test_db.rows("select grams from weighing") == [["100"]]
   })
 }
@@ -112,10 +113,9 @@ test "one harvest's listing goes on through a note, a rejection and another harv
     expect team.ravi.post("/weighings/110/notes", `{"text":"wet"}`).status() == 201
     expect team.propose(swapping("P1", "P2")).status() == 201
     expect team.uma.post("/corrections/1/reject", `{"reason":"No."}`).status() == 200
-    next_week = `{"day":"2027-03-08","route":{"kind":"listed","plots":["P1","P2"]}}`
-    expect team.ravi.post("/trials/1/harvests", next_week).status() == 201
-    expect team.ravi.post("/harvests/2/weighings", `{"plot":"P1","grams":5}`).status() == 201
-    expect team.sita.post("/harvests/2/corrections", proposal(swapping("P1", "P2"))).status() == 201
+    other = team.next_week(listed(["P1", "P2"]))
+    expect other.weigh("P1", 5).status() == 201
+    expect other.propose(swapping("P1", "P2")).status() == 201
     expect team.approve(2).status() == 200
 
     expect plots_on(turn(team, "harvest_id=1", of_one)) == List.filled_by(20, i => "P{101 + i}")
@@ -189,8 +189,7 @@ test "the pages of a listing show one sheet, and only an approval interrupts the
   set_time_limit(5m)
   with_server(() => {
     team = Team.with_weights([100, 200, 300, 400])
-    next_week = `{"day":"2027-03-08","route":{"kind":"back_and_forth","start":"top_left"}}`
-    expect team.ravi.post("/trials/1/harvests", next_week).status() == 201
+    _ = team.next_week(back_and_forth())
 
     var rng = random.new(seed), pending = List<(Int, Int)>()
     harvest_ids: List<Int?> = [1, 2, none]
@@ -198,14 +197,11 @@ test "the pages of a listing show one sheet, and only an approval interrupts the
     for _ in 0..40 {
       (harvest_id, plot) = (1 + rng.below(2), walking_order[rng.below(6)])
       match rng.below(8) {
-        0 | 1 => {
-          weighing = json.object().put("plot", plot).put("grams", 100).finish()
-          _ = team.ravi.post("/harvests/{harvest_id}/weighings", weighing)
-        }
+        0 | 1 => _ = team.on(harvest_id).weigh(plot, 100)
         2 => _ = team.uma.post("/weighings/{1 + rng.below(4)}/dismiss", `{"reason":"No."}`)
         3..=5 => {
           slip = if rng.below(3) == 0 { pushing_off(plot) } else { reversing("A1", plot) }
-          proposed = team.sita.post("/harvests/{harvest_id}/corrections", proposal(slip))
+          proposed = team.on(harvest_id).propose(slip)
           if proposed.status() == 201 { pending.push((proposed.int_at("id"), harvest_id)) }
         }
         else => if not pending.is_empty() {
