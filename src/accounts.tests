@@ -2,7 +2,7 @@ import keys
 import tasks
 import server/scenarios { Reply, TestClient, anonymous, fill_in_path, served_routes, wait }
 import server/two_worlds
-import ./estate { admin, draft, hire, proposal, skipped_a2, test_keys, with_server }
+import ./estate { admin, dismiss_as, draft, hire, proposal, skipped_a2, test_keys, with_server }
 
 with scenarios
 with Keys, keys.KeyChecks = test_keys()
@@ -82,7 +82,7 @@ test "no reply to anyone else depends on a person's token" {
     // The search can't make up these bodies.
     expect uma.post("/harvests/1/preview", draft([skipped_a2])).status() == 404
     expect uma.post("/harvests/1/corrections", proposal(skipped_a2)).status() == 404
-    expect uma.post("/weighings/1/dismiss", `{"reason":"Weighed twice."}`).status() == 404
+    expect dismiss_as(uma, 1).status() == 404
     for decision in ["approve", "withdraw"] {
       expect uma.post("/corrections/1/{decision}", "").status() == 404
     }

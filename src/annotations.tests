@@ -3,7 +3,9 @@ import random { Rng }
 import tasks
 import unicode
 import server/scenarios { Reply }
-import ./estate { Team, dashes, listed, test_keys, with_server }
+import ./estate {
+  Team, dashes, is_refused, listed, race, six_weights, statuses_of, test_keys, with_server,
+}
 
 with scenarios
 with Keys, keys.KeyChecks = test_keys()
@@ -12,9 +14,9 @@ test "the laboratory finds a weighing, with its notes, by a sample's code" {
   with_server(() => {
     team = Team.with_harvest()
     for plot in ["A1", "A2"] { expect team.weigh(plot, 100).status() == 201 }
-    expect team.ravi.post("/weighings/2/samples", `{"code":"L-7"}`).status() == 201
-    expect team.ravi.post("/weighings/1/samples", `{"code":"L-7"}`).text_at("code") == "code_taken"
-    expect team.ravi.post("/weighings/2/notes", `{"text":"wet, \"coarse\""}`).status() == 201
+    expect team.add_sample(2, "L-7").status() == 201
+    expect team.add_sample(1, "L-7").text_at("code") == "code_taken"
+    expect team.add_note(2, `wet, "coarse"`).status() == 201
     expect team.sita.post("/weighings/2/notes", `{"text":"blister blight"}`).status() == 201
 
     found = team.sita.get("/weighings?sample=L-7")
@@ -42,20 +44,16 @@ test "samples and notes need a weighing, which has room for 20 of each" {
 
 // ## Codes that read the same
 
-fn add_code(team: Team, weighing_id: Int, code: Str) -> Reply {
-  team.ravi.post("/weighings/{weighing_id}/samples", json.object().put("code", code).finish())
-}
-
 test "a sample is known however its code is typed" {
   with_server(() => {
-    team = Team.with_weights([1200, 700, 1300])
-    expect add_code(team, 3, "L-7").status() == 201
+    team = Team.with_weights(six_weights[..3])
+    expect team.add_sample(3, "L-7").status() == 201
     for code in ["l-7", "L-7\u{200b}"] {
-      refused = add_code(team, 1, code)
-      expect refused.status() == 409 and refused.text_at("code") == "code_taken"
+      refused = team.add_sample(1, code)
+      expect is_refused(refused, 409, "code_taken")
     }
 
-    for code in ["L7", "L-07"] { expect add_code(team, 1, code).status() == 201 }
+    for code in ["L7", "L-07"] { expect team.add_sample(1, code).status() == 201 }
 
     found = team.sita.get("/weighings?sample=l-7")
     expect found.int_at("items.size") == 1 and found.int_at("items.0.id") == 3
@@ -65,26 +63,26 @@ test "a sample is known however its code is typed" {
 
 test "a sample is known whichever dash its code has" {
   with_server(() => {
-    team = Team.with_weights([1200, 700, 1300])
-    expect add_code(team, 3, "L-7").status() == 201
+    team = Team.with_weights(six_weights[..3])
+    expect team.add_sample(3, "L-7").status() == 201
     for code in ["L\u{2011}7", "L\u{2013}7", "L\u{2212}7"] {
-      refused = add_code(team, 1, code)
-      expect refused.status() == 409 and refused.text_at("code") == "code_taken"
+      refused = team.add_sample(1, code)
+      expect is_refused(refused, 409, "code_taken")
       found = team.sita.get("/weighings?sample={code.percent_encode()}")
       expect found.int_at("items.size") == 1 and found.int_at("items.0.id") == 3
     }
 
-    for code in ["L7", "L 7", "L--7"] { expect add_code(team, 1, code).status() == 201 }
+    for code in ["L7", "L 7", "L--7"] { expect team.add_sample(1, code).status() == 201 }
   })
 }
 
 test "a code with nothing visible in it is refused, as an empty one is" {
   with_server(() => {
     team = Team.with_weights([1200])
-    empty = add_code(team, 1, "")
+    empty = team.add_sample(1, "")
     expect empty.status() == 400
     for code in ["\u{200b}", "\u{1}", "\u{feff} \u{ad}"] {
-      refused = add_code(team, 1, code)
+      refused = team.add_sample(1, code)
       expect refused.status() == 400 and refused.body == empty.body
     }
   })
@@ -127,9 +125,9 @@ test "each code is on one weighing of the estate, as it was sent, and any spelli
     for _ in 0..20 {
       reading = readings[rng.below(readings.size)]
       (id, typed) = (1 + rng.below(3), misspelled(edit rng, reading))
-      added = add_code(team, id, typed)
+      added = team.add_sample(id, typed)
       if owners.has(reading) {
-        expect added.status() == 409 and added.text_at("code") == "code_taken"
+        expect is_refused(added, 409, "code_taken")
       } else {
         expect added.status() == 201
         owners[reading] = (id, typed)
@@ -150,8 +148,8 @@ test "of two matching codes that arrive at once, just one is accepted" {
   codes = ["L-7", each("l-7", "L-7")]
   with_server(() => {
     team = Team.with_weights([1200, 700])
-    replies = simulate(only: [], () => tasks.map_index(2, i => add_code(team, i + 1, codes[i])))
-    expect replies.map(reply => reply.status()).sorted() == [201, 409]
+    replies = race(2, i => team.add_sample(i + 1, codes[i]))
+    expect statuses_of(replies).sorted() == [201, 409]
     for i, reply in replies {
       is_accepted = reply.status() == 201
       expect is_accepted or reply.text_at("code") == "code_taken"

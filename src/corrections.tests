@@ -1,8 +1,9 @@
 import keys
 import server/scenarios { Reply, anonymous }
 import ./estate {
-  Team, back_and_forth, draft, list_of, listed, placing, pushing_off, reversing, shifting,
-  skipped_a2, swapping, test_keys, undoing, with_server,
+  Team, back_and_forth, dismiss_as, draft, grams_in, is_refused, list_of, listed, moves_in, placing,
+  pushing_off, reversing, shifting, six_weights, skipped_a2, swapping, test_keys, undoing,
+  whole_repair, with_server,
 }
 
 with scenarios
@@ -11,8 +12,8 @@ with Keys, keys.KeyChecks = test_keys()
 test "a proposal previews the moves round the turn, past the borders, and moves nothing" {
   with_server(() => {
     team = Team.with_weights([100, 200, 300, 400, 500, 600])
-    expect team.ravi.post("/weighings/3/samples", `{"code":"L-7"}`).status() == 201
-    expect team.ravi.post("/weighings/3/notes", `{"text":"wet"}`).status() == 201
+    expect team.add_sample(3, "L-7").status() == 201
+    expect team.add_note(3, "wet").status() == 201
 
     proposed = team.propose(skipped_a2)
     expect proposed.status() == 201 and proposed.text_at("status") == "pending"
@@ -68,34 +69,10 @@ test "corrections are found by harvest, status or weighing" {
 
 // ## Several slips
 
-const six_weights: List<Int> = [1200, 700, 1300, 900, 500, 1100]
-
-// A2 was skipped and weighed last, and row B was walked backward.
-fn whole_repair() -> List<Text> { [skipped_a2, reversing("B3", "B1"), placing(6, "A2")] }
-
-// Returns a text such as "2 A2>A3, 6 B1>-".
-fn moves_in(reply: Reply) -> Text {
-  shown = json.parse(reply.body)
-  moves = shown.at("moves").items().map(move => {
-    (from, to) = (move.at("from_plot").opt_text() else "-", move.at("to_plot").opt_text() else "-")
-    "{move.at("weighing_id").int()} {from}>{to}"
-  })
-
-  moves.join(", ")
-}
-
-// Returns the grams of Assam, Cambod and China, and those off the plots.
-fn grams_in(reply: Reply, field: Str = "after.grams") -> List<Int> {
-  totals = ["varieties.Assam", "varieties.Cambod", "varieties.China", "off_plots"]
-  totals.map(total => reply.int_at("totals.{total}.{field}"))
-}
-
-fn harvested(team: Team) -> List<Int> { grams_in(team.harvest(), "grams") }
-
 test "a skip, a reversal and a placing are previewed and approved as one" {
   with_server(() => {
     team = Team.with_weights(six_weights)
-    expect team.ravi.post("/weighings/6/samples", `{"code":"L-7"}`).status() == 201
+    expect team.add_sample(6, "L-7").status() == 201
     proposed = team.propose_all(whole_repair())
     expect moves_in(proposed) == "2 A2>A3, 3 A3>B1, 4 B3>B2, 5 B2>B3, 6 B1>A2"
     expect grams_in(proposed, "before.grams") == [2100, 1800, 1800, 0]
@@ -107,7 +84,7 @@ test "a skip, a reversal and a placing are previewed and approved as one" {
       expect reply.json_at("{at}slip") == "null"
     }
 
-    expect harvested(team) == [1700, 2400, 1600, 0]
+    expect team.grams() == [1700, 2400, 1600, 0]
     expect team.uma.get("/weighings?status=held").int_at("items.size") == 0
     found = team.sita.get("/weighings?sample=L-7")
     expect found.int_at("items.0.id") == 6 and found.text_at("items.0.plot") == "A2"
@@ -134,7 +111,7 @@ test "the order of the slips matters" {
 }
 
 // Proposes these fields and tries them out. Both have to get the same reply, and save nothing.
-fn refusal(team: Team, fields: [Text]) -> Reply {
+fn refused_alike(team: Team, fields: [Text]) -> Reply {
   saved = team.uma.get("/corrections").body
   with_reason = (fields + [`"reason":"The bag tags disagree."`]).join(",")
   refused = team.sita.post("/harvests/1/corrections", `{` + with_reason + "}")
@@ -158,8 +135,8 @@ test "the first slip that breaks a rule refuses them all, and is named if there 
       ([placing(6, "A2")], 409, "not_held", none),
     ]
     for (slips, status, code, turn) in cases {
-      refused = refusal(team, [`"slips":` + list_of(slips)])
-      expect refused.status() == status and refused.text_at("code") == code
+      refused = refused_alike(team, [`"slips":` + list_of(slips)])
+      expect is_refused(refused, status, code)
       message = refused.text_at("error")
       expect if turn is some(n) {
         message.contains("(slip {n})")
@@ -182,10 +159,11 @@ test "a request has either `slip`, or 1 to 20 `slips`" {
       [`"slips":` + list_of(List.filled(21, swapping("A1", "A2")))],
       [`"slip":` + skipped_a2, `"slips":` + list_of([skipped_a2])],
     ]
-    for fields in requests { expect refusal(team, fields).status() == 400 }
-    expect refusal(team, []).body == `{"error":"slip: is needed","field":"slip"}`
+    for fields in requests { expect refused_alike(team, fields).status() == 400 }
+    expect refused_alike(team, []).body == `{"error":"slip: is needed","field":"slip"}`
 
-    unread = refusal(team, [`"slips":` + list_of([skipped_a2, `{"kind":"shift","from":"A1"}`])])
+    unread =
+      refused_alike(team, [`"slips":` + list_of([skipped_a2, `{"kind":"shift","from":"A1"}`])])
     expect unread.status() == 400 and unread.text_at("field") == "slips[1].by"
 
     twenty = List.filled(19, swapping("A1", "A2")) + [shifting("B1")]
@@ -197,7 +175,7 @@ test "a dismissed weight that's placed and pushed off again stays dismissed" {
   with_server(() => {
     team = Team.with_weights(six_weights)
     team.correct(shifting("B1"))
-    dismissed = team.uma.post("/weighings/6/dismiss", `{"reason":"Same bag twice."}`)
+    dismissed = dismiss_as(team.uma, 6)
 
     waiting = team.propose_all([placing(6, "B1"), swapping("B1", "A1")])
     expect moves_in(waiting) == "1 A1>B1, 6 ->A1"
@@ -209,7 +187,7 @@ test "a dismissed weight that's placed and pushed off again stays dismissed" {
     expect team.uma.get("/weighings/6").body == dismissed.body
     history = team.uma.get("/corrections?weighing_id=6")
     expect history.int_at("items.size") == 2 and history.int_at("items.1.id") == 2
-    expect harvested(team) == [2100, 1200, 1300, 1100]
+    expect team.grams() == [2100, 1200, 1300, 1100]
     expect team.uma.get("/corrections/2").json_at("is_stale") == "true"
   })
 }
@@ -219,7 +197,7 @@ test "dismissing a weight that would end where it began doesn't make a correctio
     team = Team.with_weights(six_weights)
     team.correct(shifting("B1"))
     expect team.propose_all([placing(6, "B1"), shifting("B2")]).status() == 201
-    dismissed = team.uma.post("/weighings/6/dismiss", `{"reason":"Same bag twice."}`)
+    dismissed = dismiss_as(team.uma, 6)
     expect team.approve(2).status() == 200
     expect team.uma.get("/weighings/6").body == dismissed.body
   })
@@ -233,11 +211,11 @@ test "a new weight only makes several slips stale if they'd leave it somewhere e
     expect team.weigh("B2", 500).status() == 201
 
     refused = team.approve(1)
-    expect refused.status() == 409 and refused.text_at("code") == "stale"
+    expect is_refused(refused, 409, "stale")
     expect team.plots() == "A1 A2 A3 B3 B2"
     expect team.uma.get("/corrections/2").json_at("is_stale") == "false"
     expect team.approve(2).status() == 200
-    expect harvested(team) == [2100, 2000, 500, 0]
+    expect team.grams() == [2100, 2000, 500, 0]
   })
 }
 
@@ -278,13 +256,10 @@ test "a scientist who tries slips out sees their steps, and the plots that they 
 test "trying slips out shows what proposing them does, with samples, notes and dismissals" {
   with_server(() => {
     team = Team.with_weights(six_weights)
-    for code in [`{"code":"M-1"}`, `{"code":"L-7"}`] {
-      expect team.ravi.post("/weighings/6/samples", code).status() == 201
-    }
-
-    expect team.ravi.post("/weighings/1/notes", `{"text":"wet"}`).status() == 201
+    for code in ["M-1", "L-7"] { expect team.add_sample(6, code).status() == 201 }
+    expect team.add_note(1, "wet").status() == 201
     team.correct(shifting("B1"))
-    expect team.uma.post("/weighings/6/dismiss", `{"reason":"Same bag twice."}`).status() == 200
+    expect dismiss_as(team.uma, 6).status() == 200
 
     slips = [placing(6, "B1"), swapping("B1", "A1"), pushing_off("A2")]
     (tried, proposed) = (team.try_out(slips), team.propose_all(slips))
@@ -316,17 +291,17 @@ fn with_skip_approved() -> Team {
 test "an undo brings back the weight that was pushed off, and the history keeps both" {
   with_server(() => {
     team = Team.with_weights(six_weights)
-    expect team.ravi.post("/weighings/6/samples", `{"code":"L-7"}`).status() == 201
+    expect team.add_sample(6, "L-7").status() == 201
     team.correct(skipped_a2)
     mistake = team.uma.get("/corrections/1")
 
     proposed = team.propose(undoing(1))
     expect proposed.json_at("slip") == `{"kind":"undo","correction_id":1}`
     expect moves_in(proposed) == "2 A3>A2, 3 B3>A3, 4 B2>B3, 5 B1>B2, 6 ->B1"
-    expect harvested(team) == [2500, 500, 1600, 1100]
+    expect team.grams() == [2500, 500, 1600, 1100]
 
     expect team.approve(2).status() == 200
-    expect harvested(team) == [2100, 1800, 1800, 0] and grams_in(proposed) == harvested(team)
+    expect team.grams() == [2100, 1800, 1800, 0] and grams_in(proposed) == team.grams()
     expect team.uma.get("/weighings?status=held").int_at("items.size") == 0
     found = team.sita.get("/weighings?sample=L-7")
     expect found.int_at("items.0.id") == 6 and found.text_at("items.0.plot") == "B1"
@@ -361,7 +336,7 @@ test "undoing a placing holds the weight, and an earlier correction can then be 
 
     both = team.try_out([undoing(2), undoing(1)])
     expect moves_in(both) == "2 A3>A2, 3 B3>A3, 4 B2>B3, 5 B1>B2, 6 A2>B1"
-    refused = refusal(team, [`"slips":` + list_of([undoing(1), undoing(2)])])
+    refused = refused_alike(team, [`"slips":` + list_of([undoing(1), undoing(2)])])
     expect refused.text_at("code") == "moved_since" and refused.contains("(slip 1)")
 
     team.correct(undoing(2))
@@ -376,7 +351,7 @@ test "the wrong repair is undone and the right one made, in one correction" {
     proposed = team.propose_all(slips)
     expect moves_in(proposed) == "2 A3>A2" and proposed.json_at("slips") == list_of(slips)
     expect team.approve(2).status() == 200
-    expect harvested(team) == [2500, 1200, 900, 1100]
+    expect team.grams() == [2500, 1200, 900, 1100]
     expect team.uma.get("/weighings/6").text_at("status") == "held"
   })
 }
@@ -385,9 +360,9 @@ test "an earlier correction is undone once, and its undoing can be undone" {
   with_server(() => {
     team = Team.with_weights(six_weights)
     for slip in [swapping("A1", "A2"), swapping("B3", "B2"), undoing(1)] { team.correct(slip) }
-    expect harvested(team) == [1700, 1800, 2200, 0]
-    refused = refusal(team, [`"slip":` + undoing(1)])
-    expect refused.status() == 409 and refused.text_at("code") == "moved_since"
+    expect team.grams() == [1700, 1800, 2200, 0]
+    refused = refused_alike(team, [`"slip":` + undoing(1)])
+    expect is_refused(refused, 409, "moved_since")
     expect moves_in(team.propose(undoing(3))) == "1 A1>A2, 2 A2>A1"
 
     // That brings the weights back to where the first correction left them.
@@ -400,8 +375,8 @@ test "only an approved correction of this harvest can be undone" {
   with_server(() => {
     team = Team.with_weights(six_weights)
     for _ in 0..3 { expect team.propose(swapping("A1", "A2")).status() == 201 }
-    expect team.uma.post("/corrections/2/reject", `{"reason":"No."}`).status() == 200
-    expect team.sita.post("/corrections/3/withdraw", "").status() == 200
+    expect team.reject(2).status() == 200
+    expect team.withdraw(3).status() == 200
 
     other = team.next_week(back_and_forth())
     expect other.weigh("A2", 5).status() == 201
@@ -410,16 +385,14 @@ test "only an approved correction of this harvest can be undone" {
 
     // 5 is the id that the proposal itself would get.
     for id in [1, 2, 3, 4, 5, 999, 0, -1, Int.max_value()] {
-      alone = refusal(team, [`"slip":` + undoing(id)])
-      second = refusal(team, [`"slips":` + list_of([swapping("A1", "A2"), undoing(id)])])
-      for refused in [alone, second] {
-        expect refused.status() == 409 and refused.text_at("code") == "not_approved"
-      }
+      alone = refused_alike(team, [`"slip":` + undoing(id)])
+      second = refused_alike(team, [`"slips":` + list_of([swapping("A1", "A2"), undoing(id)])])
+      for refused in [alone, second] { expect is_refused(refused, 409, "not_approved") }
 
       expect second.text_at("error").contains("slip 2") and not alone.contains("slip")
     }
 
-    earlier = refusal(team, [`"slips":` + list_of([placing(6, "A2"), undoing(999)])])
+    earlier = refused_alike(team, [`"slips":` + list_of([placing(6, "A2"), undoing(999)])])
     expect earlier.text_at("code") == "not_held"
   })
 }
@@ -431,7 +404,7 @@ test "an undo is stale once another has taken the correction back" {
     for _ in 0..2 { expect team.propose(undoing(1)).status() == 201 }
     expect team.approve(2).status() == 200
     refused = team.approve(3)
-    expect refused.status() == 409 and refused.text_at("code") == "stale"
+    expect is_refused(refused, 409, "stale")
     expect team.plots() == "A1 A2 A3 B3 B2 B1"
   })
 }
@@ -442,8 +415,8 @@ test "an undo doesn't put a weight on a plot that has been weighed since" {
     expect team.propose(undoing(1)).status() == 201
     expect team.weigh("A2", 150).status() == 201
     expect team.approve(2).text_at("code") == "stale"
-    refused = refusal(team, [`"slip":` + undoing(1)])
-    expect refused.status() == 409 and refused.text_at("code") == "plot_taken"
+    refused = refused_alike(team, [`"slip":` + undoing(1)])
+    expect is_refused(refused, 409, "plot_taken")
     expect refused.text_at("field") == "A2"
 
     expect team.propose_all([pushing_off("A2"), undoing(1)]).status() == 201
@@ -458,8 +431,8 @@ test "an undo goes by labels on a new route, which has to have the old plots" {
     expect team.propose(undoing(1)).status() == 201
     expect team.replace_route(listed(["A1", "A3", "B3", "B2", "B1"])).status() == 200
     expect team.approve(2).text_at("code") == "stale"
-    refused = refusal(team, [`"slip":` + undoing(1)])
-    expect refused.status() == 400 and refused.text_at("code") == "not_a_stop"
+    refused = refused_alike(team, [`"slip":` + undoing(1)])
+    expect is_refused(refused, 400, "not_a_stop")
     expect refused.text_at("field") == "A2"
 
     expect team.replace_route(back_and_forth("bottom_right")).status() == 200

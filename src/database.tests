@@ -6,8 +6,8 @@ import unicode
 import server/scenarios { wait }
 import server/test_db
 import ./estate {
-  Team, admin, back_and_forth, dashes, hire, listed, placing, proposal, proposal_of_all,
-  pushing_off, skipped_a2, swapping, test_keys, with_server,
+  Team, admin, back_and_forth, dashes, dismiss_as, hire, is_refused, listed, placing, proposal,
+  proposal_of_all, pushing_off, six_weights, skipped_a2, swapping, test_keys, with_server,
 }
 import ./main
 import ./words
@@ -15,11 +15,11 @@ import ./words
 with scenarios
 with Keys, keys.KeyChecks = test_keys()
 
-// Returns why the database refused the statement.
-fn refusal(statement: Sql) -> Text { refusal_of_all([statement]) }
+// Returns "allowed", or why the database refused the statement.
+fn verdict_on(statement: Sql) -> Text { verdict_on_all([statement]) }
 
 // The same, for statements that are one transaction.
-fn refusal_of_all(statements: [Sql]) -> Text {
+fn verdict_on_all(statements: [Sql]) -> Text {
   with db.Pool = db.new_pool(), db.Db = test_db.of_scene() {
     db.transaction(tx => {
       for statement in statements { tx.execute(db.unchecked(statement)) }
@@ -36,45 +36,45 @@ test "the database keeps every weighing, and one weight to a plot" {
   with_server(() => {
     team = Team.with_weights([100, 200])
 
-    expect refusal("update weighing set grams = 1").contains("weighing_is_final")
-    expect refusal("update attachment set plot = 'A1'").contains("one_weight_per_plot")
+    expect verdict_on("update weighing set grams = 1").contains("weighing_is_final")
+    expect verdict_on("update attachment set plot = 'A1'").contains("one_weight_per_plot")
 
     // This takes both weights off their plots.
     expect team.propose(`{"kind":"shift","from":"A1","by":6}`).status() == 201
     expect team.approve(1).status() == 200
-    expect refusal("insert into attachment values (1, 1, 'A0')").contains("border_has_no_weight")
+    expect verdict_on("insert into attachment values (1, 1, 'A0')").contains("border_has_no_weight")
 
     // Nothing refers to this one, so no foreign key protects it.
     added: Sql = "insert into weighing values (3, 1, 300, 'A3', 2)"
-    expect refusal_of_all([added, "delete from weighing where id = 3"]).contains("weighing_is_kept")
+    expect verdict_on_all([added, "delete from weighing where id = 3"]).contains("weighing_is_kept")
   })
 }
 
 test "the database keeps each sample and note with its weighing" {
   with_server(() => {
     team = Team.with_weights([100, 200])
-    expect team.ravi.post("/weighings/1/samples", `{"code":"L-7"}`).status() == 201
-    expect team.ravi.post("/weighings/1/notes", `{"text":"wet"}`).status() == 201
+    expect team.add_sample(1, "L-7").status() == 201
+    expect team.add_note(1, "wet").status() == 201
 
-    expect refusal("update sample set weighing_id = 2").contains("sample_is_final")
+    expect verdict_on("update sample set weighing_id = 2").contains("sample_is_final")
     with_key: Sql = "with unkeyed as (delete from sample_key) delete from sample"
-    expect refusal(with_key).contains("sample_is_kept")
-    expect refusal("update note set weighing_id = 2").contains("note_is_final")
-    expect refusal("delete from note").contains("note_is_kept")
+    expect verdict_on(with_key).contains("sample_is_kept")
+    expect verdict_on("update note set weighing_id = 2").contains("note_is_final")
+    expect verdict_on("delete from note").contains("note_is_kept")
   })
 }
 
 test "the database only takes a sample with a key of its own, and keeps that key" {
   with_server(() => {
     team = Team.with_weights([100, 200])
-    expect team.ravi.post("/weighings/1/samples", `{"code":"L-7"}`).status() == 201
+    expect team.add_sample(1, "L-7").status() == 201
 
     sample: Sql = "insert into sample values ('l-7', 2)"
-    expect refusal(sample).contains("sample_has_key_of_its_own")
-    expect refusal_of_all([sample, "insert into sample_key values ('l-7', 'l-7')"])
+    expect verdict_on(sample).contains("sample_has_key_of_its_own")
+    expect verdict_on_all([sample, "insert into sample_key values ('l-7', 'l-7')"])
       .contains("sample_has_key_of_its_own")
-    expect refusal("update sample_key set key = 'other'").contains("sample_key_is_final")
-    expect refusal("delete from sample_key").contains("sample_key_is_kept")
+    expect verdict_on("update sample_key set key = 'other'").contains("sample_key_is_final")
+    expect verdict_on("delete from sample_key").contains("sample_key_is_kept")
   })
 }
 
@@ -83,14 +83,16 @@ test "the database lets no weight leave its plot without an approval, which is f
     team = Team.with_weights([100, 200])
     expect team.propose(skipped_a2).status() == 201
 
-    expect refusal("delete from attachment where plot = 'A2'").contains("lifted_only_with_approval")
-    expect refusal("update attachment set plot = 'A3' where plot = 'A2'").contains("never_edited")
-    expect refusal("update correction set status = 'approved'") == "decision_is_signed"
-    expect refusal("update correction set status = 'approved', decided_by = proposed_by")
+    expect verdict_on("delete from attachment where plot = 'A2'")
+      .contains("lifted_only_with_approval")
+    expect verdict_on("update attachment set plot = 'A3' where plot = 'A2'")
+      .contains("never_edited")
+    expect verdict_on("update correction set status = 'approved'") == "decision_is_signed"
+    expect verdict_on("update correction set status = 'approved', decided_by = proposed_by")
       == "approved_by_another"
 
     expect team.approve(1).status() == 200
-    expect refusal("update correction set status = 'rejected'").contains("decision_is_final")
+    expect verdict_on("update correction set status = 'rejected'").contains("decision_is_final")
   })
 }
 
@@ -100,15 +102,18 @@ test "the database never lets a trial's layout change, or a harvest's trial or d
     expect team.replace_route(listed(["A1"])).status() == 200
     wait(1s)
 
-    expect refusal("update plot set variety = 'China' where label = 'A1'").contains("plot_is_final")
-    expect refusal("update plot set column_index = 9 where label = 'B1'").contains("plot_is_final")
+    expect verdict_on("update plot set variety = 'China' where label = 'A1'")
+      .contains("plot_is_final")
+    expect verdict_on("update plot set column_index = 9 where label = 'B1'")
+      .contains("plot_is_final")
 
     // B1 is on no route now, so no foreign key protects it.
-    expect refusal("delete from plot where label = 'B1'").contains("plot_is_kept")
+    expect verdict_on("delete from plot where label = 'B1'").contains("plot_is_kept")
 
-    expect refusal("insert into plot values (1, 'C1', 2, 0, 'Assam')").contains("comes_with_trial")
-    expect refusal("update trial set laid_out_at = now()").contains("trial_is_final")
-    expect refusal("update harvest set day = '2027-03-02'").contains("harvest_is_final")
+    expect verdict_on("insert into plot values (1, 'C1', 2, 0, 'Assam')")
+      .contains("comes_with_trial")
+    expect verdict_on("update trial set laid_out_at = now()").contains("trial_is_final")
+    expect verdict_on("update harvest set day = '2027-03-02'").contains("harvest_is_final")
   })
 }
 
@@ -121,10 +126,10 @@ test "the database keeps a correction's slip, moves and totals as they were prop
 
     // Correction 1 is pending and 2 is approved.
     for id in [1, 2] {
-      edited = refusal("update move set to_plot = 'B1' where correction_id = {id}")
+      edited = verdict_on("update move set to_plot = 'B1' where correction_id = {id}")
       expect edited.contains("move_is_final")
-      expect refusal("delete from move where correction_id = {id}").contains("move_is_kept")
-      expect refusal("insert into move values ({id}, 1, 'A1', 'B1')").contains("with_proposal")
+      expect verdict_on("delete from move where correction_id = {id}").contains("move_is_kept")
+      expect verdict_on("insert into move values ({id}, 1, 'A1', 'B1')").contains("with_proposal")
     }
 
     changes: List<Sql> = [
@@ -136,12 +141,12 @@ test "the database keeps a correction's slip, moves and totals as they were prop
     ]
     rejection: Sql = "decided_by = 4, status = 'rejected'"
     for change in changes {
-      expect refusal("update correction set {change}, {rejection} where id = 1")
+      expect verdict_on("update correction set {change}, {rejection} where id = 1")
         .contains("proposal_is_final")
     }
 
-    expect refusal("update correction set totals = totals where id = 1").contains("right_person")
-    expect refusal("update correction set {rejection} where id = 1") == "allowed"
+    expect verdict_on("update correction set totals = totals where id = 1").contains("right_person")
+    expect verdict_on("update correction set {rejection} where id = 1") == "allowed"
   })
 }
 
@@ -161,15 +166,15 @@ test "the database only takes a pending correction, for its own harvest's weight
   with_server(() => {
     _ = Team.with_weights([100]).next_week(listed(["A1", "A2"]))
 
-    expect refusal(new_correction(1, 1, "approved", 4)).contains("correction_starts_pending")
+    expect verdict_on(new_correction(1, 1, "approved", 4)).contains("correction_starts_pending")
 
     move: Sql = "insert into move values (1, 1, 'A1', 'A2')"
-    expect refusal_of_all([new_correction(1, harvest_id: 2), move]).contains("with_proposal")
-    expect refusal_of_all([new_correction(1, harvest_id: 1), move]) == "allowed"
+    expect verdict_on_all([new_correction(1, harvest_id: 2), move]).contains("with_proposal")
+    expect verdict_on_all([new_correction(1, harvest_id: 1), move]) == "allowed"
 
     // This one has no moves, so no foreign key protects it.
-    expect refusal(new_correction(2, harvest_id: 1)) == "allowed"
-    expect refusal("delete from correction where id = 2").contains("correction_is_kept")
+    expect verdict_on(new_correction(2, harvest_id: 1)) == "allowed"
+    expect verdict_on("delete from correction where id = 2").contains("correction_is_kept")
   })
 }
 
@@ -177,7 +182,7 @@ test "the database lets only a supervisor approve or reject, and only the propos
   with_server(() => {
     expect Team.with_weights([100, 200]).propose(skipped_a2).status() == 201
     for (status, by) in [("approved", 2), ("rejected", 3), ("withdrawn", 4), ("done", 4)] {
-      decided = refusal("update correction set status = {status}, decided_by = {by}")
+      decided = verdict_on("update correction set status = {status}, decided_by = {by}")
       expect decided.contains("decided_by_right_person")
     }
   })
@@ -209,9 +214,9 @@ test "the database takes an approval only with all of its moves, and just those"
       [approval(1), lift(2), lift(3), put(3, "A3")],
       [approval(1), lift(2), lift(3), put(2, "A3"), put(3, "A2")],
     ]
-    for statements in wrong { expect refusal_of_all(statements).contains(misplaced) }
+    for statements in wrong { expect verdict_on_all(statements).contains(misplaced) }
 
-    expect refusal_of_all([approval(1), lift(2), lift(3), put(2, "A3")]) == "allowed"
+    expect verdict_on_all([approval(1), lift(2), lift(3), put(2, "A3")]) == "allowed"
     expect team.plots() == "A1 A3 -"
   })
 }
@@ -221,35 +226,33 @@ test "the database attaches a held weight only with an approval" {
     team = Team.with_weights([100])
     team.correct(`{"kind":"shift","from":"A1","by":-1}`)
     expect team.propose(placing(1, "A2")).status() == 201
-    for plot in ["A1", "A2"] { expect refusal(put(1, plot)).contains(misplaced) }
-    expect refusal_of_all([approval(2), put(1, "A2")]) == "allowed"
+    for plot in ["A1", "A2"] { expect verdict_on(put(1, plot)).contains(misplaced) }
+    expect verdict_on_all([approval(2), put(1, "A2")]) == "allowed"
   })
 }
 
 test "the database doesn't let an old approval move a weight again" {
   with_server(() => {
     team = Team.with_weights([100])
-    for _ in 0..2 { team.correct(`{"kind":"swap","plots":["A1","A2"]}`) }
+    for _ in 0..2 { team.correct(swapping("A1", "A2")) }
     expect team.plots() == "A1"
-    expect refusal(lift(1)).contains(misplaced)
-    expect refusal_of_all([lift(1), put(1, "A2")]).contains(misplaced)
+    expect verdict_on(lift(1)).contains(misplaced)
+    expect verdict_on_all([lift(1), put(1, "A2")]).contains(misplaced)
   })
 }
 
 test "the database refuses an approval whose weight has gone elsewhere since the preview" {
   with_server(() => {
     team = Team.with_weights([100])
-    for _ in 0..2 {
-      expect team.propose(`{"kind":"swap","plots":["A1","A2"]}`).status() == 201
-    }
+    for _ in 0..2 { expect team.propose(swapping("A1", "A2")).status() == 201 }
 
-    expect team.propose(`{"kind":"swap","plots":["A1","A3"]}`).status() == 201
+    expect team.propose(swapping("A1", "A3")).status() == 201
     expect team.approve(1).status() == 200
-    expect refusal(approval(2)).contains(misplaced)
+    expect verdict_on(approval(2)).contains(misplaced)
 
     // It has left A2 before, so that alone wouldn't stop it.
-    for _ in 0..2 { team.correct(`{"kind":"swap","plots":["A2","B1"]}`) }
-    expect refusal_of_all([approval(3), lift(1), put(1, "A3")]).contains(misplaced)
+    for _ in 0..2 { team.correct(swapping("A2", "B1")) }
+    expect verdict_on_all([approval(3), lift(1), put(1, "A3")]).contains(misplaced)
   })
 }
 
@@ -257,16 +260,16 @@ test "the database starts a weight on the plot that it was recorded for" {
   with_server(() => {
     _ = Team.with_harvest()
     weighing: Sql = "insert into weighing values (1, 1, 300, 'A3', 2)"
-    expect refusal(weighing).contains(misplaced)
-    expect refusal_of_all([weighing, put(1, "A2")]).contains(misplaced)
-    expect refusal_of_all([weighing, put(1, "A3")]) == "allowed"
+    expect verdict_on(weighing).contains(misplaced)
+    expect verdict_on_all([weighing, put(1, "A2")]).contains(misplaced)
+    expect verdict_on_all([weighing, put(1, "A3")]) == "allowed"
   })
 }
 
 // Pushes weighing 1 off this plot, and has it dismissed.
 fn push_off_and_dismiss(team: Team, plot: Str) {
   team.correct(pushing_off(plot))
-  expect team.uma.post("/weighings/1/dismiss", `{"reason":"Same bag twice."}`).status() == 200
+  expect dismiss_as(team.uma, 1).status() == 200
 }
 
 const undo: Sql = "update dismissal set is_undone = true where not is_undone"
@@ -283,16 +286,16 @@ test "the database places a dismissed weight only by a move that names that very
       expect team.propose(placing(1, "A2")).int_at("id") == id
     }
 
-    expect refusal(undo).contains("undone_only_with_approval")
+    expect verdict_on(undo).contains("undone_only_with_approval")
     for id in [2, 5] {
-      expect refusal_of_all([approval(id), undo, put(1, "A2")]).contains("undone_only_with")
+      expect verdict_on_all([approval(id), undo, put(1, "A2")]).contains("undone_only_with")
     }
 
-    expect refusal_of_all([approval(8), put(1, "A2")]).contains("dismissed_weight_is_off_plots")
-    expect refusal_of_all([approval(8), undo, put(1, "A2")]) == "allowed"
+    expect verdict_on_all([approval(8), put(1, "A2")]).contains("dismissed_weight_is_off_plots")
+    expect verdict_on_all([approval(8), undo, put(1, "A2")]) == "allowed"
 
     dismissal: Sql = "insert into dismissal (weighing_id, reason, dismissed_by) values (1, '', 4)"
-    expect refusal(dismissal).contains("dismissed_weight_is_off_plots")
+    expect verdict_on(dismissal).contains("dismissed_weight_is_off_plots")
   })
 }
 
@@ -300,16 +303,17 @@ test "the database keeps each dismissal as it was made, and never brings one bac
   with_server(() => {
     team = Team.with_weights([100])
     push_off_and_dismiss(team, "A1")
-    expect refusal("delete from dismissal").contains("dismissal_is_kept")
+    expect verdict_on("delete from dismissal").contains("dismissal_is_kept")
 
     team.correct(placing(1, "A1"))
     team.correct(pushing_off("A1"))
     changes: List<Sql> = ["reason = ''", "dismissed_by = 1", "dismissed_at = '2027-01-01'"]
     for change in changes {
-      expect refusal("update dismissal set {change}").contains("dismissal_is_final")
+      expect verdict_on("update dismissal set {change}").contains("dismissal_is_final")
     }
 
-    expect refusal("update dismissal set is_undone = false").contains("undone_only_with_approval")
+    expect verdict_on("update dismissal set is_undone = false")
+      .contains("undone_only_with_approval")
   })
 }
 
@@ -328,7 +332,7 @@ test "the first release's rows meet the later rules, and its pending corrections
     """
       insert into correction (id, harvest_id, slip, reason, totals, proposed_by, status, decided_by)
       values (1, 1, '', '', '', 2, 'approved', 1), (2, 1, '', '', '', 2, 'approved', 1),
-        (3, 1, {`{"kind":"swap","plots":["A1","A2"]}`}, '', '', 2, 'pending', null)
+        (3, 1, {swapping("A1", "A2")}, '', '', 2, 'pending', null)
       """,
     "insert into move values (1, 1, 'A1', null), (2, 1, null, 'A1'), (3, 1, 'A1', 'A2')",
   ]
@@ -405,7 +409,7 @@ test "the second release's samples stay, even if they match, and are found and c
     expect weighings_with("L-7") == [1, 3]
     for code in [`{"code":"m-1"}`, `{"code":"L-7\u200b"}`] {
       refused = admin().post("/weighings/1/samples", code)
-      expect refused.status() == 409 and refused.text_at("code") == "code_taken"
+      expect is_refused(refused, 409, "code_taken")
     }
   })
 }
@@ -443,7 +447,7 @@ fn third_release_rows() -> List<Sql> {
     """
       with weighed as (
         insert into weighing
-        select position + 1, 1, (array[1200, 700, 1300, 900, 500, 1100])[position + 1], plot, 2
+        select position + 1, 1, ({six_weights}::bigint[])[position + 1], plot, 2
         from visit returning id, harvest_id, recorded_plot)
       insert into attachment select * from weighed
       """,
@@ -529,7 +533,7 @@ test "the third release's samples stay as they were sent, and match whatever the
 
     expect weighings_with("L-7") == [1, 2]
     refused = admin().post("/weighings/4/samples", `{"code":"M-8"}`)
-    expect refused.status() == 409 and refused.text_at("code") == "code_taken"
+    expect is_refused(refused, 409, "code_taken")
   })
 }
 
@@ -548,7 +552,7 @@ test "the third release, if it's still serving, can't add a sample whose key wou
   with_server(() => {
     _ = Team.with_weights([100])
     for dash in dashes.chars {
-      refused = refusal(old_sample("L{dash}7", 1))
+      refused = verdict_on(old_sample("L{dash}7", 1))
       expect if dash == '-' { refused == "allowed" } else { refused.contains("has_plain_hyphens") }
     }
   })

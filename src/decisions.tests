@@ -2,19 +2,18 @@ import keys
 import tasks
 import server/scenarios { Reply }
 import ./estate {
-  Team, admin, listed, placing, proposal, reversing, skipped_a2, test_keys, undoing, with_server,
+  Team, admin, dismiss_as, listed, placing, proposal, race, six_weights, skipped_a2, statuses_of,
+  swapping, test_keys, undoing, whole_repair, with_server,
 }
 
 with scenarios
 with Keys, keys.KeyChecks = test_keys()
 
-const swapped: Str = `{"kind":"swap","plots":["A1","A2"]}`
-
 test "an approval moves the weights as previewed, with their samples and notes" {
   with_server(() => {
     team = Team.with_weights([100, 200, 300, 400, 500, 600])
-    expect team.ravi.post("/weighings/3/samples", `{"code":"L-7"}`).status() == 201
-    expect team.ravi.post("/weighings/3/notes", `{"text":"wet"}`).status() == 201
+    expect team.add_sample(3, "L-7").status() == 201
+    expect team.add_note(3, "wet").status() == 201
     proposed = team.propose(skipped_a2)
 
     approved = team.approve(1)
@@ -40,8 +39,8 @@ test "an approval moves the weights as previewed, with their samples and notes" 
 test "only a supervisor approves, only once, and never their own correction" {
   with_server(() => {
     team = Team.with_weights([100, 200])
-    expect team.ravi.post("/harvests/1/corrections", proposal(swapped)).status() == 403
-    expect team.uma.post("/harvests/1/corrections", proposal(swapped)).status() == 201
+    expect team.ravi.post("/harvests/1/corrections", proposal(swapping("A1", "A2"))).status() == 403
+    expect team.uma.post("/harvests/1/corrections", proposal(swapping("A1", "A2"))).status() == 201
     expect team.sita.post("/corrections/1/approve", "").status() == 403
     expect team.approve(1).text_at("code") == "own_correction"
     expect team.approve(2).status() == 404
@@ -68,7 +67,7 @@ test "a new weight outside the stretch is counted in the totals, until they're a
   with_server(() => {
     team = Team.with_weights([100, 200])
     assam = "totals.varieties.Assam.after.grams"
-    expect team.propose(swapped).int_at(assam) == 200
+    expect team.propose(swapping("A1", "A2")).int_at(assam) == 200
     expect team.weigh("B3", 5).status() == 201
     expect team.uma.get("/corrections/1").int_at(assam) == 205
 
@@ -82,9 +81,8 @@ test "a new weight outside the stretch is counted in the totals, until they're a
 test "a slip that's reported twice, and approved by several at once, is repaired once" {
   with_server(() => {
     team = Team.with_weights([100, 200])
-    for _ in 0..2 { expect team.propose(swapped).status() == 201 }
-    statuses = tasks.map([1, 2, 1], id => team.approve(id).status())
-    expect statuses.sorted() == [200, 409, 409]
+    for _ in 0..2 { expect team.propose(swapping("A1", "A2")).status() == 201 }
+    expect statuses_of(race(3, i => team.approve([1, 2, 1][i]))).sorted() == [200, 409, 409]
     expect team.plots() == "A2 A1"
   })
 }
@@ -93,7 +91,7 @@ test "when an approval and a recorder race for a plot, one gets it" {
   with_server(() => {
     team = Team.with_weights([100, 200])
     expect team.propose(skipped_a2).status() == 201
-    replies = tasks.map_index(2, i => if i == 0 { team.approve(1) } else { team.weigh("A3", 300) })
+    replies = race(2, i => if i == 0 { team.approve(1) } else { team.weigh("A3", 300) })
     outcome = (replies[0].status(), replies[1].status(), team.plots())
     expect outcome == (200, 409, "A1 A3") or outcome == (409, 201, "A1 A2 A3")
   })
@@ -117,7 +115,7 @@ test "whatever fails, an approval moves all of its weights or none, and a retry 
 test "a rejected correction moves nothing, and can't be approved later" {
   with_server(() => {
     team = Team.with_weights([100, 200])
-    expect team.propose(swapped).status() == 201
+    expect team.propose(swapping("A1", "A2")).status() == 201
     why = `{"reason":"The tags were misread."}`
     expect team.sita.post("/corrections/1/reject", why).status() == 403
 
@@ -132,21 +130,21 @@ test "a rejected correction moves nothing, and can't be approved later" {
 test "a scientist withdraws their own correction, until it's decided" {
   with_server(() => {
     team = Team.with_weights([100, 200])
-    for _ in 0..2 { expect team.propose(swapped).status() == 201 }
+    for _ in 0..2 { expect team.propose(swapping("A1", "A2")).status() == 201 }
     expect team.uma.post("/corrections/1/withdraw", "").text_at("code") == "not_yours"
-    expect team.sita.post("/corrections/1/withdraw", "").text_at("status") == "withdrawn"
+    expect team.withdraw(1).text_at("status") == "withdrawn"
     expect team.approve(1).text_at("code") == "already_decided"
     expect team.plots() == "A1 A2"
 
     expect team.approve(2).status() == 200
-    expect team.sita.post("/corrections/2/withdraw", "").text_at("code") == "already_decided"
-    expect team.uma.post("/corrections/2/reject", `{"reason":"No."}`).status() == 409
+    expect team.withdraw(2).text_at("code") == "already_decided"
+    expect team.reject(2).status() == 409
   })
 }
 
 test "saying no doesn't approve a correction, and a withdrawal takes no reason" {
   with_server(() => {
-    team = Team.with_weights([1200, 700, 1300, 900, 500, 1100])
+    team = Team.with_weights(six_weights)
     expect team.propose(skipped_a2).status() == 201
     for body in [`{"approve": false}`, `{"reason": "Wrong stretch."}`, "no"] {
       expect team.uma.post("/corrections/1/approve", body).status() == 400
@@ -165,7 +163,7 @@ test "approving, withdrawing and making a token take an empty body, or an empty 
   body = each("", `{}`, " \{\n}\n")
   with_server(() => {
     team = Team.with_weights([100, 200])
-    for _ in 0..2 { expect team.propose(swapped).status() == 201 }
+    for _ in 0..2 { expect team.propose(swapping("A1", "A2")).status() == 201 }
     expect team.uma.post("/corrections/1/approve", body).text_at("status") == "approved"
     expect team.sita.post("/corrections/2/withdraw", body).text_at("status") == "withdrawn"
     expect admin().post("/accounts/2/token", body).status() == 201
@@ -201,29 +199,24 @@ test "a held weight isn't placed on a plot that has been weighed since" {
   })
 }
 
-// Sends both requests at once, varying the order of the server's tasks, and returns their statuses.
-fn race(send: concurrent fn(Int) -> Reply) -> List<Int> {
-  simulate(only: [], () => tasks.map_index(2, i => send(i).status()))
-}
-
 test "when an approval races a rejection or a withdrawal, the weights follow whichever wins" {
   decision = each("reject", "withdraw")
   with_server(() => {
     team = Team.with_weights([100, 200])
-    expect team.propose(swapped).status() == 201
+    expect team.propose(swapping("A1", "A2")).status() == 201
     (rival, body) = if decision == "reject" {
       (admin(), `{"reason":"No."}`)
     } else {
       (team.sita, "")
     }
 
-    statuses = race(i => if i == 0 {
+    replies = race(2, i => if i == 0 {
       team.approve(1)
     } else {
       rival.post("/corrections/1/{decision}", body)
     })
 
-    outcome = (statuses, team.plots())
+    outcome = (statuses_of(replies), team.plots())
     expect outcome == ([200, 409], "A2 A1") or outcome == ([409, 200], "A1 A2")
   })
 }
@@ -233,8 +226,8 @@ test "when an approval races a route that leaves out its plot, no weight ends up
     team = Team.with_weights([100, 200])
     expect team.propose(skipped_a2).status() == 201
     short = listed(["A1", "A2"])
-    statuses = race(i => if i == 0 { team.approve(1) } else { team.replace_route(short) })
-    outcome = (statuses, team.plots(), team.route() == "A1 A2")
+    replies = race(2, i => if i == 0 { team.approve(1) } else { team.replace_route(short) })
+    outcome = (statuses_of(replies), team.plots(), team.route() == "A1 A2")
     expect outcome == ([200, 409], "A1 A3", false) or outcome == ([409, 200], "A1 A2", true)
   })
 }
@@ -244,10 +237,9 @@ test "when a placing races a dismissal, the weight is placed or dismissed, and n
     team = Team.with_weights([100])
     team.correct(`{"kind":"shift","from":"A1","by":-1}`)
     expect team.propose(placing(1, "A2")).status() == 201
-    why = `{"reason":"Weighed twice."}`
-    statuses =
-      race(i => if i == 0 { team.approve(2) } else { admin().post("/weighings/1/dismiss", why) })
-    outcome = (statuses, team.plots(), team.uma.get("/weighings/1").json_at("dismissed_by"))
+    replies = race(2, i => if i == 0 { team.approve(2) } else { dismiss_as(admin(), 1) })
+    outcome =
+      (statuses_of(replies), team.plots(), team.uma.get("/weighings/1").json_at("dismissed_by"))
     expect outcome == ([200, 409], "A2", "null") or outcome == ([409, 200], "-", "1")
   })
 }
@@ -257,16 +249,11 @@ test "when a placing races a dismissal, the weight is placed or dismissed, and n
 const as_recorded: Str = "A1 A2 A3 B3 B2 B1"
 const as_repaired: Str = "A1 A3 B1 B2 B3 A2"
 
-fn with_whole_repair_pending() -> Team {
-  team = Team.with_weights([1200, 700, 1300, 900, 500, 1100])
-  expect team.propose_all([skipped_a2, reversing("B3", "B1"), placing(6, "A2")]).status() == 201
-  team
-}
-
 test "whatever fails, an approval repairs all of its slips or none" {
   set_time_limit(5m)
   with_server(() => {
-    team = with_whole_repair_pending()
+    team = Team.with_weights(six_weights)
+    expect team.propose_all(whole_repair()).status() == 201
     _ = simulate(() => team.approve(1))
     is_approved = team.uma.get("/corrections/1").text_at("status") == "approved"
     expect team.plots() == if is_approved { as_repaired } else { as_recorded }
@@ -277,19 +264,17 @@ fn look(team: Team, way: Int) -> Reply {
   match way {
     0 => team.ravi.get("/harvests/1")
     1 => team.ravi.get("/weighings")
-    else => team.try_out([swapped])
+    else => team.try_out([swapping("A1", "A2")])
   }
 }
 
 test "whoever looks during an approval sees the sheet as it was, or wholly repaired" {
   set_time_limit(5m)
   with_server(() => {
-    team = with_whole_repair_pending()
+    team = Team.with_weights(six_weights)
+    expect team.propose_all(whole_repair()).status() == 201
     before = List.filled_by(3, way => look(team, way).body)
-    during = simulate(only: [], () => {
-      tasks.map_index(4, i => if i == 3 { team.approve(1) } else { look(team, i) })
-    })
-
+    during = race(4, i => if i == 3 { team.approve(1) } else { look(team, i) })
     expect during[3].status() == 200 and team.plots() == as_repaired
     for way in 0..3 {
       expect during[way].body == before[way] or during[way].body == look(team, way).body
@@ -305,11 +290,11 @@ test "when an undo races another, a weighing or a dismissal, just one of them is
     team = Team.with_weights([100, 200])
     team.correct(`{"kind":"shift","from":"A1","to":"A2","by":1}`)
     for _ in 0..2 { expect team.propose(undoing(1)).status() == 201 }
-    statuses = race(i => match (i, rival) {
+    replies = race(2, i => match (i, rival) {
       (0, _) => team.approve(2)
       (_, "undo") => team.approve(3)
       (_, "weighing") => team.weigh("A1", 300)
-      else => admin().post("/weighings/2/dismiss", `{"reason":"Weighed twice."}`)
+      else => dismiss_as(admin(), 2)
     })
 
     if_beaten: (List<Int>, Text) = match rival {
@@ -318,7 +303,7 @@ test "when an undo races another, a weighing or a dismissal, just one of them is
       else => ([409, 200], "A2 -")
     }
 
-    outcome = (statuses, team.plots())
+    outcome = (statuses_of(replies), team.plots())
     expect outcome == ([200, 409], "A1 A2") or outcome == if_beaten
   })
 }

@@ -1,12 +1,14 @@
 import keys
 import server/scenarios
-import ./estate { Team, admin, placing, pushing_off, test_keys, undoing, with_server }
+import ./estate {
+  Team, admin, dismiss_as, is_refused, placing, pushing_off, six_weights, test_keys, undoing,
+  with_server,
+}
 
 with scenarios
 with Keys, keys.KeyChecks = test_keys()
 
 const weighed_twice: Str = `{"kind":"shift","from":"A1","by":-1}`
-const why: Str = `{"reason":"The same bag as the next."}`
 
 fn count(team: Team, status: Str) -> Int {
   team.uma.get("/weighings?status={status}").int_at("items.size")
@@ -15,18 +17,18 @@ fn count(team: Team, status: Str) -> Int {
 test "a weight is held, with its sample, until a supervisor dismisses it" {
   with_server(() => {
     team = Team.with_weights([100, 101, 200])
-    expect team.ravi.post("/weighings/1/samples", `{"code":"L-7"}`).status() == 201
-    expect team.uma.post("/weighings/1/dismiss", why).text_at("code") == "not_held"
+    expect team.add_sample(1, "L-7").status() == 201
+    expect dismiss_as(team.uma, 1).text_at("code") == "not_held"
     team.correct(weighed_twice)
     expect count(team, "held") == 1 and count(team, "attached") == 2
     expect team.uma.get("/weighings?status=held").json_at("items.0.samples") == `["L-7"]`
 
-    expect team.sita.post("/weighings/1/dismiss", why).status() == 403
-    dismissed = team.uma.post("/weighings/1/dismiss", why)
+    expect dismiss_as(team.sita, 1).status() == 403
+    dismissed = dismiss_as(team.uma, 1, "The same bag as the next.")
     expect dismissed.text_at("dismissal_reason") == "The same bag as the next."
     expect dismissed.int_at("grams") == 100 and dismissed.int_at("dismissed_by") == 4
     expect count(team, "held") == 0 and count(team, "dismissed") == 1
-    expect team.uma.post("/weighings/1/dismiss", why).text_at("code") == "not_held"
+    expect dismiss_as(team.uma, 1).text_at("code") == "not_held"
   })
 }
 
@@ -36,7 +38,7 @@ test "a dismissed weight can be placed after all, and is held if it's pushed off
     for _ in 0..2 {
       team.correct(weighed_twice)
       expect count(team, "held") == 1
-      expect team.uma.post("/weighings/1/dismiss", why).status() == 200
+      expect dismiss_as(team.uma, 1).status() == 200
       team.correct(placing(1, "A1"))
       expect count(team, "attached") == 1
       expect team.uma.get("/weighings/1").json_at("dismissal_reason") == "null"
@@ -45,26 +47,19 @@ test "a dismissed weight can be placed after all, and is held if it's pushed off
 }
 
 // ## A dismissal and a pending placing
+// The admin, whose account is 1, dismisses, and Uma approves.
 
 // Weighing 3 is held, by correction 1. Assam has 1,200 g, and Cambod has 700 g.
 fn with_a3_held() -> Team {
-  team = Team.with_weights([1200, 700, 1300])
+  team = Team.with_weights(six_weights[..3])
   team.correct(pushing_off("A3"))
   team
 }
 
-// The admin, whose account is 1, dismisses, and Uma approves.
-fn dismiss_as_duplicate(weighing_id: Int) {
-  dismissed = admin().post("/weighings/{weighing_id}/dismiss", `{"reason":"Same bag twice."}`)
-  expect dismissed.status() == 200
-}
-
-fn grams(team: Team, total: Str) -> Int { team.harvest().int_at("totals.{total}.grams") }
-
 fn expect_stale(team: Team, id: Int) {
   expect team.uma.get("/corrections/{id}").json_at("is_stale") == "true"
   refused = team.approve(id)
-  expect refused.status() == 409 and refused.text_at("code") == "stale"
+  expect is_refused(refused, 409, "stale")
 }
 
 fn dismissal_shown(team: Team, id: Int) -> (Text, Text) {
@@ -76,19 +71,19 @@ test "a dismissal stops a pending placing, and only a later proposal overturns i
   with_server(() => {
     team = with_a3_held()
     early = team.propose(placing(3, "B3")).int_at("id")
-    dismiss_as_duplicate(3)
+    expect dismiss_as(admin(), 3).status() == 200
     expect_stale(team, early)
     dismissed = team.uma.get("/weighings/3")
     expect dismissed.text_at("status") == "dismissed"
     expect dismissed.text_at("dismissal_reason") == "Same bag twice."
-    expect grams(team, "varieties.Assam") == 1200 and grams(team, "off_plots") == 1300
+    expect team.grams() == [1200, 700, 0, 1300]
 
     proposed = team.propose(placing(3, "B3"))
     late = proposed.int_at("id")
     expect proposed.json_at("is_stale") == "false"
     expect dismissal_shown(team, late) == ("1", `"Same bag twice."`)
     expect team.approve(late).status() == 200
-    expect grams(team, "varieties.Assam") == 2500 and grams(team, "off_plots") == 0
+    expect team.grams() == [2500, 700, 0, 0]
     placed = team.uma.get("/weighings/3")
     expect placed.text_at("status") == "attached" and placed.json_at("dismissal_reason") == "null"
     expect dismissal_shown(team, late) == ("1", `"Same bag twice."`)
@@ -106,16 +101,16 @@ test "a dismissal stops a pending placing, and only a later proposal overturns i
 test "a later dismissal is a different one, even in the same words" {
   with_server(() => {
     team = with_a3_held()
-    dismiss_as_duplicate(3)
+    expect dismiss_as(admin(), 3).status() == 200
     on_b3 = team.propose(placing(3, "B3")).int_at("id")
     on_b1 = team.propose(placing(3, "B1")).int_at("id")
     expect team.approve(on_b3).status() == 200
     team.correct(pushing_off("B3"))
     expect_stale(team, on_b1)
 
-    dismiss_as_duplicate(3)
+    expect dismiss_as(admin(), 3).status() == 200
     expect_stale(team, on_b1)
-    expect grams(team, "varieties.Cambod") == 700
+    expect team.grams() == [1200, 700, 0, 1300]
   })
 }
 
@@ -124,9 +119,9 @@ test "dismissing another weight doesn't stop a placing" {
     team = with_a3_held()
     team.correct(pushing_off("A2"))
     id = team.propose(placing(3, "B3")).int_at("id")
-    dismiss_as_duplicate(2)
+    expect dismiss_as(admin(), 2).status() == 200
     expect team.approve(id).status() == 200
-    expect grams(team, "varieties.Assam") == 2500 and grams(team, "off_plots") == 700
+    expect team.grams() == [2500, 0, 0, 700]
   })
 }
 
@@ -134,10 +129,10 @@ test "a placing that a dismissal has stopped can still be rejected or withdrawn"
   with_server(() => {
     team = with_a3_held()
     for _ in 0..2 { expect team.propose(placing(3, "B3")).status() == 201 }
-    dismiss_as_duplicate(3)
+    expect dismiss_as(admin(), 3).status() == 200
     for id in [2, 3] { expect_stale(team, id) }
-    expect team.uma.post("/corrections/2/reject", why).text_at("status") == "rejected"
-    expect team.sita.post("/corrections/3/withdraw", "").text_at("status") == "withdrawn"
+    expect team.reject(2).text_at("status") == "rejected"
+    expect team.withdraw(3).text_at("status") == "withdrawn"
     expect team.uma.get("/weighings/3").text_at("status") == "dismissed"
   })
 }
@@ -146,7 +141,7 @@ test "an undo only overturns a dismissal that it showed, and undoing that leaves
   with_server(() => {
     team = with_a3_held()
     expect team.propose(undoing(1)).status() == 201
-    dismiss_as_duplicate(3)
+    expect dismiss_as(admin(), 3).status() == 200
     expect_stale(team, 2)
 
     team.correct(undoing(1))

@@ -1,6 +1,7 @@
 // Helpers for the tests that run the real server beside an empty database.
 import json
 import keys { FakeKeys }
+import tasks
 import server/db { Schema }
 import server/scenarios { Reply, TestClient, as_user }
 import server/test_db
@@ -28,6 +29,13 @@ pub fn hire(name: Str, role: Role) -> TestClient {
   id = admin().post("/accounts", body).int_at("id")
   with_token(name, admin().post("/accounts/{id}/token", "").text_at("token"))
 }
+
+// Sends these requests at once, in many orders of the server's tasks, and returns their replies.
+pub fn race(count: Int, send: concurrent fn(Int) -> Reply) -> List<Reply> {
+  simulate(only: [], () => tasks.map_index(count, i => send(i)))
+}
+
+pub fn statuses_of(replies: [Reply]) -> List<Int> { replies.map(reply => reply.status()) }
 
 // Two rows, each with a border plot at either end:
 //
@@ -75,6 +83,9 @@ pub fn Team.with_harvest(trial: Str = north_slope) -> Team {
 // The order in which that harvest reaches the north slope's plots.
 pub const walking_order: List<Text> = ["A1", "A2", "A3", "B3", "B2", "B1"]
 
+// Assam has 2,100 g of these, and Cambod and China have 1,800 g each.
+pub const six_weights: List<Int> = [1200, 700, 1300, 900, 500, 1100]
+
 // Also records these weights from the start of the route, as weighings 1, 2 and so on.
 pub fn Team.with_weights(weights: [Int], trial: Str = north_slope) -> Team {
   team = Team.with_harvest(trial)
@@ -115,10 +126,52 @@ pub fn Team.weigh(self, plot: Str, grams: Int) -> Reply {
   @ravi.post("/harvests/{@harvest_id}/weighings", weighing)
 }
 
-// Returns the plot that each weighing is on now, oldest first, with "-" for none.
+pub fn Team.add_sample(self, weighing_id: Int, code: Str) -> Reply {
+  @ravi.post("/weighings/{weighing_id}/samples", json.object().put("code", code).finish())
+}
+
+pub fn Team.add_note(self, weighing_id: Int, text: Str) -> Reply {
+  @ravi.post("/weighings/{weighing_id}/notes", json.object().put("text", text).finish())
+}
+
+pub fn dismiss_as(by: TestClient, weighing_id: Int, reason: Str = "Same bag twice.") -> Reply {
+  by.post("/weighings/{weighing_id}/dismiss", json.object().put("reason", reason).finish())
+}
+
+// ## Reading replies
+
+// Returns the plot of each weighing on a page, with "-" for none.
+pub fn plots_on(page: Reply) -> List<Text> {
+  json.parse(page.body).at("items").items().map(item => item.at("plot").opt_text() else "-")
+}
+
+// The plots that the harvest's weighings are on now, oldest first.
 pub fn Team.plots(self) -> Text {
-  page = json.parse(@ravi.get("/weighings?harvest_id={@harvest_id}").body)
-  page.at("items").items().map(item => item.at("plot").opt_text() else "-").join(" ")
+  plots_on(@ravi.get("/weighings?harvest_id={@harvest_id}")).join(" ")
+}
+
+// Returns the grams of Assam, Cambod and China, and those off the plots.
+pub fn grams_in(reply: Reply, field: Str = "after.grams") -> List<Int> {
+  totals = ["varieties.Assam", "varieties.Cambod", "varieties.China", "off_plots"]
+  totals.map(total => reply.int_at("totals.{total}.{field}"))
+}
+
+// The same, for the harvest as it is now.
+pub fn Team.grams(self) -> List<Int> { grams_in(@harvest(), "grams") }
+
+// Returns a text such as "2 A2>A3, 6 B1>-".
+pub fn moves_in(reply: Reply) -> Text {
+  shown = json.parse(reply.body)
+  moves = shown.at("moves").items().map(move => {
+    (from, to) = (move.at("from_plot").opt_text() else "-", move.at("to_plot").opt_text() else "-")
+    "{move.at("weighing_id").int()} {from}>{to}"
+  })
+
+  moves.join(", ")
+}
+
+pub fn is_refused(reply: Reply, status: Int, code: Str) -> Bool {
+  reply.status() == status and reply.text_at("code") == code
 }
 
 // ## Corrections
@@ -132,6 +185,12 @@ pub fn Team.propose(self, slip: Str) -> Reply {
 }
 
 pub fn Team.approve(self, id: Int) -> Reply { @uma.post("/corrections/{id}/approve", "") }
+
+pub fn Team.reject(self, id: Int) -> Reply {
+  @uma.post("/corrections/{id}/reject", `{"reason":"No."}`)
+}
+
+pub fn Team.withdraw(self, id: Int) -> Reply { @sita.post("/corrections/{id}/withdraw", "") }
 
 // Proposes a correction, and has it approved.
 pub fn Team.correct(self, slip: Str) {
@@ -161,6 +220,9 @@ pub fn swapping(one: Str, other: Str) -> Text {
 pub fn undoing(correction_id: Int) -> Text {
   json.object().put("kind", "undo").put("correction_id", correction_id).finish()
 }
+
+// For the six weights, if A2 was skipped and weighed last, and row B was walked backward.
+pub fn whole_repair() -> List<Text> { [skipped_a2, reversing("B3", "B1"), placing(6, "A2")] }
 
 pub fn list_of(slips: [Text]) -> Text { "[{slips.join(",")}]" }
 

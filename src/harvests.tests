@@ -1,7 +1,10 @@
 import json
 import keys
 import server/scenarios
-import ./estate { Team, back_and_forth, listed, north_slope, skipped_a2, test_keys, with_server }
+import ./estate {
+  Team, back_and_forth, is_refused, listed, north_slope, six_weights, skipped_a2, test_keys,
+  with_server,
+}
 import ./field/layout { Layout, Plot }
 
 with scenarios
@@ -81,18 +84,15 @@ fn slope_with_rows(letters: Str) -> Text {
 
 test "a skip is repaired the same way with a row of borders above and below" {
   with_server(() => {
-    team = Team.with_weights([1200, 700, 1300, 900, 500, 1100], slope_with_rows("X A B Y"))
+    team = Team.with_weights(six_weights, slope_with_rows("X A B Y"))
     expect team.route() == "A0 A1 A2 A3 A4 B4 B3 B2 B1 B0"
 
     team.correct(skipped_a2)
     expect team.plots() == "A1 A3 B3 B2 B1 -"
-    harvest = team.harvest()
-    for (variety, grams) in [("Assam", 2500), ("Cambod", 500), ("China", 1600)] {
-      expect harvest.int_at("totals.varieties.{variety}.grams") == grams
-    }
+    expect team.grams() == [2500, 500, 1600, 1100]
 
     refused = team.weigh("X1", 100)
-    expect refused.status() == 400 and refused.text_at("code") == "not_on_route"
+    expect is_refused(refused, 400, "not_on_route")
     expect team.uma.get("/trials/1").int_at("rows.size") == 4
   })
 }

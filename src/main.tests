@@ -5,8 +5,8 @@ import server/request_search
 import server/scenarios { anonymous, fill_in_path, served_routes }
 import server/test_db
 import ./estate {
-  Team, admin, back_and_forth, draft, listed, north_slope, placing, proposal, skipped_a2, test_keys,
-  undoing, with_server,
+  Team, admin, back_and_forth, dismiss_as, draft, listed, north_slope, placing, proposal,
+  six_weights, skipped_a2, swapping, test_keys, undoing, with_server,
 }
 import ./season
 
@@ -119,8 +119,8 @@ test "every write refuses a body that it doesn't understand, and changes nothing
 
 test "a mistaken filter is refused, and doesn't list everything" {
   with_server(() => {
-    team = Team.with_weights([1200, 700, 1300])
-    expect team.ravi.post("/weighings/3/samples", `{"code":"L-7"}`).status() == 201
+    team = Team.with_weights(six_weights[..3])
+    expect team.add_sample(3, "L-7").status() == 201
     found = team.ravi.get("/weighings?sample=L-7&after=")
     expect found.int_at("items.size") == 1 and found.int_at("items.0.id") == 3
 
@@ -196,18 +196,18 @@ fn set_up(name: Str) -> Customer {
 
   weighed = ["A1", "A2", "B2", "B1"].map(plot => team.weigh(plot, 100).int_at("id"))
   team.correct(skipped_a2.replace("1", "2"))
-  expect uma.post("/weighings/{weighed[3]}/dismiss", `{"reason":"Weighed twice."}`).status() == 200
+  expect dismiss_as(uma, weighed[3]).status() == 200
 
   slips: List<Text> = [
     skipped_a2,
     `{"kind":"shift","from":"A1","to":"B3","by":1}`,
     `{"kind":"reverse","from":"A1","to":"A3"}`,
-    `{"kind":"swap","plots":["A1","A2"]}`,
+    swapping("A1", "A2"),
     placing(weighed[2], "A2"),
   ]
   proposed = slips.map(slip => team.propose(slip).int_at("id"))
-  expect uma.post("/corrections/{proposed[0]}/reject", `{"reason":"No."}`).status() == 200
-  expect sita.post("/corrections/{proposed[1]}/withdraw", "").status() == 200
+  expect team.reject(proposed[0]).status() == 200
+  expect team.withdraw(proposed[1]).status() == 200
 
   // This leaves the placing out, so that it can be sent again after any approval.
   several = [slips[3], slips[0]]
@@ -250,7 +250,7 @@ test "each kind of slip and route needs a scientist, and none moves a weight by 
     slips: List<Text> = [
       `{"kind":"shift","from":"A1","by":1}`,
       `{"kind":"reverse","from":"A1","to":"A3"}`,
-      `{"kind":"swap","plots":["A1","A2"]}`,
+      swapping("A1", "A2"),
       placing(1, "A2"),
       undoing(1),
     ]

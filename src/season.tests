@@ -2,7 +2,10 @@
 import json { Json }
 import random { Rng }
 import server/scenarios { Reply, TestClient }
-import ./estate { draft, hire, placing, proposal, proposal_of_all, pushing_off, undoing }
+import ./estate {
+  back_and_forth, dismiss_as, draft, hire, listed, placing, proposal, proposal_of_all, pushing_off,
+  reversing, swapping, undoing,
+}
 import ./paper { Bag, Paper, Plot, Preview, Proposal, Refusal, Slip, Totals, Tryout, refuse_if }
 
 // The ids of harvests and corrections are their positions here, plus one.
@@ -116,14 +119,13 @@ fn Season.draw_route(
 ) -> (List<Plot>, Text) {
   if @one_in(2) {
     corner = @pick(["top_left", "top_right", "bottom_left", "bottom_right"])
-    asked = json.object().put("kind", "back_and_forth").put("start", corner).finish()
-    return (paper.back_and_forth(field, corner), asked)
+    return (paper.back_and_forth(field, corner), back_and_forth(corner))
   }
 
   var route = field.flat_map(row => copy row)
   @rng.shuffle(edit route)
   if may_leave_out { route.truncate(route.size - @rng.below(2)) }
-  (route, json.object().put("kind", "listed").put("plots", route.map(plot => plot.label)).finish())
+  (route, listed(route.map(plot => plot.label[..])))
 }
 
 // It's usually a plot that's weighed, but may be a border or off the route.
@@ -141,11 +143,8 @@ fn Season.draw_bag(edit self, sheet: Paper) -> Bag? {
 fn Season.draw_slip(edit self, sheet: Paper) -> (Slip, Text) {
   (from, to) = (@draw_label(sheet), @draw_label(sheet))
   match @rng.below(6) {
-    0 => (:swap(from, to), json.object().put("kind", "swap").put("plots", [from, to]).finish())
-    1 => (
-      :reverse(from, to),
-      json.object().put("kind", "reverse").put("from", from).put("to", to).finish(),
-    )
+    0 => (:swap(from, to), swapping(from, to))
+    1 => (:reverse(from, to), reversing(from, to))
     2 => {
       id = @draw_bag(sheet)?.id else 1
       (:place(id, from), placing(id, from))
@@ -284,8 +283,7 @@ fn Season.dismiss(edit self, harvest: Int) {
   bag = @draw_bag(@papers[harvest]) else return
   by = @rng.below(2)
   reason: Text = @pick(["Weighed twice.", "Not our leaf."])
-  why = json.object().put("reason", reason).finish()
-  @reply = @supervisors[by].post("/weighings/{bag.id}/dismiss", why)
+  @reply = dismiss_as(@supervisors[by], bag.id, reason)
   refuse_if(bag.status != "held", "not_held")
   @papers[bag.harvest_id - 1].margin.push(bag.id)
   @replace_bag(Bag { ..bag, status: "dismissed", dismissed_by: 4 + by, dismissal_reason: reason })

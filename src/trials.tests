@@ -1,6 +1,6 @@
 import keys
 import server/scenarios
-import ./estate { hire, north_slope, test_keys, with_server }
+import ./estate { hire, is_refused, north_slope, test_keys, with_server }
 
 with scenarios
 with Keys, keys.KeyChecks = test_keys()
@@ -25,7 +25,7 @@ test "a faulty layout is refused, and the reply names the plot" {
   with_server(() => {
     sita = hire("Sita", :scientist)
     refused = sita.post("/trials", `{"name":"x","rows":[[{"label":"A"},{"label":"A"}]]}`)
-    expect refused.status() == 400 and refused.text_at("code") == "repeated_plot"
+    expect is_refused(refused, 400, "repeated_plot")
     expect refused.text_at("error") == "A: labels two plots"
     expect sita.get("/trials").int_at("items.size") == 0
   })
@@ -35,7 +35,7 @@ test "a variety that was pasted with a no-break space doesn't get a total of its
   with_server(() => {
     pasted = north_slope.replace("Assam", "TRI 2025").replace("China", "TRI\u{a0}2025")
     refused = hire("Sita", :scientist).post("/trials", pasted)
-    expect refused.status() == 400 and refused.text_at("code") == "variety_spelled_twice"
+    expect is_refused(refused, 400, "variety_spelled_twice")
   })
 }
 
@@ -48,7 +48,7 @@ test "the kind of dash doesn't make another variety or another plot, and is show
       (north_slope.replace("A1", "A-1").replace("B1", "A\u{2013}1"), "repeated_plot"),
     ] {
       refused = sita.post("/trials", layout)
-      expect refused.status() == 400 and refused.text_at("code") == code
+      expect is_refused(refused, 400, code)
     }
 
     expect sita.post("/trials", dashed).status() == 201

@@ -5,8 +5,8 @@ import tasks
 import server/scenarios { Reply }
 import server/test_db
 import ./estate {
-  Team, back_and_forth, listed, pushing_off, reversing, swapping, test_keys, walking_order,
-  with_server,
+  Team, back_and_forth, dismiss_as, is_refused, listed, plots_on, pushing_off, race, reversing,
+  statuses_of, swapping, test_keys, walking_order, with_server,
 }
 import ./field/layout { Plot }
 
@@ -45,8 +45,7 @@ test "a weight needs a free plot on the route, and not a border" {
 test "when several weights for a plot come at once, one is kept" {
   with_server(() => {
     team = Team.with_harvest()
-    statuses = tasks.map_index(3, i => team.weigh("A1", 100 + i).status())
-    expect statuses.sorted() == [201, 409, 409]
+    expect statuses_of(race(3, i => team.weigh("A1", 100 + i))).sorted() == [201, 409, 409]
     expect team.sita.get("/weighings").int_at("items.size") == 1
   })
 }
@@ -76,13 +75,7 @@ fn turn(team: Team, query: Str, page: Reply) -> Reply {
   team.ravi.get("/weighings?{query}&after={page.text_at("next")}")
 }
 
-fn is_sheet_changed(reply: Reply) -> Bool {
-  reply.status() == 409 and reply.text_at("code") == "sheet_changed"
-}
-
-fn plots_on(page: Reply) -> List<Text> {
-  json.parse(page.body).at("items").items().map(item => item.at("plot").opt_text() else "-")
-}
+fn is_sheet_changed(reply: Reply) -> Bool { is_refused(reply, 409, "sheet_changed") }
 
 test "a listing has to start again if a correction is approved between its pages" {
   set_time_limit(2m)
@@ -110,9 +103,9 @@ test "one harvest's listing goes on through a note, a rejection and another harv
     team = with_long_row()
     (of_one, of_all) = (team.ravi.get("/weighings?harvest_id=1"), team.ravi.get("/weighings"))
 
-    expect team.ravi.post("/weighings/110/notes", `{"text":"wet"}`).status() == 201
+    expect team.add_note(110, "wet").status() == 201
     expect team.propose(swapping("P1", "P2")).status() == 201
-    expect team.uma.post("/corrections/1/reject", `{"reason":"No."}`).status() == 200
+    expect team.reject(1).status() == 200
     other = team.next_week(listed(["P1", "P2"]))
     expect other.weigh("P1", 5).status() == 201
     expect other.propose(swapping("P1", "P2")).status() == 201
@@ -198,7 +191,7 @@ test "the pages of a listing show one sheet, and only an approval interrupts the
       (harvest_id, plot) = (1 + rng.below(2), walking_order[rng.below(6)])
       match rng.below(8) {
         0 | 1 => _ = team.on(harvest_id).weigh(plot, 100)
-        2 => _ = team.uma.post("/weighings/{1 + rng.below(4)}/dismiss", `{"reason":"No."}`)
+        2 => _ = dismiss_as(team.uma, 1 + rng.below(4))
         3..=5 => {
           slip = if rng.below(3) == 0 { pushing_off(plot) } else { reversing("A1", plot) }
           proposed = team.on(harvest_id).propose(slip)
@@ -207,7 +200,7 @@ test "the pages of a listing show one sheet, and only an approval interrupts the
         else => if not pending.is_empty() {
           (id, corrected) = pending.remove(rng.below(pending.size))
           if rng.below(4) == 0 {
-            expect team.sita.post("/corrections/{id}/withdraw", "").status() == 200
+            expect team.withdraw(id).status() == 200
           } else if team.approve(id).status() == 200 {
             for edit reader in readers {
               is_affected = reader.harvest_id is none or reader.harvest_id == corrected
@@ -229,11 +222,11 @@ test "pages that are read during an approval show one sheet, or the later one is
     team = Team.with_weights([100, 200])
     expect team.propose(swapping("A1", "A2")).status() == 201
     early = team.ravi.get("/weighings?limit=1")
-    replies = simulate(only: [], () => tasks.map_index(2, i => match (i, racing_page) {
+    replies = race(2, i => match (i, racing_page) {
       (0, _) => team.approve(1)
       (_, 1) => team.ravi.get("/weighings?limit=1")
       else => turn(team, "limit=1", early)
-    }))
+    })
 
     expect replies[0].status() == 200
     if racing_page == 1 {

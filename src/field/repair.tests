@@ -1,4 +1,5 @@
 import ./sheet { Stop }
+import ./strip { between }
 
 // A picture has a character for each stop: a letter for a weight, or a dot for none.
 fn sheet_of(picture: Str) -> Sheet {
@@ -21,8 +22,6 @@ fn repaired(picture: Str, repair: Repair) -> (Text, Text) {
 
   (stops.join(""), held)
 }
-
-fn between(first: Size, last: Size) -> Stretch { Stretch { first, last } }
 
 // The second plot was skipped, so the sheet ends one short.
 expect repaired("abcd.", :shift(between(1, 4), 1)) == ("a.bcd", "")

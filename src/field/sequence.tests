@@ -1,9 +1,9 @@
-import ./sheet { Stop }
 import ./slip { Placing, Shift, Swap }
+import ./strip { stops_at }
 
 // Weighings 1, 2 and 3 start on a, b and c. Returns where they end, with "-" for no plot.
 fn plots_after(slips: [Slip]) -> Text {
-  stops = ["a", "b", "c"].map(label => Stop { label, variety: "TV1" })
+  stops = stops_at("a b c")
   weights = List.filled_by(3, stop => Weight { id: stop + 1, grams: 100, stop })
   after = apply(slips, Sheet { stops, weights }, History()).sheet
   after.weights.map(weight => weight.stop.map(stop => stops[stop].label) else "-").join(" ")

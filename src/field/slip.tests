@@ -1,11 +1,8 @@
-import ./sheet { Stop }
+import ./strip { between, stops_at }
 
 fn repair_for(slip: Str) -> Repair {
-  stops = ["a", "b", "c", "d"].map(label => Stop { label, variety: "TV1" })
-  json.decode<Slip>(slip).repair(Sheet { stops, weights: [] }, History())
+  json.decode<Slip>(slip).repair(Sheet { stops: stops_at("a b c d"), weights: [] }, History())
 }
-
-fn between(first: Size, last: Size) -> Stretch { Stretch { first, last } }
 
 expect repair_for(`{"kind":"shift","from":"b","to":"c","by":-1}`) == :shift(between(1, 2), -1)
 expect repair_for(`{"kind":"shift","from":"b","by":2}`) == :shift(between(1, 3), 2)

@@ -1,4 +1,4 @@
-import ./sheet { Stop, Weight }
+import ./strip { stops_at }
 
 fn plot(label: Str) -> Text? {
   if label == "-" { none } else { label }
@@ -7,7 +7,7 @@ fn plot(label: Str) -> Text? {
 // Weighings 1, 2 and so on are on `plots`, along the route a b c d, with "-" for no plot.
 // Correction 1 made these moves. Returns where the undo leaves the weighings.
 fn undone(plots: Str, moves: [(Int, Text, Text)], correction_id: Int = 1) -> Text {
-  stops: List<Stop> = ["a", "b", "c", "d"].map(label => Stop { label, variety: "TV1" })
+  stops = stops_at("a b c d")
   var weights = List<Weight>()
   for label in plots.words() {
     stop = stops.find_where(other => other.label == label)
