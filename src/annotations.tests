@@ -68,8 +68,7 @@ test "a sample is known whichever dash its code has" {
     for code in ["L\u{2011}7", "L\u{2013}7", "L\u{2212}7"] {
       refused = team.add_sample(1, code)
       expect is_refused(refused, 409, "code_taken")
-      found = team.sita.get("/weighings?sample={code.percent_encode()}")
-      expect found.int_at("items.size") == 1 and found.int_at("items.0.id") == 3
+      expect team.weighings_with(code) == [3]
     }
 
     for code in ["L7", "L 7", "L--7"] { expect team.add_sample(1, code).status() == 201 }

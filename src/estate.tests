@@ -7,6 +7,7 @@ import server/scenarios { Reply, TestClient, as_user }
 import server/test_db
 import ./access { Role }
 import ./database
+import ./field/layout { Layout, Plot }
 import ./main
 
 const admin_token: Str = "the admin's token for tests"
@@ -42,6 +43,18 @@ pub fn statuses_of(replies: [Reply]) -> List<Int> { replies.map(reply => reply.s
 //     A0   A1 Assam    A2 Cambod   A3 China   A4
 //     B0   B1 Cambod   B2 China    B3 Assam   B4
 pub const north_slope: Str = embed "../examples/north-slope.json"
+
+// Returns a trial with these rows. A and B are the north slope's, and any other is five borders.
+pub fn slope_with_rows(letters: Str) -> Text {
+  slope = json.parse(north_slope).at("rows").decode<Layout>()
+  rows: Layout = letters.words().map(letter => match letter {
+    "A" => slope[0]
+    "B" => slope[1]
+    else => List.filled_by(5, column => Plot { label: "{letter}{column}", variety: none })
+  })
+
+  json.object().put("name", "Ringed slope").put("rows", rows).finish()
+}
 
 // Unicode's dash punctuation, and the minus sign.
 pub const dashes: Text = "-\u{58a}\u{5be}\u{1400}\u{1806}\u{2010}\u{2011}\u{2012}\u{2013}"
@@ -148,6 +161,12 @@ pub fn plots_on(page: Reply) -> List<Text> {
 // The plots that the harvest's weighings are on now, oldest first.
 pub fn Team.plots(self) -> Text {
   plots_on(@ravi.get("/weighings?harvest_id={@harvest_id}")).join(" ")
+}
+
+// Returns the ids of the weighings that a search for this sample finds.
+pub fn Team.weighings_with(self, code: Str) -> List<Int> {
+  page = json.parse(@sita.get("/weighings?sample={code.percent_encode()}").body)
+  page.at("items").items().map(item => item.at("id").int())
 }
 
 // Returns the grams of Assam, Cambod and China, and those off the plots.

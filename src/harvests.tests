@@ -1,11 +1,9 @@
-import json
 import keys
 import server/scenarios
 import ./estate {
-  Team, back_and_forth, is_refused, listed, north_slope, six_weights, skipped_a2, test_keys,
+  Team, back_and_forth, is_refused, listed, six_weights, skipped_a2, slope_with_rows, test_keys,
   with_server,
 }
-import ./field/layout { Layout, Plot }
 
 with scenarios
 with Keys, keys.KeyChecks = test_keys()
@@ -69,18 +67,6 @@ test "a scientist mends a route, and corrections then follow the new one" {
 }
 
 // ## Rows of borders
-
-// Returns a trial with these rows. A and B are the north slope's, and any other is five borders.
-fn slope_with_rows(letters: Str) -> Text {
-  slope = json.parse(north_slope).at("rows").decode<Layout>()
-  rows: Layout = letters.words().map(letter => match letter {
-    "A" => slope[0]
-    "B" => slope[1]
-    else => List.filled_by(5, column => Plot { label: "{letter}{column}", variety: none })
-  })
-
-  json.object().put("name", "Ringed slope").put("rows", rows).finish()
-}
 
 test "a skip is repaired the same way with a row of borders above and below" {
   with_server(() => {
