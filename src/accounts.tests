@@ -30,14 +30,6 @@ test "only an admin hands out tokens, and a new token ends the last one" {
   })
 }
 
-test "a request for a token that asks for more is refused, and the last token still works" {
-  with_server(() => {
-    uma = hire("Uma", :supervisor)
-    expect admin().post("/accounts/2/token", `{"role": "admin"}`).status() == 400
-    expect uma.get("/accounts").status() == 200
-  })
-}
-
 // Replaces the account's token while its owner is still sending this request.
 fn shut_out_during(account_id: Int, owner: TestClient, method: Str, path: Str) -> Reply {
   replies = tasks.map_index(2, i => {

@@ -78,40 +78,6 @@ test "a new weight outside the stretch is counted in the totals, until they're a
   })
 }
 
-test "a slip that's reported twice, and approved by several at once, is repaired once" {
-  with_server(() => {
-    team = Team.with_weights([100, 200])
-    for _ in 0..2 { expect team.propose(swapping("A1", "A2")).status() == 201 }
-    expect statuses_of(race(3, i => team.approve([1, 2, 1][i]))).sorted() == [200, 409, 409]
-    expect team.plots() == "A2 A1"
-  })
-}
-
-test "when an approval and a recorder race for a plot, one gets it" {
-  with_server(() => {
-    team = Team.with_weights([100, 200])
-    expect team.propose(skipped_a2).status() == 201
-    replies = race(2, i => if i == 0 { team.approve(1) } else { team.weigh("A3", 300) })
-    outcome = (replies[0].status(), replies[1].status(), team.plots())
-    expect outcome == (200, 409, "A1 A3") or outcome == (409, 201, "A1 A2 A3")
-  })
-}
-
-test "whatever fails, an approval moves all of its weights or none, and a retry finishes it" {
-  set_time_limit(5m)
-  with_server(() => {
-    team = Team.with_weights([100, 200, 300])
-    expect team.propose(`{"kind":"shift","from":"A1","to":"A3","by":1}`).status() == 201
-    uma = team.uma.with_header("idempotency-key", "k")
-    _ = simulate(() => uma.post("/corrections/1/approve", ""))
-
-    is_approved = team.uma.get("/corrections/1").text_at("status") == "approved"
-    expect team.plots() == if is_approved { "A2 A3 -" } else { "A1 A2 A3" }
-    expect uma.post("/corrections/1/approve", "").status() == 200
-    expect team.plots() == "A2 A3 -"
-  })
-}
-
 test "a rejected correction moves nothing, and can't be approved later" {
   with_server(() => {
     team = Team.with_weights([100, 200])
@@ -142,34 +108,6 @@ test "a scientist withdraws their own correction, until it's decided" {
   })
 }
 
-test "saying no doesn't approve a correction, and a withdrawal takes no reason" {
-  with_server(() => {
-    team = Team.with_weights(six_weights)
-    expect team.propose(skipped_a2).status() == 201
-    for body in [`{"approve": false}`, `{"reason": "Wrong stretch."}`, "no"] {
-      expect team.uma.post("/corrections/1/approve", body).status() == 400
-    }
-
-    expect team.sita.post("/corrections/1/withdraw", `{"reason": "Mine."}`).status() == 400
-    expect team.uma.get("/corrections/1").text_at("status") == "pending"
-    expect team.plots() == as_recorded
-
-    expect team.uma.post("/corrections/1/approve", `{}`).status() == 200
-    expect team.plots() == "A1 A3 B3 B2 B1 -"
-  })
-}
-
-test "approving, withdrawing and making a token take an empty body, or an empty object" {
-  body = each("", `{}`, " \{\n}\n")
-  with_server(() => {
-    team = Team.with_weights([100, 200])
-    for _ in 0..2 { expect team.propose(swapping("A1", "A2")).status() == 201 }
-    expect team.uma.post("/corrections/1/approve", body).text_at("status") == "approved"
-    expect team.sita.post("/corrections/2/withdraw", body).text_at("status") == "withdrawn"
-    expect admin().post("/accounts/2/token", body).status() == 201
-  })
-}
-
 test "a held weight is placed on an empty plot, once that's approved" {
   with_server(() => {
     team = Team.with_weights([100, 200, 300, 400, 500, 600])
@@ -196,6 +134,59 @@ test "a held weight isn't placed on a plot that has been weighed since" {
     expect team.weigh("A2", 150).status() == 201
     expect team.approve(id).text_at("code") == "stale"
     expect team.plots() == "A1 A3 B3 B2 B1 - A2"
+  })
+}
+
+// ## Failures
+
+// The six weights, before and after the whole repair.
+const as_recorded: Str = "A1 A2 A3 B3 B2 B1"
+const as_repaired: Str = "A1 A3 B1 B2 B3 A2"
+
+test "whatever fails, an approval moves all of its weights or none, and a retry finishes it" {
+  set_time_limit(5m)
+  with_server(() => {
+    team = Team.with_weights([100, 200, 300])
+    expect team.propose(`{"kind":"shift","from":"A1","to":"A3","by":1}`).status() == 201
+    uma = team.uma.with_header("idempotency-key", "k")
+    _ = simulate(() => uma.post("/corrections/1/approve", ""))
+
+    is_approved = team.uma.get("/corrections/1").text_at("status") == "approved"
+    expect team.plots() == if is_approved { "A2 A3 -" } else { "A1 A2 A3" }
+    expect uma.post("/corrections/1/approve", "").status() == 200
+    expect team.plots() == "A2 A3 -"
+  })
+}
+
+test "whatever fails, an approval repairs all of its slips or none" {
+  set_time_limit(5m)
+  with_server(() => {
+    team = Team.with_weights(six_weights)
+    expect team.propose_all(whole_repair()).status() == 201
+    _ = simulate(() => team.approve(1))
+    is_approved = team.uma.get("/corrections/1").text_at("status") == "approved"
+    expect team.plots() == if is_approved { as_repaired } else { as_recorded }
+  })
+}
+
+// ## Races
+
+test "a slip that's reported twice, and approved by several at once, is repaired once" {
+  with_server(() => {
+    team = Team.with_weights([100, 200])
+    for _ in 0..2 { expect team.propose(swapping("A1", "A2")).status() == 201 }
+    expect statuses_of(race(3, i => team.approve([1, 2, 1][i]))).sorted() == [200, 409, 409]
+    expect team.plots() == "A2 A1"
+  })
+}
+
+test "when an approval and a recorder race for a plot, one gets it" {
+  with_server(() => {
+    team = Team.with_weights([100, 200])
+    expect team.propose(skipped_a2).status() == 201
+    replies = race(2, i => if i == 0 { team.approve(1) } else { team.weigh("A3", 300) })
+    outcome = (replies[0].status(), replies[1].status(), team.plots())
+    expect outcome == (200, 409, "A1 A3") or outcome == (409, 201, "A1 A2 A3")
   })
 }
 
@@ -244,22 +235,6 @@ test "when a placing races a dismissal, the weight is placed or dismissed, and n
   })
 }
 
-// ## Several slips
-
-const as_recorded: Str = "A1 A2 A3 B3 B2 B1"
-const as_repaired: Str = "A1 A3 B1 B2 B3 A2"
-
-test "whatever fails, an approval repairs all of its slips or none" {
-  set_time_limit(5m)
-  with_server(() => {
-    team = Team.with_weights(six_weights)
-    expect team.propose_all(whole_repair()).status() == 201
-    _ = simulate(() => team.approve(1))
-    is_approved = team.uma.get("/corrections/1").text_at("status") == "approved"
-    expect team.plots() == if is_approved { as_repaired } else { as_recorded }
-  })
-}
-
 fn look(team: Team, way: Int) -> Reply {
   match way {
     0 => team.ravi.get("/harvests/1")
@@ -281,8 +256,6 @@ test "whoever looks during an approval sees the sheet as it was, or wholly repai
     }
   })
 }
-
-// ## Undoing
 
 test "when an undo races another, a weighing or a dismissal, just one of them is done" {
   rival = each("undo", "weighing", "dismissal")

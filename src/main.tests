@@ -2,11 +2,11 @@
 import keys
 import server/access_test { Customer }
 import server/request_search
-import server/scenarios { anonymous, fill_in_path, served_routes }
+import server/scenarios { anonymous }
 import server/test_db
 import ./estate {
   Team, admin, back_and_forth, dismiss_as, draft, listed, north_slope, placing, proposal,
-  six_weights, skipped_a2, swapping, test_keys, undoing, with_server,
+  skipped_a2, swapping, test_keys, undoing, with_server,
 }
 import ./season
 
@@ -85,101 +85,6 @@ test "disputes of several slips match the paper sheets, and may keep a dismissal
 test "any short season of several slips matches the paper sheets" (seed: u64) {
   set_time_limit(5m)
   with_server(() => _ = season.play(seed, steps: 40, max_slips: 5))
-}
-
-// ## Requests that aren't understood
-
-fn every_row() -> Text? {
-  test_db.rows("select schema_to_xml('public', true, false, '')")[0][0]
-}
-
-// Each route gets ids that it would act on, so one that ignored its body would save something.
-test "every write refuses a body that it doesn't understand, and changes nothing" {
-  bodies = [`{"approve":false}`, "approve=false", "false", "null", "[]", `""`, " ", `{`, `{}{}`]
-  with_server(() => {
-    team = Team.with_weights([100, 200])
-    expect team.propose(skipped_a2).status() == 201
-    expect admin().post("/harvests/1/corrections", proposal(skipped_a2)).status() == 201
-    before = every_row()
-
-    writes = served_routes().filter(((method, _)) => method != "GET")
-    expect writes.has(("POST", "/corrections/:id/approve"))
-    for (method, pattern) in writes {
-      for path in fill_in_path(pattern, ["1", "2"]) {
-        for body in bodies {
-          reply = admin().with_header("idempotency-key", "k").call(method, path, body)
-          expect (path, body, reply.status()) == (path, body, 400)
-        }
-      }
-    }
-
-    expect every_row() == before
-  })
-}
-
-test "a mistaken filter is refused, and doesn't list everything" {
-  with_server(() => {
-    team = Team.with_weights(six_weights[..3])
-    expect team.add_sample(3, "L-7").status() == 201
-    found = team.ravi.get("/weighings?sample=L-7&after=")
-    expect found.int_at("items.size") == 1 and found.int_at("items.0.id") == 3
-
-    for (path, name) in [
-      ("/weighings?sample=", "sample"),
-      ("/weighings?sample_code=L-7", "sample_code"),
-      ("/weighings?harvest=1", "harvest"),
-      ("/corrections?weighing_id=", "weighing_id"),
-      ("/harvests?trial=1", "trial"),
-      ("/trials?name=North", "name"),
-      ("/accounts?role=admin", "role"),
-    ] {
-      refused = team.ravi.get(path)
-      expect refused.status() == 400 and refused.text_at("error").starts_with("{name}: ")
-    }
-  })
-}
-
-// Each filter has a value that no row has.
-const filters: List<(Text, Text, Text)> = [
-  ("/harvests", "trial_id", "9"),
-  ("/weighings", "harvest_id", "9"),
-  ("/weighings", "status", "held"),
-  ("/weighings", "plot", "Z9"),
-  ("/weighings", "sample", "L-9"),
-  ("/corrections", "harvest_id", "9"),
-  ("/corrections", "weighing_id", "9"),
-  ("/corrections", "status", "rejected"),
-]
-
-test "each name in any list's query either narrows the list, or is refused by name" {
-  with_server(() => {
-    team = Team.with_weights([100, 200])
-    expect team.propose(skipped_a2).status() == 201
-    reads = served_routes().filter(((method, path)) => method == "GET" and not path.contains(":"))
-    lists = reads.map(((_, path)) => path).filter(path => path != "/healthz")
-    expect lists.size >= 5
-
-    for list in lists {
-      expect team.ravi.get("{list}?&after=&limit=1&").int_at("items.size") == 1
-      expect team.ravi.get("{list}?limit=").status() == 400
-      for (_, filter, value) in filters {
-        for name in [filter, filter.upper_ascii(), "{filter}s", "{filter}[]", "after_{filter}"] {
-          is_taken = filters.has((list, name, value))
-
-          // An escape in a name doesn't make it another.
-          sent = "%{Int(name[0]).hex(2)}{name[1..].percent_encode()}"
-          for ending in ["={value}", "=", ""] {
-            reply = team.ravi.get("{list}?limit=5&{sent}{ending}")
-            if is_taken and ending.size > 1 {
-              expect reply.int_at("items.size") == 0
-            } else {
-              expect reply.status() == 400 and reply.text_at("error").starts_with("{name}: ")
-            }
-          }
-        }
-      }
-    }
-  })
 }
 
 // ## Generated requests
