@@ -4,7 +4,8 @@ import tasks
 import unicode
 import server/scenarios { Reply }
 import ./estate {
-  Team, dashes, is_refused, listed, race, six_weights, statuses_of, test_keys, with_server,
+  Team, dashes, is_refused, listed, pushing_off, race, six_weights, statuses_of, test_keys,
+  with_server,
 }
 
 with scenarios
@@ -35,10 +36,39 @@ test "samples and notes need a weighing, which has room for 20 of each" {
       for count in 1..=21 {
         body = json.object().put(field, "n{count}").finish()
         expect team.ravi.post("/weighings/2/{kind}", body).status() == 404
-        expect team.ravi.post("/weighings/1/{kind}", body).status()
-          == if count <= 20 { 201 } else { 409 }
+        added = team.ravi.post("/weighings/1/{kind}", body)
+        expect if count <= 20 {
+          added.status() == 201
+        } else {
+          is_refused(added, 409, "too_many_{kind}")
+        }
       }
     }
+  })
+}
+
+test "a code has up to 80 characters, and a note has up to 1,000 and isn't blank" {
+  with_server(() => {
+    team = Team.with_weights(six_weights)
+    expect team.add_sample(1, "é".repeat(80)).status() == 201
+    expect team.add_sample(1, "é".repeat(81)).status() == 400
+    expect team.add_note(1, "é".repeat(1000)).status() == 201
+    for note in ["é".repeat(1001), " "] { expect team.add_note(1, note).status() == 400 }
+  })
+}
+
+test "a sample stays with a mistyped weight, and doesn't pass to the one that replaces it" {
+  with_server(() => {
+    team = Team.with_weights(six_weights)
+    expect team.add_sample(2, "L-7").status() == 201
+    team.correct(pushing_off("A2"))
+    expect team.weigh("A2", 750).json_at("samples") == "[]"
+
+    expect team.weighings_with("L-7") == [2]
+    found = team.sita.get("/weighings?sample=L-7")
+    expect found.text_at("items.0.status") == "held" and found.int_at("items.0.grams") == 700
+    expect found.text_at("items.0.recorded_plot") == "A2"
+    expect team.grams() == [2100, 1850, 1800, 700]
   })
 }
 

@@ -2,7 +2,7 @@ import keys
 import server/scenarios { Reply, anonymous }
 import ./estate {
   Team, back_and_forth, dismiss_as, draft, grams_in, is_refused, list_of, listed, moves_in, placing,
-  pushing_off, reversing, shifting, six_weights, skipped_a2, swapping, test_keys, undoing,
+  proposal, pushing_off, reversing, shifting, six_weights, skipped_a2, swapping, test_keys, undoing,
   whole_repair, with_server,
 }
 
@@ -94,8 +94,14 @@ test "a skip, a reversal and a placing are previewed and approved as one" {
 test "one slip is shown as both `slip` and `slips`, whichever it was sent as" {
   with_server(() => {
     team = Team.with_weights(six_weights)
-    for proposed in [team.propose(skipped_a2), team.propose_all([skipped_a2])] {
-      expect proposed.json_at("slip") == skipped_a2
+    for fields in [
+      `"slip":` + skipped_a2,
+      `"slips":` + list_of([skipped_a2]),
+      `"slips":null,"slip":` + skipped_a2,
+      `"slip":null,"slips":` + list_of([skipped_a2]),
+    ] {
+      proposed = team.sita.post("/harvests/1/corrections", `{"reason":"Skipped.",` + fields + "}")
+      expect proposed.status() == 201 and proposed.json_at("slip") == skipped_a2
       expect proposed.json_at("slips") == "[{skipped_a2}]"
     }
   })
@@ -266,6 +272,27 @@ test "trying slips out shows what proposing them does, with samples, notes and d
     for part in ["moves", "totals"] { expect tried.json_at(part) == proposed.json_at(part) }
     expect tried.json_at("moves.2")
       == `{"weighing_id":6,"grams":1100,"from_plot":null,"to_plot":"A1","samples":["L-7","M-1"],"note_count":0,"dismissed_by":4,"dismissal_reason":"Same bag twice."}`
+  })
+}
+
+test "a shift back holds its first weight, even if the plot behind it is empty" {
+  with_server(() => {
+    team = Team.with_harvest()
+    for (plot, grams) in [("A1", 1200), ("A3", 1300), ("B3", 900)] {
+      expect team.weigh(plot, grams).status() == 201
+    }
+
+    expect moves_in(team.try_out([shifting("A3", by: -1)])) == "2 A3>-, 3 B3>A3"
+    expect moves_in(team.try_out([shifting("A2", by: -1)])) == "2 A3>A2, 3 B3>A3"
+  })
+}
+
+test "a try takes no reason, and its slips are read before its harvest is looked for" {
+  with_server(() => {
+    team = Team.with_weights(six_weights)
+    refused = team.sita.post("/harvests/1/preview", proposal(skipped_a2))
+    expect refused.status() == 400 and refused.text_at("field") == "reason"
+    expect team.sita.post("/harvests/999/preview", `{}`).status() == 400
   })
 }
 

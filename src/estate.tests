@@ -224,8 +224,8 @@ pub fn pushing_off(plot: Str) -> Text {
   json.object().put("kind", "shift").put("from", plot).put("to", plot).put("by", 1).finish()
 }
 
-pub fn shifting(from: Str) -> Text {
-  json.object().put("kind", "shift").put("from", from).put("by", 1).finish()
+pub fn shifting(from: Str, by: Int = 1) -> Text {
+  json.object().put("kind", "shift").put("from", from).put("by", by).finish()
 }
 
 pub fn reversing(from: Str, to: Str) -> Text {

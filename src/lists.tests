@@ -1,6 +1,7 @@
+import json
 import keys
 import server/scenarios { served_routes }
-import ./estate { Team, six_weights, skipped_a2, test_keys, with_server }
+import ./estate { Team, is_refused, six_weights, skipped_a2, test_keys, with_server }
 
 with scenarios
 with Keys, keys.KeyChecks = test_keys()
@@ -23,6 +24,24 @@ test "a mistaken filter is refused, and doesn't list everything" {
     ] {
       refused = team.ravi.get(path)
       expect refused.status() == 400 and refused.text_at("error").starts_with("{name}: ")
+    }
+  })
+}
+
+test "an empty or unknown filter has a code, and a value that can't be read is only named" {
+  with_server(() => {
+    ravi = Team.with_weights(six_weights).ravi
+    expect is_refused(ravi.get("/weighings?sample="), 400, "empty_filter")
+    expect is_refused(ravi.get("/weighings?sample_code=L-7"), 400, "unknown_filter")
+    for (query, name) in [
+      ("limit=0", "limit"),
+      ("limit=101", "limit"),
+      ("status=lost", "status"),
+      ("harvest_id=1&harvest_id=2", "harvest_id"),
+    ] {
+      refused = ravi.get("/weighings?{query}")
+      expect refused.status() == 400 and refused.text_at("field") == name
+      expect json.parse(refused.body).at("code").opt_text() is none
     }
   })
 }

@@ -1,8 +1,9 @@
 import keys
-import server/scenarios { fill_in_path, served_routes }
+import server/scenarios { anonymous, fill_in_path, served_routes }
 import server/test_db
 import ./estate {
-  Team, admin, hire, proposal, six_weights, skipped_a2, swapping, test_keys, with_server,
+  Team, admin, hire, is_refused, proposal, six_weights, skipped_a2, swapping, test_keys,
+  with_server,
 }
 
 with scenarios
@@ -33,6 +34,30 @@ test "saying no doesn't approve a correction, and a withdrawal takes no reason" 
 
     expect team.uma.post("/corrections/1/approve", `{}`).status() == 200
     expect team.plots() == "A1 A3 B3 B2 B1 -"
+  })
+}
+
+test "an approval checks its caller, then its body, and then that the correction is there" {
+  with_server(() => {
+    team = Team.with_weights(six_weights)
+    expect team.propose(skipped_a2).status() == 201
+    no = `{"approve": false}`
+    expect anonymous().post("/corrections/1/approve", no).status() == 401
+    expect team.sita.post("/corrections/1/approve", no).status() == 403
+    for id in [1, 999] {
+      expect is_refused(team.uma.post("/corrections/{id}/approve", no), 400, "unexpected_body")
+    }
+
+    expect team.approve(999).status() == 404
+  })
+}
+
+test "a route that isn't a list ignores its query" {
+  with_server(() => {
+    team = Team.with_weights(six_weights)
+    expect team.propose(skipped_a2).status() == 201
+    expect team.uma.post("/corrections/1/approve?x=1", "").text_at("status") == "approved"
+    expect team.uma.get("/harvests/1?x=").status() == 200
   })
 }
 

@@ -1,6 +1,8 @@
 import keys
 import server/scenarios
-import ./estate { hire, is_refused, north_slope, test_keys, with_server }
+import ./estate {
+  Team, hire, is_refused, listed, north_slope, six_weights, swapping, test_keys, with_server,
+}
 
 with scenarios
 with Keys, keys.KeyChecks = test_keys()
@@ -28,6 +30,32 @@ test "a faulty layout is refused, and the reply names the plot" {
     expect is_refused(refused, 400, "repeated_plot")
     expect refused.text_at("error") == "A: labels two plots"
     expect sita.get("/trials").int_at("items.size") == 0
+  })
+}
+
+test "a layout has no empty row, has a plot to weigh, and has up to 5,000 plots" {
+  with_server(() => {
+    sita = hire("Sita", :scientist)
+    cases: List<(Layout, Text)> = [
+      ([[Plot { label: "A1", variety: "Assam" }], []], "empty_row"),
+      ([[Plot { label: "A0", variety: none }]], "nothing_to_weigh"),
+      ([List.filled_by(5001, i => Plot { label: "P{i}", variety: "Assam" })], "too_many_plots"),
+    ]
+    for (rows, code) in cases {
+      trial = json.object().put("name", "Faulty").put("rows", rows).finish()
+      expect is_refused(sita.post("/trials", trial), 400, code)
+    }
+  })
+}
+
+test "a trial's name is compared exactly, and so is a plot's label once it's laid out" {
+  with_server(() => {
+    team = Team.with_weights(six_weights[..2])
+    expect team.sita.post("/trials", north_slope.replace("North", "north")).status() == 201
+    expect is_refused(team.weigh("a3", 1300), 400, "not_on_route")
+    expect is_refused(team.propose(swapping("a1", "A2")), 400, "not_a_stop")
+    expect is_refused(team.replace_route(listed(["a1", "A2"])), 400, "unknown_plot")
+    expect team.ravi.get("/weighings?plot=a1").int_at("items.size") == 0
   })
 }
 
