@@ -209,4 +209,10 @@ pub type Dismissals {}
 Dismissals is tables.Shared { name = "dismissal" }
 
 pub fn dismissals() -> sql.Rows<Dismissals> { Dismissals.rows().read_only() }
-pub fn dismissals_to_decide(_: Supervisor) -> Writable<Dismissals> { Dismissals.rows() }
+pub fn dismissals_to_add(_: Supervisor) -> Writable<Dismissals> { Dismissals.rows() }
+
+// A dismissal stands until an approved move ends it, and a weighing has at most one that does.
+fn standing() -> Writable<Dismissals> { Dismissals.rows().where("not is_undone") }
+
+pub fn standing_dismissals() -> sql.Rows<Dismissals> { standing().read_only() }
+pub fn dismissals_to_end(_: Supervisor) -> Writable<Dismissals> { standing() }

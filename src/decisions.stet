@@ -118,7 +118,7 @@ fn reattach(supervisor: Supervisor, edit tx: Tx, harvest_id: Id<Harvests>, moves
   attachments = access.attachments_to_replace(supervisor)
   lifted = moves.map(move => move.weighing_id)
   tx.execute("delete from {attachments} where weighing_id = any({lifted})")
-  dismissals.undo(supervisor, edit tx, lifted)
+  dismissals.end(supervisor, edit tx, lifted)
 
   placed = moves.filter_map(move => Attachment {
     weighing_id: move.weighing_id,

@@ -28,16 +28,14 @@ fn dismiss(
   }
 
   tx.execute("""
-    insert into {access.dismissals_to_decide(supervisor)} (weighing_id, reason, dismissed_by)
+    insert into {access.dismissals_to_add(supervisor)} (weighing_id, reason, dismissed_by)
     values ({id}, {dismissal.reason}, {supervisor.id})
     """)
   weighings.find(edit tx, id)
 }
 
 // A weight that's moved is no longer dismissed, so it's held again if it's ever pushed off.
-pub fn undo(supervisor: Supervisor, edit tx: Tx, moved: [Int]) {
-  rows = access.dismissals_to_decide(supervisor)
-  tx.execute(
-    "update {rows} set is_undone = true where weighing_id = any({moved}) and not is_undone"
-  )
+pub fn end(supervisor: Supervisor, edit tx: Tx, moved: [Int]) {
+  standing = access.dismissals_to_end(supervisor)
+  tx.execute("update {standing} set is_undone = true where weighing_id = any({moved})")
 }

@@ -37,7 +37,7 @@ pub fn find(edit tx: Tx, id: Id<Harvests>) -> Harvest {
 pub data VisitedPlot { position: Int, plot: Plot }
 pub VisitedPlot is Row
 
-// This and `sheet_of` look rows up by key instead of joining. Postgres has no statistics yet for
+// This and `weights_of` look rows up by key instead of joining. Postgres has no statistics yet for
 // today's harvest, and may plan a join that compares every pair of its rows.
 pub fn plots_visited(id: Id<Harvests>) -> sql.Rows<VisitedPlot> {
   """
@@ -52,17 +52,21 @@ fn route_of(edit tx: Tx, id: Id<Harvests>) -> List<Plot> {
   tx.all<Plot>("select * from {plots_visited(id)} order by position")
 }
 
-// Lays the harvest's weights along its route. They're in the order of their ids.
-pub fn sheet_of(edit tx: Tx, id: Id<Harvests>) -> Sheet {
-  saved = tx.all<SavedWeight>("""
+// They're in the order of their ids.
+fn weights_of(edit tx: Tx, id: Id<Harvests>) -> List<SavedWeight> {
+  tx.all<SavedWeight>("""
     select weighing.id, weighing.grams,
       (select attachment.plot from {access.attachments()}
         where attachment.weighing_id = weighing.id) as plot,
-      (select dismissal.id from {access.dismissals()}
-        where dismissal.weighing_id = weighing.id and not dismissal.is_undone) as dismissal_id
+      (select dismissal.id from {access.standing_dismissals()}
+        where dismissal.weighing_id = weighing.id) as dismissal_id
     from {access.weighings()} where weighing.harvest_id = {id} order by weighing.id
     """)
-  Sheet.of(route_of(edit tx, id), saved)
+}
+
+// Lays the harvest's weights along its route.
+pub fn sheet_of(edit tx: Tx, id: Id<Harvests>) -> Sheet {
+  Sheet.of(route_of(edit tx, id), weights_of(edit tx, id))
 }
 
 data Filter is http.Query { trial_id: Id<Trials>? = none }
@@ -99,7 +103,7 @@ fn show_harvest(_: Person, edit tx: Tx, id: Id<Harvests>) -> Details {
 fn details(edit tx: Tx, harvest: Harvest) -> Details {
   Harvest { id, trial_id, day } = harvest
   route = route_of(edit tx, id)
-  totals = sheet_of(edit tx, id).totals()
+  totals = Sheet.of(route, weights_of(edit tx, id)).totals()
   Details { id, trial_id, day, route, totals }
 }
 

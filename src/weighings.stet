@@ -69,8 +69,7 @@ fn in_full() -> sql.Rows<Weighing> {
       join {access.harvests()} on harvest.id = weighing.harvest_id
       left join {access.attachments()} on attachment.weighing_id = weighing.id
       left join {access.plots()} on plot.trial_id = harvest.trial_id and plot.label = attachment.plot
-      left join {access.dismissals()}
-        on dismissal.weighing_id = weighing.id and not dismissal.is_undone
+      left join {access.standing_dismissals()} on dismissal.weighing_id = weighing.id
     """
 }
 

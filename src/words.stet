@@ -6,7 +6,8 @@ pub type Name = Text
   where 1 <= it.char_count() <= 80 and unicode.trim(it) == it,
     "must have 1 to 80 characters, with no space at either end"
 
-// A new sample's code. One with nothing visible in it counts as empty.
+// A new sample's code. One with nothing visible in it counts as empty, so it gets Name's message.
+// Stet takes a message only as a literal, and src/annotations.tests checks that the two match.
 pub type SampleCode = Name
   where not key_of(it).is_empty(), "must have 1 to 80 characters, with no space at either end"
 
