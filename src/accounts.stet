@@ -5,10 +5,10 @@ import sql { Row }
 import server/auth
 import server/db { Page, Tx }
 import server/http { Created }
-import server/owned { Wanted }
 import server/row
 import server/verbs { Verbs }
 import ./access { Admin, Bearer, Person, Role }
+import ./lists { Lister, NoFilter }
 import ./requests
 import ./words { Name }
 
@@ -22,9 +22,8 @@ pub fn add_routes(edit router: http.Router<Bearer>) {
 
 data Account is Json, Row { id: Int, name: Text, role: Role }
 
-fn list_accounts(_: Person, paging: Wanted<100>, request: http.Request) -> Page<Account> {
-  requests.check_query<requests.NoFilter>(request)
-  db.page<Account>(access.accounts(), "id", paging.page())
+fn list_accounts(lister: Lister<NoFilter>) -> Page<Account> {
+  db.page<Account>(access.accounts(), "id", lister.wanted)
 }
 
 data NewAccount is Json { name: Name, role: Role }

@@ -7,7 +7,6 @@ import server/db { Page, PageRequest, Tx }
 import server/row
 import ./access
 import ./corrections { Status }
-import ./weighings { Weighing }
 
 // `approvals` are those of the harvest, or of them all if it's none. `after` is the library's own.
 data Bookmark { harvest_id: Int?, approvals: Int, after: Text }
@@ -26,12 +25,12 @@ fn Bookmark.parse(text: Str) -> Bookmark? {
 
 // Returns a page of `rows`, which are weighings of this harvest, or of any if it's none. Fails with
 // 409 if a correction may have moved one of them since the page before.
-pub fn page(
+pub fn page<Item: sql.Row + sql.Named + Owned>(
   edit tx: Tx,
-  rows: sql.Rows<Weighing>,
+  rows: sql.Rows<Item>,
   harvest_id: Int?,
   wanted: PageRequest,
-) -> Page<Weighing> {
+) -> Page<Item> {
   var after: Text? = none
   if wanted.after is some(text) {
     last = error.check_field("after", Bookmark.parse(text), "isn't the `next` of a page")
@@ -45,7 +44,7 @@ pub fn page(
     after = last.after
   }
 
-  var found = tx.page<Weighing>(rows, "id", PageRequest { after, limit: wanted.limit })
+  var found = tx.page<Item>(rows, "id", PageRequest { after, limit: wanted.limit })
   if found.next is some(next) {
     found.next =
       Bookmark { harvest_id, approvals: approvals(edit tx, harvest_id), after: next }.text()

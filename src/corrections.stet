@@ -6,7 +6,6 @@ import json { Json }
 import sql { Row }
 import server/db { Db, Page, Tx }
 import server/http { Created }
-import server/owned { Wanted }
 import server/row
 import server/row_ids { Id }
 import server/verbs { Verbs }
@@ -17,8 +16,8 @@ import ./field/sheet { Grams }
 import ./field/slip { Slip }
 import ./field/undo { History, PastMove }
 import ./harvests
+import ./lists { Lister }
 import ./refusals
-import ./requests
 import ./words { Remark }
 
 pub fn add_routes(edit router: http.Router<Bearer>) {
@@ -310,13 +309,8 @@ data Filter is http.Query {
   status: Status? = none,
 }
 
-fn list_corrections(
-  _: Person,
-  filter: Filter,
-  paging: Wanted<100>,
-  request: http.Request,
-) -> Page<Correction> {
-  requests.check_query<Filter>(request)
+fn list_corrections(lister: Lister<Filter>) -> Page<Correction> {
+  filter = lister.filter
   var rows = in_full()
   if filter.harvest_id is some(harvest_id) { rows = rows.where("harvest_id = {harvest_id}") }
   if filter.status is some(status) { rows = rows.where("status = {status}") }
@@ -326,5 +320,5 @@ fn list_corrections(
     )
   }
 
-  db.page<Correction>(rows, "id", paging.page())
+  db.page<Correction>(rows, "id", lister.wanted)
 }

@@ -5,15 +5,14 @@ import sql { Row }
 import time { Date }
 import server/db { Page, Tx }
 import server/http { Created }
-import server/owned { Wanted }
 import server/row_ids { Id }
 import server/verbs { Verbs }
 import ./access { Bearer, Harvests, Person, Recorder, Scientist, Trials }
 import ./field/layout { Plot }
 import ./field/sheet { SavedWeight, Sheet, Totals }
 import ./field/walk { Walk }
+import ./lists { Lister }
 import ./refusals
-import ./requests
 import ./trials
 
 pub fn add_routes(edit router: http.Router<Bearer>) {
@@ -71,16 +70,10 @@ pub fn sheet_of(edit tx: Tx, id: Id<Harvests>) -> Sheet {
 
 data Filter is http.Query { trial_id: Id<Trials>? = none }
 
-fn list_harvests(
-  _: Person,
-  filter: Filter,
-  paging: Wanted<100>,
-  request: http.Request,
-) -> Page<Harvest> {
-  requests.check_query<Filter>(request)
+fn list_harvests(lister: Lister<Filter>) -> Page<Harvest> {
   var rows = access.harvests()
-  if filter.trial_id is some(trial_id) { rows = rows.where("trial_id = {trial_id}") }
-  db.page<Harvest>(rows, "id", paging.page())
+  if lister.filter.trial_id is some(trial_id) { rows = rows.where("trial_id = {trial_id}") }
+  db.page<Harvest>(rows, "id", lister.wanted)
 }
 
 data Details is Json {

@@ -4,13 +4,12 @@ import json { Json }
 import sql { Row }
 import server/db { Page, Tx }
 import server/http { Created }
-import server/owned { Wanted }
 import server/row_ids { Id }
 import server/verbs { Verbs }
 import ./access { Bearer, Person, Scientist, Trials }
 import ./field/layout { Layout, Plot }
+import ./lists { Lister, NoFilter }
 import ./refusals
-import ./requests
 import ./words { Name }
 
 pub fn add_routes(edit router: http.Router<Bearer>) {
@@ -38,9 +37,8 @@ pub fn layout_of(edit tx: Tx, id: Id<Trials>) -> Layout {
   plots.chunks_by(saved => saved.row_index).map(row => row.map(saved => saved.plot))
 }
 
-fn list_trials(_: Person, paging: Wanted<100>, request: http.Request) -> Page<Summary> {
-  requests.check_query<requests.NoFilter>(request)
-  db.page<Summary>(access.trials(), "id", paging.page())
+fn list_trials(lister: Lister<NoFilter>) -> Page<Summary> {
+  db.page<Summary>(access.trials(), "id", lister.wanted)
 }
 
 fn show_trial(_: Person, edit tx: Tx, id: Id<Trials>) -> Trial {

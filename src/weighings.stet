@@ -5,7 +5,6 @@ import json { Json }
 import sql { Row }
 import server/db { Page, Tx }
 import server/http { Created }
-import server/owned { Wanted }
 import server/row
 import server/row_ids { Id }
 import server/verbs { Verbs }
@@ -14,8 +13,8 @@ import ./bookmarks
 import ./field/layout { Plot }
 import ./field/sheet { Grams }
 import ./harvests
+import ./lists { Lister }
 import ./refusals
-import ./requests
 import ./sample_keys
 import ./words { Name }
 
@@ -87,14 +86,8 @@ data Filter is http.Query {
   sample: Name? = none,
 }
 
-fn list_weighings(
-  _: Person,
-  edit tx: Tx,
-  filter: Filter,
-  paging: Wanted<100>,
-  request: http.Request,
-) -> Page<Weighing> {
-  requests.check_query<Filter>(request)
+fn list_weighings(lister: Lister<Filter>, edit tx: Tx) -> Page<Weighing> {
+  filter = lister.filter
   var rows = in_full()
   if filter.harvest_id is some(harvest_id) { rows = rows.where("harvest_id = {harvest_id}") }
   if filter.status is some(status) { rows = rows.where("status = {status}") }
@@ -104,7 +97,7 @@ fn list_weighings(
     rows = rows.where("id = any({ids})")
   }
 
-  bookmarks.page(edit tx, rows, filter.harvest_id.map(id => id.value), paging.page())
+  bookmarks.page(edit tx, rows, filter.harvest_id.map(id => id.value), lister.wanted)
 }
 
 data NewWeighing is Json { plot: Name, grams: Grams }
