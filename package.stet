@@ -11,3 +11,6 @@ limits src/main.stet
   only src/weighings may use src/access.attachments_to_add, src/access.weighings_to_add
   only src/sample_keys may use src/access.missing_sample_keys
   nobody may use db.unchecked
+
+  // One file words every refusal that has a code.
+  only src/refusals may use error.new, error.bad_request, error.conflict, error.forbidden

@@ -1,7 +1,6 @@
 // Who is calling, and what they may reach. Everyone on the estate reads everything. A statement can
 // only write to a table through a function here, which takes a caller of the role that it needs.
 
-import error
 import json { Json }
 import keys
 import sql { Row }
@@ -11,6 +10,7 @@ import server/http { SignedIn, Staff }
 import server/row_ids
 import server/tables
 import server/verbs
+import ./refusals
 
 // ## Callers
 
@@ -70,7 +70,7 @@ pub Admin is verbs.Caller<Bearer> {
 fn current_account(edit tx: Tx, bearer: Bearer) -> Int {
   hash = bearer.token_hash else return bearer.account_id
   tx.one<Int>("select id from {accounts()} where token_hash = {hash}")
-    else fail error.new(401, "This token has been replaced.", code: "token_replaced")
+    else fail refusals.token_replaced()
 }
 
 // The account that ADMIN_TOKEN signs in to, which the first migration adds.

@@ -1,5 +1,4 @@
 // An admin adds the estate's people, and hands out their tokens.
-import error
 import json { Json }
 import sql { Row }
 import server/auth
@@ -9,6 +8,7 @@ import server/row
 import server/verbs { Verbs }
 import ./access { Admin, Bearer, Person, Role }
 import ./lists { Lister, NoFilter }
+import ./refusals
 import ./requests
 import ./words { Name }
 
@@ -41,12 +41,7 @@ fn replace_token(admin: Admin, edit tx: Tx, id: Int, body: http.Body) -> http.Re
   requests.check_no_body(body)
 
   // A stored token for this account would still work after ADMIN_TOKEN was changed.
-  if id == access.first_admin_id {
-    fail error.conflict(
-      "This account's token is the setting ADMIN_TOKEN.",
-      code: "token_is_a_setting",
-    )
-  }
+  if id == access.first_admin_id { fail refusals.token_is_a_setting() }
 
   token = auth.new_token()
   accounts = access.accounts_to_manage(admin)

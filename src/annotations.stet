@@ -1,12 +1,12 @@
 // Laboratory samples and notes. Each names its weighing and never a plot, so it goes wherever that
 // weighing goes, and a correction has nothing here to update.
-import error
 import json { Json }
 import server/db { Tx }
 import server/http { Created }
 import server/row_ids { Id }
 import server/verbs { Verbs }
 import ./access { Bearer, Recorder, Weighings }
+import ./refusals
 import ./sample_keys
 import ./weighings { Weighing }
 import ./words { Remark, SampleCode }
@@ -28,12 +28,10 @@ fn add_sample(
   new: NewSample,
 ) -> Created<Weighing> {
   if weighings.find(edit tx, id).samples.size >= max_samples {
-    fail error.conflict("A weighing has at most {max_samples} samples.", code: "too_many_samples")
+    fail refusals.too_many_samples(max_samples)
   }
 
-  if not sample_keys.weighings_with(edit tx, new.code).is_empty() {
-    fail error.conflict("Another sample has that code.", code: "code_taken")
-  }
+  if not sample_keys.weighings_with(edit tx, new.code).is_empty() { fail refusals.code_taken() }
 
   samples = access.samples_to_add(recorder)
   tx.execute("insert into {samples} (code, weighing_id) values ({new.code}, {id})")
@@ -44,9 +42,7 @@ fn add_sample(
 data NewNote is Json { text: Remark }
 
 fn add_note(recorder: Recorder, edit tx: Tx, id: Id<Weighings>, new: NewNote) -> Created<Weighing> {
-  if weighings.find(edit tx, id).notes.size >= max_notes {
-    fail error.conflict("A weighing has at most {max_notes} notes.", code: "too_many_notes")
-  }
+  if weighings.find(edit tx, id).notes.size >= max_notes { fail refusals.too_many_notes(max_notes) }
 
   notes = access.notes_to_add(recorder)
   tx.execute("insert into {notes} (weighing_id, text) values ({id}, {new.text})")

@@ -7,6 +7,7 @@ import server/db { Page, PageRequest, Tx }
 import server/row
 import ./access
 import ./corrections { Status }
+import ./refusals
 
 // `approvals` are those of the harvest, or of them all if it's none. `after` is the library's own.
 data Bookmark { harvest_id: Int?, approvals: Int, after: Text }
@@ -34,13 +35,7 @@ pub fn page<Item: sql.Row + sql.Named + Owned>(
   var after: Text? = none
   if wanted.after is some(text) {
     last = error.check_field("after", Bookmark.parse(text), "isn't the `next` of a page")
-    if approvals(edit tx, last.harvest_id) != last.approvals {
-      fail error.conflict(
-        "A correction has been approved since the first page was read. Start again from there.",
-        code: "sheet_changed",
-      )
-    }
-
+    if approvals(edit tx, last.harvest_id) != last.approvals { fail refusals.sheet_changed() }
     after = last.after
   }
 

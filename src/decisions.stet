@@ -1,6 +1,5 @@
 // A correction is approved, rejected or withdrawn, once. This is the only module that moves
 // weights.
-import error
 import json { Json }
 import sql { Row }
 import server/db { Tx }
@@ -11,6 +10,7 @@ import ./access { Bearer, Corrections, Harvests, Scientist, Supervisor }
 import ./corrections { Correction, Details, Status }
 import ./dismissals
 import ./field/preview { ChangedTotals, Move }
+import ./refusals
 import ./requests
 import ./words { Remark }
 
@@ -47,14 +47,8 @@ fn approve(supervisor: Supervisor, edit tx: Tx, id: Id<Corrections>, body: http.
 
   requests.check_no_body(body)
   correction = find_pending(edit tx, id)
-  if correction.proposed_by == supervisor.id {
-    fail error.forbidden("Someone else has to approve your correction.", code: "own_correction")
-  }
-
-  current = corrections.current_preview(edit tx, correction) else fail error.conflict(
-    "The stretch or a dismissal has changed since this preview. Propose it again.",
-    code: "stale",
-  )
+  if correction.proposed_by == supervisor.id { fail refusals.own_correction() }
+  current = corrections.current_preview(edit tx, correction) else fail refusals.stale()
 
   reattach(supervisor, edit tx, correction.harvest_id, current.moves)
   mark_approved(supervisor, edit tx, id, current.totals)
@@ -90,9 +84,7 @@ fn reject(
 
 fn withdraw(scientist: Scientist, edit tx: Tx, id: Id<Corrections>, body: http.Body) -> Details {
   requests.check_no_body(body)
-  if find_pending(edit tx, id).proposed_by != scientist.id {
-    fail error.forbidden("Only its proposer can withdraw a correction.", code: "not_yours")
-  }
+  if find_pending(edit tx, id).proposed_by != scientist.id { fail refusals.not_yours() }
 
   rows = access.own_corrections(scientist)
   tx.must_change("""
@@ -104,10 +96,7 @@ fn withdraw(scientist: Scientist, edit tx: Tx, id: Id<Corrections>, body: http.B
 
 fn find_pending(edit tx: Tx, id: Id<Corrections>) -> Correction {
   correction = corrections.find(edit tx, id)
-  if correction.status != :pending {
-    fail error.conflict("This correction is already {correction.status}.", code: "already_decided")
-  }
-
+  if correction.status != :pending { fail refusals.already_decided("{correction.status}") }
   correction
 }
 

@@ -1,12 +1,12 @@
 // A supervisor ends the review of a held weight that belongs on no plot, such as a bag that was
 // weighed twice. The weighing is kept, and a correction that's proposed later can still place it.
-import error
 import json { Json }
 import server/db { Tx }
 import server/http
 import server/row_ids { Id }
 import server/verbs { Verbs }
 import ./access { Bearer, Supervisor, Weighings }
+import ./refusals
 import ./weighings { Weighing }
 import ./words { Remark }
 
@@ -23,9 +23,7 @@ fn dismiss(
   dismissal: Dismissal,
 ) -> Weighing {
   status = weighings.find(edit tx, id).status
-  if status != :held {
-    fail error.conflict("That weighing is {status}.", code: "not_held")
-  }
+  if status != :held { fail refusals.not_held("{status}") }
 
   tx.execute("""
     insert into {access.dismissals_to_add(supervisor)} (weighing_id, reason, dismissed_by)

@@ -113,7 +113,7 @@ fn open_harvest(
     insert into {access.harvests_to_add(recorder)} (trial_id, day) values ({trial_id}, {new.day})
     on conflict (trial_id, day) do nothing returning *
     """)
-    else fail error.conflict("This trial already has a harvest on that day.", code: "day_taken")
+    else fail refusals.day_taken()
 
   _ = tx.insert_all(access.visits_to_add(recorder), visits(harvest, route))
   Created(details(edit tx, harvest))

@@ -54,7 +54,7 @@ fn add_trial(scientist: Scientist, edit tx: Tx, new: NewTrial) -> Created<Trial>
   trials = access.trials_to_add(scientist)
   trial_id = tx.execute_one<Id<Trials>>(
     "insert into {trials} (name) values ({new.name}) on conflict (name) do nothing returning id"
-  ) else fail error.conflict("Another trial has that name.", code: "name_taken")
+  ) else fail refusals.name_taken()
 
   var plots = List<PlotRow>()
   for row_index, row in new.rows {
