@@ -181,7 +181,7 @@ An error has an `error` message, and a `code` if one of the service's rules refu
 - It gives that code just the moves that were proposed, and only if the slips would still make them.
 - It marks the correction as approved after that, with the totals as they are then, and never succeeds without doing both.
 
-**Where the proofs stop.** They start from what was loaded, and end at what's handed over to be saved or shown. So it isn't proved that the right weights, dismissals and past corrections are loaded, that the weights are saved where the moves say, or that a reply shows what was worked out. Nor is it proved which URL leads to which function. The proofs rely on the tables' keys for no weighing or plot being there twice, and say nothing of a call that panics.
+**Where the proofs stop.** They start from what was loaded, and end at what's handed over to be saved or shown. So it isn't proved that the right weights, dismissals and past corrections are loaded, that the weights are saved where the moves say, or that a reply shows what was worked out. Nor is it proved which URL leads to which function. That no weighing is on a sheet twice is checked whenever one is loaded. The proofs rely on the tables' keys for no plot being on a route twice, and say nothing of a call that panics.
 
 **Checked by the database at every commit,** whichever program writes (src/database.stet):
 - A weighing, a sample, a note or a trial's plot is never changed or deleted. No plot is added to a trial later, and a harvest keeps its trial and its day.

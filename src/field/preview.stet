@@ -25,12 +25,10 @@ pub data Preview {
 }
 
 pub fn Preview.of(slips: [Slip], before: Sheet, history: History) -> Preview {
-  claim if slips.size == 1 or before.has_each_weighing_once() {
-    succeeds == are_allowed(slips, before, history)
-  }
+  claim succeeds == are_allowed(slips, before, history)
 
   // Each weight that the slips say is on the wrong plot has a move, and there are no others.
-  claim if succeeds and before.has_each_weighing_once() {
+  claim if succeeds {
     every i, weight in before.weights {
       weight.stop == one_by_one(slips, before, history).weights[i].stop
         or any move in result.moves {
@@ -39,7 +37,7 @@ pub fn Preview.of(slips: [Slip], before: Sheet, history: History) -> Preview {
     }
   }
 
-  claim if succeeds and before.has_each_weighing_once() {
+  claim if succeeds {
     every move in result.moves {
       any i, weight in before.weights {
         weight.stop != one_by_one(slips, before, history).weights[i].stop
@@ -49,7 +47,7 @@ pub fn Preview.of(slips: [Slip], before: Sheet, history: History) -> Preview {
   }
 
   // Whatever the slips mean, no plot that the scientist didn't mark loses or gains a weight.
-  claim if succeeds and before.has_each_weighing_once() {
+  claim if succeeds {
     every move in result.moves {
       is_marked(move.from_plot, slips, before, history)
         and is_marked(move.to_plot, slips, before, history)
@@ -57,7 +55,7 @@ pub fn Preview.of(slips: [Slip], before: Sheet, history: History) -> Preview {
   }
 
   // No dismissed weight is moved without naming its dismissal, and no move names any other.
-  claim if succeeds and before.has_each_weighing_once() {
+  claim if succeeds {
     every move in result.moves {
       every weight in before.weights {
         weight.id != move.weighing_id or move.dismissal_id == weight.dismissal_id
@@ -66,22 +64,20 @@ pub fn Preview.of(slips: [Slip], before: Sheet, history: History) -> Preview {
   }
 
   // No weight is told to go to two places, or shown twice.
-  claim if succeeds and before.has_each_weighing_once() { moves_each_once(result.moves) }
+  claim if succeeds { moves_each_once(result.moves) }
 
   // Each variety is shown, with its weights as they are and as the slips say they should be.
   claim if succeeds {
     every stop in before.stops { result.totals.varieties.has(stop.variety) }
   }
 
-  claim if succeeds and before.has_each_weighing_once() {
+  claim if succeeds {
     every variety, change in result.totals.varieties {
       change.is_for(variety, slips, before, history)
     }
   }
 
-  claim if succeeds and before.has_each_weighing_once() {
-    result.totals.off_plots.is_for(none, slips, before, history)
-  }
+  claim if succeeds { result.totals.off_plots.is_for(none, slips, before, history) }
 
   sequence.Outcome { sheet: after, steps } = sequence.apply(slips, before, history)
   Preview {
@@ -103,11 +99,8 @@ pub fn Preview.unless_stale(
     identical(fresh, Preview.of(slips, sheet, history)) and fresh.moves == proposed
   }
 
-  claim if slips.size == 1 or sheet.has_each_weighing_once() {
-    (result is not none)
-      == (are_allowed(slips, sheet, history)
-        and Preview.of(slips, sheet, history).moves == proposed)
-  }
+  claim (result is not none)
+    == (are_allowed(slips, sheet, history) and Preview.of(slips, sheet, history).moves == proposed)
 
   current = Preview.of(slips, sheet, history) catch _ { return none }
   if current.moves == proposed { current } else { none }
@@ -158,7 +151,7 @@ fn moves_between(before: Sheet, after: Sheet) -> List<Move> {
     }
   }
 
-  claim if before.has_each_weighing_once() { moves_each_once(result) }
+  claim moves_each_once(result)
 
   var moves = List<Move>()
   for i, weight in before.weights {

@@ -8,13 +8,13 @@ pub data Stretch { first: Size, last: Size } where first <= last
 // How many stops further along the route, or back if it's negative.
 pub type Distance = Int where -max_plots <= it <= max_plots
 
-// `place` puts a held weight, given by its position among the sheet's weights, on an empty stop.
+// `place` puts a held weight on an empty stop.
 // `restore` has a stop, or none, for each of the sheet's weights.
 pub type Repair =
   | shift(Stretch, Distance)
   | reverse(Stretch)
   | swap(Size, Size)
-  | place(held: Size, stop: Size)
+  | place(weighing_id: Int, stop: Size)
   | restore(List<Size?>)
 
 pub spec fn Repair.fits(self, sheet: Sheet) -> Bool {
@@ -92,7 +92,7 @@ fn Repair.destination(self, index: Size, weight: Weight) -> Size? {
 
   // It then stays held until it's placed, or an undo puts it back.
   claim if weight.stop is none {
-    if self is :place(held, stop) and held == index {
+    if self is :place(held, stop) and held == weight.id {
       result == stop
     } else if self is :restore(stops) {
       result == stops[index]
@@ -114,7 +114,7 @@ fn Repair.destination(self, index: Size, weight: Weight) -> Size? {
 
   if self is :restore(stops) { return stops[index] }
   stop = weight.stop else {
-    return if self is :place(held, empty) and held == index { empty } else { none }
+    return if self is :place(held, empty) and held == weight.id { empty } else { none }
   }
 
   match self {

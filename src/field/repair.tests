@@ -40,6 +40,6 @@ expect repaired("ab.", :swap(0, 2)) == (".ba", "")
 
 test "placing one held weight leaves the other held" {
   held = Repair.shift(between(0, 2), 2).applied_to(sheet_of("abc"))
-  placed = Repair.place(2, 0).applied_to(held)
+  placed = Repair.place('c', 0).applied_to(held)
   expect placed.weights.map(weight => weight.stop) == [2, none, 0]
 }

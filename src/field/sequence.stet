@@ -58,12 +58,6 @@ spec fn has_same_values(before: Sheet, after: Sheet) -> Bool {
     }
 }
 
-// A slip is only known to be carried out on a sheet that has each weighing once.
-proof fn each_weighing_stays_once(before: Sheet, after: Sheet) {
-  require has_same_values(before, after)
-  claim if before.has_each_weighing_once() { after.has_each_weighing_once() }
-}
-
 // ## Repairing them
 
 // What one slip does at its turn. `pushed_off` has weighings' ids, in the order of the sheet's
@@ -74,16 +68,12 @@ pub Step is Json
 pub data Outcome { sheet: Sheet, steps: List<Step> }
 
 pub fn apply(slips: [Slip], before: Sheet, history: History) -> Outcome {
-  claim if slips.size == 1 or before.has_each_weighing_once() {
-    succeeds == are_allowed(slips, before, history)
-  }
+  claim succeeds == are_allowed(slips, before, history)
 
-  claim if succeeds and before.has_each_weighing_once() {
-    result.sheet == one_by_one(slips, before, history)
-  }
+  claim if succeeds { result.sheet == one_by_one(slips, before, history) }
 
   // It's the first slip to break a rule that's refused.
-  claim if fails Refusal { turn, .. } and before.has_each_weighing_once() {
+  claim if fails Refusal { turn, .. } {
     turn < slips.size
       and are_allowed(slips[..turn], before, history)
       and not is_allowed(slips[turn], one_by_one(slips[..turn], before, history), history)
@@ -103,15 +93,9 @@ pub fn apply(slips: [Slip], before: Sheet, history: History) -> Outcome {
       has_one_weight_per_stop(current.weights)
     }
 
-    invariant if turn == 0 or before.has_each_weighing_once() {
-      current == one_by_one(slips[..turn], before, history)
-    }
+    invariant current == one_by_one(slips[..turn], before, history)
+    invariant are_allowed(slips[..turn], before, history)
 
-    invariant if turn <= 1 or before.has_each_weighing_once() {
-      are_allowed(slips[..turn], before, history)
-    }
-
-    proof each_weighing_stays_once(before, current)
     next = slip.applied_to(current, history) catch fault { fail Refusal { turn, fault } }
     step = Step.between(current, next)
     if step.moved == 0 { fail Refusal { turn, fault: :nothing_moves } }

@@ -13,21 +13,16 @@ pub data Stop { label: Text, variety: Text }
 // `dismissal_id` is that of the dismissal that stood when the sheet was loaded, if any did.
 pub data Weight { id: Int, grams: Grams, stop: Size?, dismissal_id: Int? = none }
 
-// Border plots aren't stops, so whatever moves along `stops` passes over them.
+// Border plots aren't stops, so whatever moves along `stops` passes over them. The weights are in
+// the order of their ids, which is a quick way to know that no weighing is there twice.
 pub data Sheet { stops: List<Stop>, weights: List<Weight> }
-  where every weight in weights {
-    if weight.stop is some(stop) { stop < stops.size }
-  }
+  where every i in 1..weights.size { weights[i - 1].id < weights[i].id },
+    every weight in weights {
+      if weight.stop is some(stop) { stop < stops.size }
+    }
 
 pub spec fn Sheet.label_at(self, stop: Int?) -> Text? { @stops.get(try stop)?.label }
 pub spec fn Sheet.variety_at(self, stop: Int?) -> Text? { @stops.get(try stop)?.variety }
-
-// This is true of a harvest's sheet, since a weighing's id is its table's key.
-pub spec fn Sheet.has_each_weighing_once(self) -> Bool {
-  every i, one in @weights {
-    every j, other in @weights { i == j or one.id != other.id }
-  }
-}
 
 fn stops_along(route: [Plot]) -> List<Stop> {
   claim result.size == route.count(plot => plot.variety is not none)
@@ -50,7 +45,8 @@ fn stops_along(route: [Plot]) -> List<Stop> {
 pub data SavedWeight { id: Int, grams: Grams, plot: Text?, dismissal_id: Int? }
 pub SavedWeight is Row
 
-// Lays each weight on the stop of its plot, which has to be on the route.
+// Lays each weight on the stop of its plot, which has to be on the route. `saved` has to be in the
+// order of its ids.
 pub fn Sheet.of(route: [Plot], saved: [SavedWeight]) -> Sheet {
   claim result.stops == stops_along(route) and result.weights.size == saved.size
   claim every i, weight in result.weights {

@@ -102,17 +102,7 @@ pub spec fn Slip.is_carried_out(self, before: Sheet, after: Sheet, history: Hist
 
 pub fn Slip.applied_to(self, sheet: Sheet, history: History) -> Sheet {
   claim succeeds == @makes_sense_on(sheet, history)
-  claim if succeeds {
-    result.stops == sheet.stops and result.weights.size == sheet.weights.size
-  }
-
-  claim if succeeds and sheet.has_each_weighing_once() { @is_carried_out(sheet, result, history) }
-
-  // Even if a weighing is there twice, something moves just when the slip says that it should.
-  claim if succeeds {
-    (every i, weight in sheet.weights { result.weights[i].stop == weight.stop })
-      == every weight in sheet.weights { @rightful_stop(sheet, weight, history) == weight.stop }
-  }
+  claim if succeeds { @is_carried_out(sheet, result, history) }
 
   @repair(sheet, history).applied_to(sheet)
 }
@@ -136,11 +126,11 @@ fn Slip.repair(self, sheet: Sheet, history: History) -> Repair {
     :swap(pair) => :swap(position(sheet, pair.plots[0]), position(sheet, pair.plots[1]))
     :place(placing) => {
       stop = position(sheet, placing.plot)
-      held = sheet.weights.find_where(
-        weight => weight.id == placing.weighing_id and weight.stop is none
-      ) else fail Fault.not_held
+      is_held =
+        sheet.weights.any(weight => weight.id == placing.weighing_id and weight.stop is none)
+      if not is_held { fail Fault.not_held }
       if sheet.weights.any(weight => weight.stop == stop) { fail Fault.plot_taken(placing.plot) }
-      :place(held, stop)
+      :place(placing.weighing_id, stop)
     }
     :undo(undoing) => :restore(undoing.restored_stops(sheet, history))
   }
