@@ -2,7 +2,7 @@
 import json { Json }
 import sql { Row }
 import ./sequence { Step, are_allowed, is_covered, one_by_one }
-import ./sheet { Sheet, Total, Totals, Weight }
+import ./sheet { Sheet, Total, Totals }
 import ./slip { Slip }
 import ./undo { History }
 
@@ -123,17 +123,12 @@ spec fn Change.is_for(self, variety: Text?, slips: [Slip], sheet: Sheet, history
     and @change_grams == @after.grams - @before.grams
 }
 
-spec fn is_on(sheet: Sheet, weight: Weight, plot: Text?) -> Bool {
-  at = weight.stop else return plot is none
-  sheet.stops.get(at) is some(stop) and plot == stop.label
-}
-
 spec fn Move.describes(self, before: Sheet, after: Sheet, index: Int) -> Bool {
   before.weights.get(index) is some(weight)
     and after.weights.get(index) is some(moved)
     and @weighing_id == weight.id
-    and is_on(before, weight, @from_plot)
-    and is_on(after, moved, @to_plot)
+    and @from_plot == before.label_at(weight.stop)
+    and @to_plot == after.label_at(moved.stop)
     and @dismissal_id == weight.dismissal_id
 }
 

@@ -1,4 +1,4 @@
-import ./sheet { Stop }
+import ./sheet { Stop, Weight }
 import ./slip { Reversal, Shift }
 
 fn weighed() -> Sheet {

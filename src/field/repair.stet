@@ -1,6 +1,7 @@
-// Moving weights along a route. Every position here is among a sheet's stops.
+// Moving weights along a route. Every position here is among a sheet's stops. An undo isn't one of
+// these, since it goes by a correction's moves and not by the route.
 import ./layout { max_plots }
-import ./sheet { Sheet, Weight }
+import ./sheet { Sheet, Weight, has_one_weight_per_stop }
 
 // Both ends are included.
 pub data Stretch { first: Size, last: Size } where first <= last
@@ -9,24 +10,17 @@ pub data Stretch { first: Size, last: Size } where first <= last
 pub type Distance = Int where -max_plots <= it <= max_plots
 
 // `place` puts a held weight on an empty stop.
-// `restore` has a stop, or none, for each of the sheet's weights.
 pub type Repair =
   | shift(Stretch, Distance)
   | reverse(Stretch)
   | swap(Size, Size)
   | place(weighing_id: Int, stop: Size)
-  | restore(List<Size?>)
 
 pub spec fn Repair.fits(self, sheet: Sheet) -> Bool {
   match self {
     :shift(stretch, _) | :reverse(stretch) => stretch.last < sheet.stops.size
     :swap(one, other) => one < sheet.stops.size and other < sheet.stops.size
     :place(_, stop) => stop < sheet.stops.size and sheet.weights.all(weight => weight.stop != stop)
-    :restore(stops) => stops.size == sheet.weights.size
-      and are_unshared(stops)
-      and every stop in stops {
-        if stop is some(at) { at < sheet.stops.size }
-      }
   }
 }
 
@@ -36,19 +30,6 @@ spec fn Repair.marks(self, stop: Int) -> Bool {
     :shift(stretch, _) | :reverse(stretch) => stretch.first <= stop <= stretch.last
     :swap(one, other) => stop == one or stop == other
     :place(_, _) => false
-    :restore(_) => true  // An undo's marks are in the history, so `Slip.covers` has them.
-  }
-}
-
-pub spec fn are_unshared(stops: [Size?]) -> Bool {
-  every i, one in stops {
-    every j, other in stops { i == j or one is none or one != other }
-  }
-}
-
-pub spec fn has_one_weight_per_stop(weights: [Weight]) -> Bool {
-  every i, one in weights {
-    every j, other in weights { i == j or one.stop is none or one.stop != other.stop }
   }
 }
 
@@ -56,49 +37,30 @@ pub fn Repair.applied_to(self, sheet: Sheet) -> Sheet {
   proved require @fits(sheet)
 
   // No measured value is changed or lost.
-  claim result.stops == sheet.stops and result.weights.size == sheet.weights.size
-  claim every i, weight in sheet.weights {
-    result.weights[i].id == weight.id
-      and result.weights[i].grams == weight.grams
-      and result.weights[i].dismissal_id == weight.dismissal_id
-  }
+  claim result.has_same_values_as(sheet)
 
-  claim every i, weight in sheet.weights { result.weights[i].stop == @destination(i, weight) }
+  claim every i, weight in sheet.weights { result.weights[i].stop == @destination(weight) }
   claim if has_one_weight_per_stop(sheet.weights) { has_one_weight_per_stop(result.weights) }
 
-  weights = List.filled_by(sheet.weights.size, i => {
-    weight = sheet.weights[i]
-    Weight { ..weight, stop: @destination(i, weight) }
-  })
-
+  weights = sheet.weights.map(weight => Weight { ..weight, stop: @destination(weight) })
   Sheet { stops: sheet.stops, weights }
 }
 
-// Returns the stop that the sheet's weight at `index` belongs on, or none if it's held for review.
-fn Repair.destination(self, index: Size, weight: Weight) -> Size? {
-  proved require if self is :restore(stops) { index < stops.size }
-
+// Returns the stop that the weight belongs on, or none if it's held for review.
+fn Repair.destination(self, weight: Weight) -> Size? {
   // Nothing outside the marked stops is moved, or moved onto.
   claim if weight.stop is some(from) and not @marks(from) { result == weight.stop }
   claim if weight.stop is some(from) and result is some(to) { to == from or @marks(to) }
 
-  // A weight leaves the plots just when a shift pushes it off the end of the stretch, or an undo
-  // takes it off.
+  // A weight leaves the plots just when a shift pushes it off the end of the stretch.
   claim if weight.stop is some(from) {
     (result is none)
-      == ((self is :shift(_, distance) and @marks(from) and not @marks(from + distance))
-        or (self is :restore(stops) and stops[index] is none))
+      == (self is :shift(_, distance) and @marks(from) and not @marks(from + distance))
   }
 
-  // It then stays held until it's placed, or an undo puts it back.
+  // It then stays held until it's placed.
   claim if weight.stop is none {
-    if self is :place(held, stop) and held == weight.id {
-      result == stop
-    } else if self is :restore(stops) {
-      result == stops[index]
-    } else {
-      result is none
-    }
+    if self is :place(held, stop) and held == weight.id { result == stop } else { result is none }
   }
 
   // The others go where the slip says.
@@ -108,11 +70,9 @@ fn Repair.destination(self, index: Size, weight: Weight) -> Size? {
       :reverse(stretch) => to - stretch.first == stretch.last - from
       :swap(one, other) => from + to == one + other
       :place(_, _) => to == from
-      :restore(stops) => stops[index] == to
     }
   }
 
-  if self is :restore(stops) { return stops[index] }
   stop = weight.stop else {
     return if self is :place(held, empty) and held == weight.id { empty } else { none }
   }

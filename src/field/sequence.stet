@@ -1,8 +1,8 @@
 // Several slips, each repaired on the sheet as the earlier ones leave it.
 import json { Json }
-import ./repair { has_one_weight_per_stop }
-import ./sheet { Sheet, Weight }
-import ./slip { Fault, Slip }
+import ./fault { Fault }
+import ./sheet { Sheet, Weight, has_one_weight_per_stop }
+import ./slip { Slip }
 import ./undo { History }
 
 // `turn` is the slip's position in its list, from 0.
@@ -23,7 +23,7 @@ spec fn left_by(slip: Slip, sheet: Sheet, history: History) -> Sheet {
 
 // The sheet that the slips would leave if each were a correction of its own.
 pub spec fn one_by_one(slips: [Slip], sheet: Sheet, history: History) -> Sheet {
-  claim has_same_values(sheet, result)
+  claim result.has_same_values_as(sheet)
   claim every i, weight in sheet.weights {
     result.weights[i].stop == weight.stop
       or (is_covered(weight.stop, slips, sheet, history)
@@ -50,14 +50,6 @@ pub spec fn are_allowed(slips: [Slip], sheet: Sheet, history: History) -> Bool {
   }
 }
 
-spec fn has_same_values(before: Sheet, after: Sheet) -> Bool {
-  after.stops == before.stops
-    and after.weights.size == before.weights.size
-    and every i, weight in before.weights {
-      after.weights[i].id == weight.id and after.weights[i].grams == weight.grams
-    }
-}
-
 // ## Repairing them
 
 // What one slip does at its turn. `pushed_off` has weighings' ids, in the order of the sheet's
@@ -81,14 +73,14 @@ pub fn apply(slips: [Slip], before: Sheet, history: History) -> Outcome {
 
   // Whatever the slips mean, no measured value is changed or lost, and no plot gets a second
   // weight.
-  claim if succeeds { has_same_values(before, result.sheet) }
+  claim if succeeds { result.sheet.has_same_values_as(before) }
   claim if succeeds and has_one_weight_per_stop(before.weights) {
     has_one_weight_per_stop(result.sheet.weights)
   }
 
   var current = copy before, steps = List<Step>()
   for turn, slip in slips {
-    invariant has_same_values(before, current)
+    invariant current.has_same_values_as(before)
     invariant if has_one_weight_per_stop(before.weights) {
       has_one_weight_per_stop(current.weights)
     }
@@ -96,7 +88,7 @@ pub fn apply(slips: [Slip], before: Sheet, history: History) -> Outcome {
     invariant current == one_by_one(slips[..turn], before, history)
     invariant are_allowed(slips[..turn], before, history)
 
-    next = slip.applied_to(current, history) catch fault { fail Refusal { turn, fault } }
+    next = slip.applied_to(current, history) catch e { fail Refusal { turn, fault: e } }
     step = Step.between(current, next)
     if step.moved == 0 { fail Refusal { turn, fault: :nothing_moves } }
     steps.push(step)

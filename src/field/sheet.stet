@@ -24,6 +24,28 @@ pub data Sheet { stops: List<Stop>, weights: List<Weight> }
 pub spec fn Sheet.label_at(self, stop: Int?) -> Text? { @stops.get(try stop)?.label }
 pub spec fn Sheet.variety_at(self, stop: Int?) -> Text? { @stops.get(try stop)?.variety }
 
+// How many stops the recorder has passed on reaching this plot, if it's a stop.
+pub spec fn Sheet.reached(self, label: Text) -> Int? {
+  @stops.find_where(stop => stop.label == label)
+}
+
+// Whether the two differ only in where their weights are.
+pub spec fn Sheet.has_same_values_as(self, before: Sheet) -> Bool {
+  @stops == before.stops
+    and @weights.size == before.weights.size
+    and every i, weight in before.weights {
+      @weights[i].id == weight.id
+        and @weights[i].grams == weight.grams
+        and @weights[i].dismissal_id == weight.dismissal_id
+    }
+}
+
+pub spec fn has_one_weight_per_stop(weights: [Weight]) -> Bool {
+  every i, one in weights {
+    every j, other in weights { i == j or one.stop is none or one.stop != other.stop }
+  }
+}
+
 fn stops_along(route: [Plot]) -> List<Stop> {
   claim result.size == route.count(plot => plot.variety is not none)
   claim every stop in result {
@@ -42,6 +64,17 @@ fn stops_along(route: [Plot]) -> List<Stop> {
   route.filter_map(plot => Stop { label: plot.label, variety: try plot.variety })
 }
 
+// For looking up many plots, when searching the route for each would be too slow.
+pub fn positions_by_label(stops: [Stop]) -> Map<Text, Size> {
+  claim every label: Text {
+    result.get(label) == stops.find_where(stop => stop.label == label)
+  }
+
+  var positions = Map<Text, Size>()
+  for at, stop in stops { _ = positions.get_or_insert(stop.label, at) }
+  positions
+}
+
 pub data SavedWeight { id: Int, grams: Grams, plot: Text?, dismissal_id: Int? }
 pub SavedWeight is Row
 
@@ -57,13 +90,7 @@ pub fn Sheet.of(route: [Plot], saved: [SavedWeight]) -> Sheet {
   }
 
   stops = stops_along(route)
-  var positions = Map<Text, Size>()
-  for position, stop in stops {
-    invariant every label, at in positions { at < stops.size and stops[at].label == label }
-
-    positions[stop.label] = position
-  }
-
+  positions = positions_by_label(stops)
   weights = saved.map(weight => Weight {
     id: weight.id,
     grams: weight.grams,

@@ -1,7 +1,13 @@
 import ./strip { between, stops_at }
 
 fn repair_for(slip: Str) -> Repair {
-  json.decode<Slip>(slip).repair(Sheet { stops: stops_at("a b c d"), weights: [] }, History())
+  sheet = Sheet { stops: stops_at("a b c d"), weights: [] }
+  match json.decode<Slip>(slip) {
+    :shift(shift) => shift.repair(sheet)
+    :reverse(reversal) => reversal.repair(sheet)
+    :swap(pair) => pair.repair(sheet)
+    :place(_) | :undo(_) => panic("those need weights")
+  }
 }
 
 expect repair_for(`{"kind":"shift","from":"b","to":"c","by":-1}`) == :shift(between(1, 2), -1)

@@ -17,8 +17,8 @@ fn undone(plots: Str, moves: [(Int, Text, Text)], correction_id: Int = 1) -> Tex
   var history = History()
   history[1] =
     Map.of(moves, ((id, from, to)) => (id, PastMove { from_plot: plot(from), to_plot: plot(to) }))
-  restored = Undo { correction_id }.restored_stops(Sheet { stops, weights }, history)
-  restored.map(stop => stop.map(at => stops[at].label) else "-").join(" ")
+  restored = Undo { correction_id }.applied_to(Sheet { stops, weights }, history)
+  restored.weights.map(weight => weight.stop.map(at => stops[at].label) else "-").join(" ")
 }
 
 expect undone("a c -", [(2, "b", "c"), (3, "c", "-")]) == "a b c"
