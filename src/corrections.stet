@@ -10,11 +10,12 @@ import server/row
 import server/row_ids { Id }
 import server/verbs { Verbs }
 import ./access { Bearer, Corrections, Harvests, Person, Scientist, Weighings }
-import ./field/preview { ChangedTotals, Move, Preview }
+import ./field/move { Move }
+import ./field/preview { ChangedTotals, Preview }
 import ./field/sequence { Step }
 import ./field/sheet { Grams }
 import ./field/slip { Slip }
-import ./field/undo { History, PastMove }
+import ./field/undo { History }
 import ./harvests
 import ./lists { Lister }
 import ./refusals
@@ -78,7 +79,7 @@ pub fn find(edit tx: Tx, id: Id<Corrections>) -> Correction {
 // longer make just the moves that were proposed, against the same dismissal or lack of one.
 pub fn current_preview(edit tx: Tx, correction: Correction) -> Preview? {
   claim if succeeds and result is some(fresh) {
-    last proposed_moves(id: asked) returned proposed
+    last moves_of(id: asked) returned proposed
       and asked == correction.id
       and fresh.moves == proposed
   }
@@ -94,7 +95,7 @@ pub fn current_preview(edit tx: Tx, correction: Correction) -> Preview? {
 
   // A preview that's still right is never called stale.
   claim if succeeds and result is none {
-    last proposed_moves(id: asked) returned proposed
+    last moves_of(id: asked) returned proposed
       and asked == correction.id
       and last harvests.sheet_of(id: loaded) returned sheet
       and loaded == correction.harvest_id
@@ -105,12 +106,12 @@ pub fn current_preview(edit tx: Tx, correction: Correction) -> Preview? {
   }
 
   history = history_for(edit tx, correction.harvest_id, correction.slips.value)
-  proposed = proposed_moves(edit tx, correction.id)
+  proposed = moves_of(edit tx, correction.id)
   sheet = harvests.sheet_of(edit tx, correction.harvest_id)
   Preview.unless_stale(correction.slips.value, sheet, history, proposed)
 }
 
-fn proposed_moves(edit tx: Tx, id: Id<Corrections>) -> List<Move> {
+fn moves_of(edit tx: Tx, id: Id<Corrections>) -> List<Move> {
   tx.all<Move>("select * from {saved_moves(id)} order by weighing_id")
 }
 
@@ -131,10 +132,7 @@ fn history_for(edit tx: Tx, harvest_id: Id<Harvests>, slips: [Slip]) -> History 
       """)
       else continue
 
-    history[undoing.correction_id] = Map.of(
-      proposed_moves(edit tx, id),
-      move => (move.weighing_id, PastMove { from_plot: move.from_plot, to_plot: move.to_plot }),
-    )
+    history[undoing.correction_id] = Map.of(moves_of(edit tx, id), move => (move.weighing_id, move))
   }
 
   history

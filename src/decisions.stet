@@ -9,7 +9,8 @@ import server/verbs { Verbs }
 import ./access { Bearer, Corrections, Harvests, Scientist, Supervisor }
 import ./corrections { Correction, Details, Status }
 import ./dismissals
-import ./field/preview { ChangedTotals, Move }
+import ./field/move { Move }
+import ./field/preview { ChangedTotals }
 import ./refusals
 import ./requests
 import ./words { Remark }

@@ -1,15 +1,10 @@
 // What a repair would do to a harvest, as the supervisor is shown it.
 import json { Json }
-import sql { Row }
+import ./move { Move }
 import ./sequence { Step, are_allowed, is_covered, one_by_one }
 import ./sheet { Sheet, Total, Totals }
 import ./slip { Slip }
 import ./undo { History }
-
-// A plot that's none means that the weight is off the plots. Moving a dismissed weight overturns
-// that dismissal, so it's another move if the dismissal is another.
-pub data Move { weighing_id: Int, from_plot: Text?, to_plot: Text?, dismissal_id: Int? }
-pub Move is Row
 
 pub data Change { before: Total, after: Total, change_grams: Int }
 
@@ -121,15 +116,6 @@ spec fn Change.is_for(self, variety: Text?, slips: [Slip], sheet: Sheet, history
   sheet.has_total(variety, @before)
     and one_by_one(slips, sheet, history).has_total(variety, @after)
     and @change_grams == @after.grams - @before.grams
-}
-
-spec fn Move.describes(self, before: Sheet, after: Sheet, index: Int) -> Bool {
-  before.weights.get(index) is some(weight)
-    and after.weights.get(index) is some(moved)
-    and @weighing_id == weight.id
-    and @from_plot == before.label_at(weight.stop)
-    and @to_plot == after.label_at(moved.stop)
-    and @dismissal_id == weight.dismissal_id
 }
 
 fn moves_between(before: Sheet, after: Sheet) -> List<Move> {

@@ -1,18 +1,16 @@
 // Taking back an approved correction, by the moves that it made.
 import ./fault { Fault }
+import ./move { Move }
 import ./sheet { Sheet, Weight, has_one_weight_per_stop, positions_by_label }
 
 // This correction shouldn't have been approved.
 pub data Undo { correction_id: Int }
 
-// A plot that's none means that the weight was off the plots.
-pub data PastMove { from_plot: Text?, to_plot: Text? }
-
 // One correction's moves, by their weighings' ids.
-pub type PastMoves = Map<Int, PastMove>
+pub type Moves = Map<Int, Move>
 
 // A harvest's approved corrections, by their ids. It only needs those that an undo names.
-pub type History = Map<Int, PastMoves>
+pub type History = Map<Int, Moves>
 
 // ## What an undo means
 // These are for claims, and share no code with the repair.
@@ -26,7 +24,7 @@ pub spec fn Undo.makes_sense_on(self, sheet: Sheet, history: History) -> Bool {
     and has_one_weight_per_stop(put_back)
 }
 
-spec fn are_where_left(moves: PastMoves, sheet: Sheet) -> Bool {
+spec fn are_where_left(moves: Moves, sheet: Sheet) -> Bool {
   (every id, _ in moves {
     any weight in sheet.weights { weight.id == id }
   })
@@ -36,7 +34,7 @@ spec fn are_where_left(moves: PastMoves, sheet: Sheet) -> Bool {
 }
 
 // A plot that a weight came from may have left the route since.
-spec fn came_from_stops(moves: PastMoves, sheet: Sheet) -> Bool {
+spec fn came_from_stops(moves: Moves, sheet: Sheet) -> Bool {
   every weight in sheet.weights {
     if moves.get(weight.id) is some(move) and move.from_plot is some(label) {
       sheet.reached(label) is not none
@@ -70,7 +68,7 @@ pub proof fn undo_restores_the_sheet(undo: Undo, before: Sheet, after: Sheet, hi
   }
 }
 
-spec fn are_between(moves: PastMoves, before: Sheet, after: Sheet) -> Bool {
+spec fn are_between(moves: Moves, before: Sheet, after: Sheet) -> Bool {
   (every id, _ in moves {
     any weight in after.weights { weight.id == id }
   })
@@ -130,7 +128,7 @@ pub fn Undo.applied_to(self, sheet: Sheet, history: History) -> Sheet {
   Sheet { stops: sheet.stops, weights }
 }
 
-fn has_moved_since(moves: PastMoves, sheet: Sheet) -> Bool {
+fn has_moved_since(moves: Moves, sheet: Sheet) -> Bool {
   claim result == not are_where_left(moves, sheet)
 
   ids: Set<Int> = Set.of(sheet.weights.map(weight => weight.id))

@@ -14,9 +14,12 @@ fn undone(plots: Str, moves: [(Int, Text, Text)], correction_id: Int = 1) -> Tex
     weights.push(Weight { id: weights.size + 1, grams: 100, stop })
   }
 
+  made = moves.map(((weighing_id, from, to)) => {
+    Move { weighing_id, from_plot: plot(from), to_plot: plot(to), dismissal_id: none }
+  })
+
   var history = History()
-  history[1] =
-    Map.of(moves, ((id, from, to)) => (id, PastMove { from_plot: plot(from), to_plot: plot(to) }))
+  history[1] = Map.of(made, move => (move.weighing_id, move))
   restored = Undo { correction_id }.applied_to(Sheet { stops, weights }, history)
   restored.weights.map(weight => weight.stop.map(at => stops[at].label) else "-").join(" ")
 }
