@@ -19,7 +19,7 @@ import ./field/undo { History }
 import ./harvests
 import ./lists { Lister }
 import ./refusals
-import ./words { Remark }
+import ./slip_lists { Draft, Proposal }
 
 pub fn add_routes(edit router: http.Router<Bearer>) {
   router.read("GET /corrections", list_corrections)
@@ -54,18 +54,10 @@ pub Correction is row_ids.Searchable {
   skip slips
 }
 
-// The column `slip` has one slip as it is, or a list of several. So old rows need no change, and an
-// earlier release can't mistake several slips for one.
-fn slip_column(slips: [Slip]) -> Text {
-  if slips is [only] { json.encode(only) } else { json.encode(slips) }
-}
-
 fn in_full() -> sql.Rows<Correction> {
   """
     select id, harvest_id, reason, status, proposed_by, proposed_at, decided_by, decided_at,
-      rejection_reason,
-      case when slip not like '[%' then slip end as slip,
-      case when slip like '[%' then slip else '[' || slip || ']' end as slips
+      rejection_reason, {slip_lists.from_column}
     from {access.corrections()}
     """
 }
@@ -140,9 +132,6 @@ fn history_for(edit tx: Tx, harvest_id: Id<Harvests>, slips: [Slip]) -> History 
 
 // ## Proposing
 
-type Slips = List<Slip> where 1 <= it.size <= 20, "must have 1 to 20 slips"
-
-data Proposal is Json { slip: Slip?, slips: Slips?, reason: Remark }
 data MoveRow is Row { correction_id: Id<Corrections>, move: Move }
 
 fn propose(
@@ -154,11 +143,7 @@ fn propose(
   // What's saved is the caller's slips, with their preview of this harvest, which moves something.
   claim before save(harvest_id: harvest, slips: sent, reason: why, planned: saved) {
     harvest == harvest_id
-      and (if new.slip is some(only) {
-        sent == [only]
-      } else {
-        new.slips is some(all) and sent == all
-      })
+      and new.asks_for(sent)
       and why == new.reason
       and last harvests.sheet_of(id: loaded) returned sheet
       and loaded == harvest_id
@@ -169,16 +154,10 @@ fn propose(
       and not saved.moves.is_empty()
   }
 
-  slips = one_or_several(new.slip, new.slips)
+  slips = new.list()
   planned = plan(edit tx, harvest_id, slips)
   id = save(scientist, edit tx, harvest_id, slips, new.reason, planned)
   Created(details(edit tx, id))
-}
-
-fn one_or_several(slip: Slip?, slips: Slips?) -> List<Slip> {
-  several = slips else return [error.check_field("slip", slip, "is needed")]
-  error.check(slip is none, "Send `slip` or `slips`, but not both.")
-  several
 }
 
 // Previews the slips on the harvest as it is now, or fails with the refusal for the caller.
@@ -204,7 +183,7 @@ fn save(
 ) -> Id<Corrections> {
   id = row.required(tx.execute_one<Id<Corrections>>("""
     insert into {access.corrections_to_add(scientist)} (harvest_id, slip, reason, totals, proposed_by)
-    values ({harvest_id}, {slip_column(slips)}, {reason}, {json.AsText(planned.totals)}, {scientist.id})
+    values ({harvest_id}, {slip_lists.to_column(slips)}, {reason}, {json.AsText(planned.totals)}, {scientist.id})
     returning id
     """))
   moves = planned.moves.map(move => MoveRow { correction_id: id, move })
@@ -213,8 +192,6 @@ fn save(
 }
 
 // ## Trying slips out
-
-data Draft is Json { slip: Slip?, slips: Slips? }
 
 data Tryout is Json {
   moves: List<ShownMove>,
@@ -226,8 +203,7 @@ data Tryout is Json {
 fn try_out(_: Scientist, edit tx: Tx, harvest_id: Id<Harvests>, draft: Draft) -> Tryout {
   claim never uses Db.write
 
-  Preview { moves, totals, steps, empty_plots } =
-    plan(edit tx, harvest_id, one_or_several(draft.slip, draft.slips))
+  Preview { moves, totals, steps, empty_plots } = plan(edit tx, harvest_id, draft.list())
   Tryout { moves: shown_moves(edit tx, unsaved_moves(moves)), totals, steps, empty_plots }
 }
 

@@ -91,22 +91,6 @@ test "a skip, a reversal and a placing are previewed and approved as one" {
   })
 }
 
-test "one slip is shown as both `slip` and `slips`, whichever it was sent as" {
-  with_server(() => {
-    team = Team.with_weights(six_weights)
-    for fields in [
-      `"slip":` + skipped_a2,
-      `"slips":` + list_of([skipped_a2]),
-      `"slips":null,"slip":` + skipped_a2,
-      `"slip":null,"slips":` + list_of([skipped_a2]),
-    ] {
-      proposed = team.sita.post("/harvests/1/corrections", `{"reason":"Skipped.",` + fields + "}")
-      expect proposed.status() == 201 and proposed.json_at("slip") == skipped_a2
-      expect proposed.json_at("slips") == "[{skipped_a2}]"
-    }
-  })
-}
-
 test "the order of the slips matters" {
   with_server(() => {
     team = Team.with_weights(six_weights)
@@ -114,17 +98,6 @@ test "the order of the slips matters" {
     expect moves_in(team.propose_all(swaps)) == "1 A1>A3, 2 A2>A1, 3 A3>A2"
     expect moves_in(team.propose_all(swaps.reversed())) == "1 A1>A2, 2 A2>A3, 3 A3>A1"
   })
-}
-
-// Proposes these fields and tries them out. Both have to get the same reply, and save nothing.
-fn refused_alike(team: Team, fields: [Text]) -> Reply {
-  saved = team.uma.get("/corrections").body
-  with_reason = (fields + [`"reason":"The bag tags disagree."`]).join(",")
-  refused = team.sita.post("/harvests/1/corrections", `{` + with_reason + "}")
-  tried = team.sita.post("/harvests/1/preview", `{` + fields.join(",") + "}")
-  expect tried.status() == refused.status() and tried.body == refused.body
-  expect team.uma.get("/corrections").body == saved
-  refused
 }
 
 test "the first slip that breaks a rule refuses them all, and is named if there are several" {
@@ -141,7 +114,7 @@ test "the first slip that breaks a rule refuses them all, and is named if there 
       ([placing(6, "A2")], 409, "not_held", none),
     ]
     for (slips, status, code, turn) in cases {
-      refused = refused_alike(team, [`"slips":` + list_of(slips)])
+      refused = team.refused_alike([`"slips":` + list_of(slips)])
       expect is_refused(refused, status, code)
       message = refused.text_at("error")
       expect if turn is some(n) {
@@ -152,28 +125,6 @@ test "the first slip that breaks a rule refuses them all, and is named if there 
 
       if code == "not_a_stop" { expect refused.text_at("field") == "A4" }
     }
-  })
-}
-
-test "a request has either `slip`, or 1 to 20 `slips`" {
-  with_server(() => {
-    team = Team.with_weights(six_weights)
-    requests: List<List<Text>> = [
-      [],
-      [`"slip":null`, `"slips":null`],
-      [`"slips":[]`],
-      [`"slips":` + list_of(List.filled(21, swapping("A1", "A2")))],
-      [`"slip":` + skipped_a2, `"slips":` + list_of([skipped_a2])],
-    ]
-    for fields in requests { expect refused_alike(team, fields).status() == 400 }
-    expect refused_alike(team, []).body == `{"error":"slip: is needed","field":"slip"}`
-
-    unread =
-      refused_alike(team, [`"slips":` + list_of([skipped_a2, `{"kind":"shift","from":"A1"}`])])
-    expect unread.status() == 400 and unread.text_at("field") == "slips[1].by"
-
-    twenty = List.filled(19, swapping("A1", "A2")) + [shifting("B1")]
-    expect moves_in(team.propose_all(twenty)) == "1 A1>A2, 2 A2>A1, 6 B1>-"
   })
 }
 
@@ -363,7 +314,7 @@ test "undoing a placing holds the weight, and an earlier correction can then be 
 
     both = team.try_out([undoing(2), undoing(1)])
     expect moves_in(both) == "2 A3>A2, 3 B3>A3, 4 B2>B3, 5 B1>B2, 6 A2>B1"
-    refused = refused_alike(team, [`"slips":` + list_of([undoing(1), undoing(2)])])
+    refused = team.refused_alike([`"slips":` + list_of([undoing(1), undoing(2)])])
     expect refused.text_at("code") == "moved_since" and refused.contains("(slip 1)")
 
     team.correct(undoing(2))
@@ -388,7 +339,7 @@ test "an earlier correction is undone once, and its undoing can be undone" {
     team = Team.with_weights(six_weights)
     for slip in [swapping("A1", "A2"), swapping("B3", "B2"), undoing(1)] { team.correct(slip) }
     expect team.grams() == [1700, 1800, 2200, 0]
-    refused = refused_alike(team, [`"slip":` + undoing(1)])
+    refused = team.refused_alike([`"slip":` + undoing(1)])
     expect is_refused(refused, 409, "moved_since")
     expect moves_in(team.propose(undoing(3))) == "1 A1>A2, 2 A2>A1"
 
@@ -412,14 +363,14 @@ test "only an approved correction of this harvest can be undone" {
 
     // 5 is the id that the proposal itself would get.
     for id in [1, 2, 3, 4, 5, 999, 0, -1, Int.max_value()] {
-      alone = refused_alike(team, [`"slip":` + undoing(id)])
-      second = refused_alike(team, [`"slips":` + list_of([swapping("A1", "A2"), undoing(id)])])
+      alone = team.refused_alike([`"slip":` + undoing(id)])
+      second = team.refused_alike([`"slips":` + list_of([swapping("A1", "A2"), undoing(id)])])
       for refused in [alone, second] { expect is_refused(refused, 409, "not_approved") }
 
       expect second.text_at("error").contains("slip 2") and not alone.contains("slip")
     }
 
-    earlier = refused_alike(team, [`"slips":` + list_of([placing(6, "A2"), undoing(999)])])
+    earlier = team.refused_alike([`"slips":` + list_of([placing(6, "A2"), undoing(999)])])
     expect earlier.text_at("code") == "not_held"
   })
 }
@@ -442,7 +393,7 @@ test "an undo doesn't put a weight on a plot that has been weighed since" {
     expect team.propose(undoing(1)).status() == 201
     expect team.weigh("A2", 150).status() == 201
     expect team.approve(2).text_at("code") == "stale"
-    refused = refused_alike(team, [`"slip":` + undoing(1)])
+    refused = team.refused_alike([`"slip":` + undoing(1)])
     expect is_refused(refused, 409, "plot_taken")
     expect refused.text_at("field") == "A2"
 
@@ -458,7 +409,7 @@ test "an undo goes by labels on a new route, which has to have the old plots" {
     expect team.propose(undoing(1)).status() == 201
     expect team.replace_route(listed(["A1", "A3", "B3", "B2", "B1"])).status() == 200
     expect team.approve(2).text_at("code") == "stale"
-    refused = refused_alike(team, [`"slip":` + undoing(1)])
+    refused = team.refused_alike([`"slip":` + undoing(1)])
     expect is_refused(refused, 400, "not_a_stop")
     expect refused.text_at("field") == "A2"
 

@@ -258,3 +258,14 @@ pub fn draft(slips: [Text]) -> Text { `{"slips":` + list_of(slips) + "}" }
 pub fn Team.try_out(self, slips: [Text]) -> Reply {
   @sita.post("/harvests/{@harvest_id}/preview", draft(slips))
 }
+
+// Proposes these fields and tries them out. Both have to get the same reply, and save nothing.
+pub fn Team.refused_alike(self, fields: [Text]) -> Reply {
+  saved = @uma.get("/corrections").body
+  with_reason = (fields + [`"reason":"The bag tags disagree."`]).join(",")
+  refused = @sita.post("/harvests/{@harvest_id}/corrections", `{` + with_reason + "}")
+  tried = @sita.post("/harvests/{@harvest_id}/preview", `{` + fields.join(",") + "}")
+  expect tried.status() == refused.status() and tried.body == refused.body
+  expect @uma.get("/corrections").body == saved
+  refused
+}
