@@ -16,9 +16,8 @@ import ./field/sequence { Step }
 import ./field/sheet { Grams }
 import ./field/slip { Slip }
 import ./field/undo { History }
-import ./harvests
 import ./lists { Lister }
-import ./refusals
+import ./previews
 import ./slip_lists { Draft, Proposal }
 
 pub fn add_routes(edit router: http.Router<Bearer>) {
@@ -67,43 +66,7 @@ pub fn find(edit tx: Tx, id: Id<Corrections>) -> Correction {
   error.found(tx.find<Correction>(in_full(), id))
 }
 
-// Works a pending correction out afresh. Returns none if it's stale, which means that it would no
-// longer make just the moves that were proposed, against the same dismissal or lack of one.
-pub fn current_preview(edit tx: Tx, correction: Correction) -> Preview? {
-  claim if succeeds and result is some(fresh) {
-    last moves_of(id: asked) returned proposed
-      and asked == correction.id
-      and fresh.moves == proposed
-  }
-
-  claim if succeeds and result is some(fresh) {
-    last harvests.sheet_of(id: loaded) returned sheet
-      and loaded == correction.harvest_id
-      and last history_for(harvest_id: searched, slips: named) returned history
-      and searched == correction.harvest_id
-      and named == correction.slips.value
-      and identical(fresh, Preview.of(correction.slips.value, sheet, history))
-  }
-
-  // A preview that's still right is never called stale.
-  claim if succeeds and result is none {
-    last moves_of(id: asked) returned proposed
-      and asked == correction.id
-      and last harvests.sheet_of(id: loaded) returned sheet
-      and loaded == correction.harvest_id
-      and last history_for(harvest_id: searched, slips: named) returned history
-      and searched == correction.harvest_id
-      and named == correction.slips.value
-      and Preview.unless_stale(correction.slips.value, sheet, history, proposed) is none
-  }
-
-  history = history_for(edit tx, correction.harvest_id, correction.slips.value)
-  proposed = moves_of(edit tx, correction.id)
-  sheet = harvests.sheet_of(edit tx, correction.harvest_id)
-  Preview.unless_stale(correction.slips.value, sheet, history, proposed)
-}
-
-fn moves_of(edit tx: Tx, id: Id<Corrections>) -> List<Move> {
+pub fn moves_of(edit tx: Tx, id: Id<Corrections>) -> List<Move> {
   tx.all<Move>("select * from {saved_moves(id)} order by weighing_id")
 }
 
@@ -113,7 +76,7 @@ fn saved_moves(id: Id<Corrections>) -> sql.Rows<Move> {
 
 // Loads the moves of each correction that these slips undo, if it's an approved one of this
 // harvest.
-fn history_for(edit tx: Tx, harvest_id: Id<Harvests>, slips: [Slip]) -> History {
+pub fn history_for(edit tx: Tx, harvest_id: Id<Harvests>, slips: [Slip]) -> History {
   var history = History()
   for slip in slips {
     :undo(undoing) = slip else continue
@@ -145,32 +108,17 @@ fn propose(
     harvest == harvest_id
       and new.asks_for(sent)
       and why == new.reason
-      and last harvests.sheet_of(id: loaded) returned sheet
-      and loaded == harvest_id
-      and last history_for(harvest_id: searched, slips: named) returned history
-      and searched == harvest_id
+      and last previews.plan(harvest_id: previewed, slips: named) returned made
+      and previewed == harvest_id
       and named == sent
-      and identical(saved, Preview.of(sent, sheet, history))
+      and identical(saved, made)
       and not saved.moves.is_empty()
   }
 
   slips = new.list()
-  planned = plan(edit tx, harvest_id, slips)
+  planned = previews.plan(edit tx, harvest_id, slips)
   id = save(scientist, edit tx, harvest_id, slips, new.reason, planned)
   Created(details(edit tx, id))
-}
-
-// Previews the slips on the harvest as it is now, or fails with the refusal for the caller.
-fn plan(edit tx: Tx, harvest_id: Id<Harvests>, slips: [Slip]) -> Preview {
-  _ = harvests.find(edit tx, harvest_id)
-  sheet = harvests.sheet_of(edit tx, harvest_id)
-  history = history_for(edit tx, harvest_id, slips)
-  planned = Preview.of(slips, sheet, history) catch refusal {
-    fail refusals.of_slips(refusal, slips.size)
-  }
-
-  if planned.moves.is_empty() { fail refusals.nothing_moves() }
-  planned
 }
 
 fn save(
@@ -203,7 +151,7 @@ data Tryout is Json {
 fn try_out(_: Scientist, edit tx: Tx, harvest_id: Id<Harvests>, draft: Draft) -> Tryout {
   claim never uses Db.write
 
-  Preview { moves, totals, steps, empty_plots } = plan(edit tx, harvest_id, draft.list())
+  Preview { moves, totals, steps, empty_plots } = previews.plan(edit tx, harvest_id, draft.list())
   Tryout { moves: shown_moves(edit tx, unsaved_moves(moves)), totals, steps, empty_plots }
 }
 
@@ -246,7 +194,7 @@ pub Details is row_ids.Searchable { skip totals }
 pub fn details(edit tx: Tx, id: Id<Corrections>) -> Details {
   correction = find(edit tx, id)
   is_pending = correction.status == :pending
-  current = if is_pending { current_preview(edit tx, correction) } else { none }
+  current = if is_pending { previews.current(edit tx, correction) } else { none }
   Details {
     correction: format.Flat(correction),
     is_stale: is_pending and current is none,

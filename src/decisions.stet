@@ -11,6 +11,7 @@ import ./corrections { Correction, Details, Status }
 import ./dismissals
 import ./field/move { Move }
 import ./field/preview { ChangedTotals }
+import ./previews
 import ./refusals
 import ./requests
 import ./words { Remark }
@@ -24,7 +25,7 @@ pub fn add_routes(edit router: http.Router<Bearer>) {
 fn approve(supervisor: Supervisor, edit tx: Tx, id: Id<Corrections>, body: http.Body) -> Details {
   // Weights only move for someone else's pending correction, by a preview that isn't stale.
   claim before reattach(moves: made) {
-    last corrections.current_preview returned some(fresh) and made == fresh.moves
+    last previews.current returned some(fresh) and made == fresh.moves
   }
 
   claim before reattach(supervisor: approver, harvest_id: harvest) {
@@ -33,7 +34,7 @@ fn approve(supervisor: Supervisor, edit tx: Tx, id: Id<Corrections>, body: http.
       and found.status == :pending
       and found.proposed_by != approver.id
       and found.harvest_id == harvest
-      and last corrections.current_preview(correction: checked) returned _
+      and last previews.current(correction: checked) returned _
       and identical(checked, found)
   }
 
@@ -42,14 +43,14 @@ fn approve(supervisor: Supervisor, edit tx: Tx, id: Id<Corrections>, body: http.
   claim if succeeds { mark_approved(id: id) returned _ }
   claim before mark_approved(totals: saved) {
     reattach returned _
-      and last corrections.current_preview returned some(fresh)
+      and last previews.current returned some(fresh)
       and identical(saved, fresh.totals)
   }
 
   requests.check_no_body(body)
   correction = find_pending(edit tx, id)
   if correction.proposed_by == supervisor.id { fail refusals.own_correction() }
-  current = corrections.current_preview(edit tx, correction) else fail refusals.stale()
+  current = previews.current(edit tx, correction) else fail refusals.stale()
 
   reattach(supervisor, edit tx, correction.harvest_id, current.moves)
   mark_approved(supervisor, edit tx, id, current.totals)
