@@ -7,7 +7,8 @@ import server/http
 import server/row_ids { Id }
 import server/verbs { Verbs }
 import ./access { Bearer, Corrections, Harvests, Scientist, Supervisor }
-import ./corrections { Correction, Details, Status }
+import ./correction_views { Details, details }
+import ./corrections { Correction, Status }
 import ./dismissals
 import ./field/move { Move }
 import ./field/preview { ChangedTotals }
@@ -54,7 +55,7 @@ fn approve(supervisor: Supervisor, edit tx: Tx, id: Id<Corrections>, body: http.
 
   reattach(supervisor, edit tx, correction.harvest_id, current.moves)
   mark_approved(supervisor, edit tx, id, current.totals)
-  corrections.details(edit tx, id)
+  details(edit tx, id)
 }
 
 fn mark_approved(supervisor: Supervisor, edit tx: Tx, id: Id<Corrections>, totals: ChangedTotals) {
@@ -81,7 +82,7 @@ fn reject(
       rejection_reason = {rejection.reason}
     where id = {correction.id}
     """)
-  corrections.details(edit tx, id)
+  details(edit tx, id)
 }
 
 fn withdraw(scientist: Scientist, edit tx: Tx, id: Id<Corrections>, body: http.Body) -> Details {
@@ -93,7 +94,7 @@ fn withdraw(scientist: Scientist, edit tx: Tx, id: Id<Corrections>, body: http.B
     update {rows} set status = {Status.withdrawn}, decided_by = {scientist.id}, decided_at = now()
     where id = {id}
     """)
-  corrections.details(edit tx, id)
+  details(edit tx, id)
 }
 
 fn find_pending(edit tx: Tx, id: Id<Corrections>) -> Correction {

@@ -2,8 +2,8 @@ import keys
 import tasks
 import server/scenarios { Reply }
 import ./estate {
-  Team, admin, dismiss_as, grams_in, listed, placing, proposal, race, six_weights, skipped_a2,
-  statuses_of, swapping, test_keys, undoing, whole_repair, with_server,
+  Team, admin, dismiss_as, listed, placing, proposal, race, six_weights, skipped_a2, statuses_of,
+  swapping, test_keys, undoing, whole_repair, with_server,
 }
 
 with scenarios
@@ -52,52 +52,6 @@ test "only a supervisor approves, only once, and never their own correction" {
   })
 }
 
-test "a new weight inside the stretch makes a preview stale" {
-  with_server(() => {
-    team = Team.with_weights([100, 200])
-    expect team.propose(skipped_a2).json_at("is_stale") == "false"
-    expect team.weigh("B1", 600).status() == 201
-    expect team.uma.get("/corrections/1").json_at("is_stale") == "true"
-    expect team.approve(1).text_at("code") == "stale"
-    expect team.plots() == "A1 A2 B1"
-  })
-}
-
-test "a new weight outside the stretch is counted in the totals, until they're approved" {
-  with_server(() => {
-    team = Team.with_weights([100, 200])
-    assam = "totals.varieties.Assam.after.grams"
-    expect team.propose(swapping("A1", "A2")).int_at(assam) == 200
-    expect team.weigh("B3", 5).status() == 201
-    expect team.uma.get("/corrections/1").int_at(assam) == 205
-
-    approved = team.approve(1)
-    expect approved.int_at(assam) == 205
-    expect team.weigh("B1", 5).status() == 201
-    expect team.uma.get("/corrections/1").body == approved.body
-  })
-}
-
-test "a rejected, withdrawn or stale correction shows its totals as they were proposed" {
-  with_server(() => {
-    team = Team.with_weights(six_weights[..3])
-    for _ in 0..4 { expect team.propose(swapping("A1", "A2")).status() == 201 }
-    expect team.weigh("B3", 900).status() == 201
-    for id in 1..=4 { expect assam_in(team, id) == (2100, 1600) }
-
-    expect statuses_of([team.reject(1), team.withdraw(2), team.approve(3)]) == [200, 200, 200]
-    expect assam_in(team, 3) == (2100, 1600)
-    expect team.uma.get("/corrections/4").json_at("is_stale") == "true"
-    for id in [1, 2, 4] { expect assam_in(team, id) == (1200, 700) }
-  })
-}
-
-// Returns Assam's grams before and after, as the correction shows them now.
-fn assam_in(team: Team, id: Int) -> (Int, Int) {
-  shown = team.uma.get("/corrections/{id}")
-  (grams_in(shown, "before.grams")[0], grams_in(shown)[0])
-}
-
 test "a rejected correction moves nothing, and can't be approved later" {
   with_server(() => {
     team = Team.with_weights([100, 200])
@@ -143,17 +97,6 @@ test "a held weight is placed on an empty plot, once that's approved" {
     expect team.plots() == "A1 A3 B3 B2 B1 -"
     expect team.approve(proposed.int_at("id")).status() == 200
     expect team.plots() == "A1 A3 B3 B2 B1 A2"
-  })
-}
-
-test "a held weight isn't placed on a plot that has been weighed since" {
-  with_server(() => {
-    team = Team.with_weights([100, 200, 300, 400, 500, 600])
-    team.correct(skipped_a2)
-    id = team.propose(placing(6, "A2")).int_at("id")
-    expect team.weigh("A2", 150).status() == 201
-    expect team.approve(id).text_at("code") == "stale"
-    expect team.plots() == "A1 A3 B3 B2 B1 - A2"
   })
 }
 

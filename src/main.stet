@@ -11,11 +11,12 @@ import server/http
 import ./access { Bearer, Role }
 import ./accounts
 import ./annotations
-import ./corrections
+import ./correction_views
 import ./database
 import ./decisions
 import ./dismissals
 import ./harvests
+import ./proposals
 import ./sample_keys
 import ./trials
 import ./weighings
@@ -30,7 +31,8 @@ fn add_routes(edit router: http.Router<Bearer>) {
   harvests.add_routes(edit router)
   weighings.add_routes(edit router)
   annotations.add_routes(edit router)
-  corrections.add_routes(edit router)
+  proposals.add_routes(edit router)
+  correction_views.add_routes(edit router)
   decisions.add_routes(edit router)
   dismissals.add_routes(edit router)
   router.health("/healthz", () => true)
