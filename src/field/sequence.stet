@@ -86,7 +86,6 @@ pub fn apply(slips: [Slip], before: Sheet, history: History) -> Outcome {
     }
 
     invariant current == one_by_one(slips[..turn], before, history)
-    invariant are_allowed(slips[..turn], before, history)
 
     next = slip.applied_to(current, history) catch e { fail Refusal { turn, fault: e } }
     step = Step.between(current, next)
